@@ -1,0 +1,23 @@
+// What the plant is made of, as plain values. A value from outside is tested against these types
+// as it's read.
+
+pub const max_units = 1_000
+
+const tag_bytes = ascii_set_where(c => c is 'A'..='Z' | 'a'..='z' | '0'..='9' | '-' | '_')
+const capability_bytes = ascii_set_where(c => c is 'a'..='z' | '0'..='9' | '-' | '_')
+
+// What people at the plant call a unit or a recipe, such as R-101.
+pub type Tag = Text
+  where 1 <= it.size <= 32 and it.bytes.all(c => tag_bytes.has(c)),
+    "must be 1 to 32 letters, digits, hyphens or underscores"
+
+// It has one spelling, so that a unit with "Heating" can't quietly miss a step that needs
+// "heating".
+pub type Capability = Text
+  where 1 <= it.size <= 40 and it.bytes.all(c => capability_bytes.has(c)),
+    "must be 1 to 40 lower-case letters, digits, hyphens or underscores"
+
+pub type Capabilities = List<Capability> where it.size <= 32
+
+// A volume of up to 1,000 cubic metres.
+pub type Millilitres = Int where 0 <= it <= 1_000_000_000
