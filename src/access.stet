@@ -54,6 +54,16 @@ fn admit_at_least(least: Role, by: SignedIn<Text>, edit tx: Tx) -> Plant {
   plant
 }
 
+// Anyone who has an account.
+pub check Viewer { pub readonly plant: Plant }
+
+pub Viewer is verbs.Caller<Text> {
+  checks = ["account"]
+  fn admit(take by: SignedIn<Text>, _given: (), edit tx: Tx) -> Viewer {
+    Viewer { plant: admit_at_least(:scheduler, by, edit tx) }
+  }
+}
+
 // An engineer or the admin.
 pub check Editor { pub readonly plant: Plant }
 
@@ -97,5 +107,7 @@ Units is tables.OfTenant {
 }
 
 pub fn accounts(admin: Admin) -> sql.Writable<Accounts> { Accounts.writable(admin.plant) }
+
+pub fn units(plant: Plant) -> sql.Rows<Units> { Units.readable(plant) }
 
 pub fn units_to_edit(editor: Editor) -> sql.Writable<Units> { Units.writable(editor.plant) }

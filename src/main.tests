@@ -99,3 +99,24 @@ test "of two units that are added at once, only one gets the last place" {
     },
   )
 }
+
+test "a scheduler reads units, a page at a time, until they're deleted" {
+  with_server(() => {
+    sam = add_account("sam", "scheduler")
+    for tag in ["R2", "F1", "R1"] { expect put_unit(tag, unit_body(["heating"])).status() == 201 }
+
+    shown = sam.get("/units/R1")
+    expect shown.text_at("tag") == "R1" and shown.json_at("capabilities") == `["heating"]`
+    expect shown.int_at("min_volume_ml") == 100 and shown.int_at("max_volume_ml") == 1000
+
+    page = sam.get("/units?limit=2")
+    expect page.text_at("items.0.tag") == "F1" and page.text_at("items.1.tag") == "R1"
+    expect sam.get("/units?after={page.text_at("next")}").text_at("items.0.tag") == "R2"
+
+    expect sam.delete("/units/R1").status() == 403
+    expect admin().delete("/units/R1").status() == 204
+    expect admin().delete("/units/R1").status() == 404
+    expect sam.get("/units/R1").status() == 404
+    expect sam.get("/units").int_at("items.size") == 2
+  })
+}

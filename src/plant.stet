@@ -1,6 +1,9 @@
 // What the plant is made of, as plain values. A value from outside is tested against these types
 // as it's read.
 
+import json { Json }
+import sql { Row }
+
 pub const max_units = 1_000
 
 const tag_bytes = ascii_set_where(c => c is 'A'..='Z' | 'a'..='z' | '0'..='9' | '-' | '_')
@@ -21,3 +24,13 @@ pub type Capabilities = List<Capability> where it.size <= 32
 
 // A volume of up to 1,000 cubic metres.
 pub type Millilitres = Int where 0 <= it <= 1_000_000_000
+
+pub data Unit {
+  tag: Tag,
+  capabilities: Capabilities,
+  min_volume_ml: Millilitres,
+  max_volume_ml: Millilitres,
+}
+
+pub Unit is Json
+pub Unit is Row

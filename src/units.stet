@@ -1,14 +1,33 @@
 // The routes for the plant's units.
 import error
 import json { Json }
-import server/db { Tx }
+import sql
+import server/db { Page, Tx }
 import server/http
+import server/owned
 import server/row
 import server/verbs { Verbs }
-import ./access { Editor }
-import ./plant { Capabilities, Millilitres, Tag, max_units }
+import ./access { Editor, Plant, Viewer }
+import ./plant { Capabilities, Millilitres, Tag, Unit, max_units }
 
-pub fn add_routes(edit router: http.Router<Text>) { router.change("PUT /units/:tag", put_unit) }
+pub fn add_routes(edit router: http.Router<Text>) {
+  router.query("GET /units", list_units)
+  router.query("GET /units/:tag", show_unit)
+  router.change("PUT /units/:tag", put_unit)
+  router.change("DELETE /units/:tag", delete_unit)
+}
+
+fn unit_rows(plant: Plant) -> sql.Rows<Unit> {
+  "select tag, capabilities, min_volume_ml, max_volume_ml from {access.units(plant)}"
+}
+
+fn list_units(viewer: Viewer, edit tx: Tx, paging: owned.Wanted<100>) -> Page<Unit> {
+  tx.page<Unit>(unit_rows(viewer.plant), "tag", paging.page())
+}
+
+fn show_unit(viewer: Viewer, edit tx: Tx, tag: Tag) -> Unit {
+  error.found(tx.one<Unit>("select * from {unit_rows(viewer.plant).where("tag = {tag}")}"))
+}
 
 data UnitBody is Json {
   capabilities: Capabilities,
@@ -37,4 +56,8 @@ fn put_unit(editor: Editor, edit tx: Tx, tag: Tag, body: UnitBody) -> http.Respo
     """)
 
   http.empty(if is_new { 201 } else { 204 })
+}
+
+fn delete_unit(editor: Editor, edit tx: Tx, tag: Tag) {
+  tx.must_change("delete from {access.units_to_edit(editor)} where tag = {tag}")
 }
