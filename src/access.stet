@@ -106,8 +106,20 @@ Units is tables.OfTenant {
   tenant_column = "plant_id"
 }
 
+pub type Pipes {}
+
+Pipes is tables.OfTenant {
+  Tenant = PlantKind
+  name = "pipe"
+  tenant_column = "plant_id"
+}
+
 pub fn accounts(admin: Admin) -> sql.Writable<Accounts> { Accounts.writable(admin.plant) }
 
 pub fn units(plant: Plant) -> sql.Rows<Units> { Units.readable(plant) }
 
-pub fn units_to_edit(editor: Editor) -> sql.Writable<Units> { Units.writable(editor.plant) }
+pub fn pipes(plant: Plant) -> sql.Rows<Pipes> { Pipes.readable(plant) }
+
+pub fn equipment_to_edit(editor: Editor) -> (sql.Writable<Units>, sql.Writable<Pipes>) {
+  (Units.writable(editor.plant), Pipes.writable(editor.plant))
+}

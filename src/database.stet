@@ -40,5 +40,20 @@ pub Migrations is db.Schema {
           constraint has_working_range check (min_volume_ml between 0 and max_volume_ml))
         """,
     ),
+    // A pipe works both ways, so it has one row, with the lower of its units' tags first.
+    db.step(
+      "create_pipe",
+      """
+        create table pipe (
+          plant_id bigint not null,
+          low_tag text collate "C" not null,
+          high_tag text collate "C" not null,
+          primary key (plant_id, low_tag, high_tag),
+          foreign key (plant_id, low_tag) references unit on delete cascade,
+          foreign key (plant_id, high_tag) references unit on delete cascade,
+          constraint has_ends_in_order check (low_tag < high_tag));
+        create index pipe_by_high_tag on pipe (plant_id, high_tag, low_tag)
+        """,
+    ),
   ]
 }

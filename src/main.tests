@@ -34,11 +34,17 @@ fn add_account(name: Str, role: Str) -> TestClient {
   with_token(name, admin().post("/accounts/{id}/token", "").text_at("token"))
 }
 
-fn unit_body(capabilities: List<Text>, min_ml: Int = 100, max_ml: Int = 1000) -> Text {
+fn unit_body(
+  capabilities: List<Text>,
+  min_ml: Int = 100,
+  max_ml: Int = 1000,
+  pipes: List<Text> = [],
+) -> Text {
   json.object()
     .put("capabilities", capabilities)
     .put("min_volume_ml", min_ml)
     .put("max_volume_ml", max_ml)
+    .put("connections", pipes)
     .finish()
 }
 
@@ -118,5 +124,59 @@ test "a scheduler reads units, a page at a time, until they're deleted" {
     expect admin().delete("/units/R1").status() == 404
     expect sam.get("/units/R1").status() == 404
     expect sam.get("/units").int_at("items.size") == 2
+  })
+}
+
+// ## Pipes
+
+fn connections(tag: Str) -> Text { admin().get("/units/{tag}").json_at("connections") }
+
+test "a pipe shows on both of its units, and either can remove it" {
+  with_server(() => {
+    for tag in ["a", "C"] { expect put_unit(tag, unit_body([])).status() == 201 }
+
+    expect put_unit("D", unit_body([], pipes: ["a", "C", "a"])).status() == 201
+    expect connections("D") == `["C","a"]`
+    expect connections("a") == `["D"]` and connections("C") == `["D"]`
+
+    expect put_unit("a", unit_body([], pipes: ["C"])).status() == 204
+    expect connections("D") == `["C"]` and connections("C") == `["D","a"]`
+
+    expect admin().delete("/units/C").status() == 204
+    expect connections("D") == "[]" and connections("a") == "[]"
+  })
+}
+
+test "a pipe to nowhere or to the same unit is refused, and changes nothing" {
+  with_server(() => {
+    expect put_unit("A", unit_body([])).status() == 201
+    expect put_unit("B", unit_body([], pipes: ["A"])).status() == 201
+    before = admin().get("/units").body
+
+    for other in ["B", "missing"] {
+      refused = put_unit("B", unit_body(["heating"], pipes: [other]))
+      expect refused.status() == 400 and refused.text_at("field") == "connections"
+    }
+
+    without_connections = `{"capabilities":[],"min_volume_ml":0,"max_volume_ml":1}`
+    expect put_unit("B", without_connections).status() == 400
+    expect admin().get("/units").body == before
+  })
+}
+
+test "a pipe that's added as its other unit is deleted isn't left hanging" {
+  with_server(() => {
+    expect put_unit("A", unit_body([])).status() == 201
+    expect put_unit("B", unit_body([])).status() == 201
+    statuses = tasks.map_index(2, i => {
+      if i == 0 {
+        put_unit("B", unit_body([], pipes: ["A"])).status()
+      } else {
+        admin().delete("/units/A").status()
+      }
+    })
+
+    expect statuses == [204, 204] or statuses == [400, 204]
+    expect connections("B") == "[]"
   })
 }

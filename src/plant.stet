@@ -5,6 +5,7 @@ import json { Json }
 import sql { Row }
 
 pub const max_units = 1_000
+pub const max_pipes = 50_000
 
 const tag_bytes = ascii_set_where(c => c is 'A'..='Z' | 'a'..='z' | '0'..='9' | '-' | '_')
 const capability_bytes = ascii_set_where(c => c is 'a'..='z' | '0'..='9' | '-' | '_')
@@ -30,6 +31,7 @@ pub data Unit {
   capabilities: Capabilities,
   min_volume_ml: Millilitres,
   max_volume_ml: Millilitres,
+  connections: List<Tag>,  // The units that it has a pipe to. Each of them lists this one too.
 }
 
 pub Unit is Json

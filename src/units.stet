@@ -1,4 +1,4 @@
-// The routes for the plant's units.
+// The routes for the plant's units, and the pipes between them.
 import error
 import json { Json }
 import sql
@@ -7,8 +7,8 @@ import server/http
 import server/owned
 import server/row
 import server/verbs { Verbs }
-import ./access { Editor, Plant, Viewer }
-import ./plant { Capabilities, Millilitres, Tag, Unit, max_units }
+import ./access { Editor, Pipes, Plant, Viewer }
+import ./plant { Capabilities, Millilitres, Tag, Unit, max_pipes, max_units }
 
 pub fn add_routes(edit router: http.Router<Text>) {
   router.query("GET /units", list_units)
@@ -18,7 +18,16 @@ pub fn add_routes(edit router: http.Router<Text>) {
 }
 
 fn unit_rows(plant: Plant) -> sql.Rows<Unit> {
-  "select tag, capabilities, min_volume_ml, max_volume_ml from {access.units(plant)}"
+  pipes = access.pipes(plant)
+  """
+    select tag, capabilities, min_volume_ml, max_volume_ml,
+      array(
+        select low_tag from {pipes} where high_tag = unit.tag
+        union all
+        select high_tag from {pipes} where low_tag = unit.tag
+        order by 1) as connections
+    from {access.units(plant)}
+    """
 }
 
 fn list_units(viewer: Viewer, edit tx: Tx, paging: owned.Wanted<100>) -> Page<Unit> {
@@ -33,6 +42,7 @@ data UnitBody is Json {
   capabilities: Capabilities,
   min_volume_ml: Millilitres,
   max_volume_ml: Millilitres,
+  connections: List<Tag>,  // It has no default, so that leaving it out can't remove the pipes.
 }
 
 fn put_unit(editor: Editor, edit tx: Tx, tag: Tag, body: UnitBody) -> http.Response {
@@ -40,7 +50,12 @@ fn put_unit(editor: Editor, edit tx: Tx, tag: Tag, body: UnitBody) -> http.Respo
     fail error.with_field(error.bad_request("min_volume_ml is over max_volume_ml"), "min_volume_ml")
   }
 
-  units = access.units_to_edit(editor)
+  (units, pipes) = access.equipment_to_edit(editor)
+  known = tx.all<Tag>("select tag from {units} where tag = any({body.connections}::text[])")
+  if body.connections.has(tag) or not Set.of(known).has_all(Set.of(body.connections)) {
+    fail error.with_field(error.bad_request("a pipe has to lead to another unit"), "connections")
+  }
+
   is_new = tx.one<Text>("select tag from {units} where tag = {tag}") is none
   if is_new and row.required(tx.one<Int>("select count(*) from {units}")) >= max_units {
     fail error.conflict("the plant has as many units as it may", code: "too_many_units")
@@ -55,9 +70,29 @@ fn put_unit(editor: Editor, edit tx: Tx, tag: Tag, body: UnitBody) -> http.Respo
       max_volume_ml = excluded.max_volume_ml
     """)
 
+  replace_pipes(edit tx, pipes, tag, known)
   http.empty(if is_new { 201 } else { 204 })
 }
 
+data Pipe is sql.Row { low_tag: Tag, high_tag: Tag }
+
+fn replace_pipes(edit tx: Tx, pipes: sql.Writable<Pipes>, tag: Tag, others: [Tag]) {
+  tx.execute("delete from {pipes} where low_tag = {tag} or high_tag = {tag}")
+  if row.required(tx.one<Int>("select count(*) from {pipes}")) + others.size > max_pipes {
+    fail error.conflict("the plant has as many pipes as it may", code: "too_many_pipes")
+  }
+
+  _ = tx.insert_all(pipes, others.map(other => {
+    if tag < other {
+      Pipe { low_tag: tag, high_tag: other }
+    } else {
+      Pipe { low_tag: other, high_tag: tag }
+    }
+  }))
+}
+
+// Its pipes go with it.
 fn delete_unit(editor: Editor, edit tx: Tx, tag: Tag) {
-  tx.must_change("delete from {access.units_to_edit(editor)} where tag = {tag}")
+  (units, _) = access.equipment_to_edit(editor)
+  tx.must_change("delete from {units} where tag = {tag}")
 }
