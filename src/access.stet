@@ -7,6 +7,7 @@ import keys
 import sql { Row }
 import server/auth
 import server/db { Tx }
+import server/db_group
 import server/http { SignedIn }
 import server/owned
 import server/tables { Admits }
@@ -114,6 +115,22 @@ Pipes is tables.OfTenant {
   tenant_column = "plant_id"
 }
 
+pub type Recipes {}
+
+Recipes is tables.OfTenant {
+  Tenant = PlantKind
+  name = "recipe"
+  tenant_column = "plant_id"
+}
+
+pub type RecipeSteps {}
+
+RecipeSteps is tables.OfTenant {
+  Tenant = PlantKind
+  name = "recipe_step"
+  tenant_column = "plant_id"
+}
+
 pub fn accounts(admin: Admin) -> sql.Writable<Accounts> { Accounts.writable(admin.plant) }
 
 pub fn units(plant: Plant) -> sql.Rows<Units> { Units.readable(plant) }
@@ -122,4 +139,15 @@ pub fn pipes(plant: Plant) -> sql.Rows<Pipes> { Pipes.readable(plant) }
 
 pub fn equipment_to_edit(editor: Editor) -> (sql.Writable<Units>, sql.Writable<Pipes>) {
   (Units.writable(editor.plant), Pipes.writable(editor.plant))
+}
+
+pub fn recipes(plant: Plant) -> sql.Rows<Recipes> { Recipes.readable(plant) }
+
+pub fn recipe_steps(plant: Plant) -> sql.Rows<RecipeSteps> { RecipeSteps.readable(plant) }
+
+// A recipe and its steps can only be written as a group.
+pub fn recipe_to_edit(editor: Editor, tag: Str) -> db_group.Key {
+  db_group.owned_tables(Recipes.writable(editor.plant))
+    .with_table(RecipeSteps.writable(editor.plant))
+    .key([tag])
 }

@@ -1,5 +1,6 @@
 // The tables. `stet test` checks every statement in the program against them.
 import server/db
+import server/db_group
 import server/idempotency_sql
 
 pub type Migrations {}
@@ -53,6 +54,26 @@ pub Migrations is db.Schema {
           foreign key (plant_id, high_tag) references unit on delete cascade,
           constraint has_ends_in_order check (low_tag < high_tag));
         create index pipe_by_high_tag on pipe (plant_id, high_tag, low_tag)
+        """,
+    ),
+    db_group.create_table,
+    db.step(
+      "create_recipe",
+      """
+        create table recipe (
+          plant_id bigint not null references plant,
+          tag text collate "C" not null,
+          name text not null,
+          primary key (plant_id, tag));
+        create table recipe_step (
+          plant_id bigint not null,
+          recipe_tag text collate "C" not null,
+          position bigint not null,
+          name text not null,
+          capabilities jsonb not null,
+          volume_ml bigint not null,
+          primary key (plant_id, recipe_tag, position),
+          foreign key (plant_id, recipe_tag) references recipe)
         """,
     ),
   ]

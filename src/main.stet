@@ -12,11 +12,13 @@ import server/http
 import ./access
 import ./accounts
 import ./database
+import ./recipes
 import ./units
 
 fn add_routes(edit router: http.Router<Text>) {
   accounts.add_routes(edit router)
   units.add_routes(edit router)
+  recipes.add_routes(edit router)
   router.health("/healthz", () => true)
 }
 
@@ -30,7 +32,8 @@ fn main() {
     fail config.invalid("ADMIN_TOKEN", "it's under 16 bytes, so it could be guessed")
   }
 
-  http_config = http.Config { max_body: 65_536 }
+  // The largest recipe is about 300 KB of JSON.
+  http_config = http.Config { max_body: 1 << 20 }
 
   // Check the settings first, since a migration can't be undone.
   http_config.validate(host)

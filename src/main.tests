@@ -1,5 +1,5 @@
 // These tests run the real server beside an empty database, on a simulated network and clock.
-import json
+import json { Json }
 import keys { FakeKeys }
 import sql
 import tasks
@@ -49,6 +49,21 @@ fn unit_body(
 }
 
 fn put_unit(tag: Str, body: Str) -> Reply { admin().put("/units/{tag}", body) }
+
+data StepBody is Json { name: Text, capabilities: List<Text>, volume_ml: Int }
+
+// A step that's named after the one capability that it needs.
+fn step(capability: Str, volume_ml: Int = 500) -> StepBody {
+  StepBody { name: capability, capabilities: [capability], volume_ml }
+}
+
+fn recipe_body(steps: List<StepBody>, name: Str = "Resin") -> Text {
+  json.object().put("name", name).put("steps", steps).finish()
+}
+
+fn put_recipe(tag: Str, steps: List<StepBody>) -> Reply {
+  admin().put("/recipes/{tag}", recipe_body(steps))
+}
 
 // ## Accounts
 
@@ -178,5 +193,59 @@ test "a pipe that's added as its other unit is deleted isn't left hanging" {
 
     expect statuses == [204, 204] or statuses == [400, 204]
     expect connections("B") == "[]"
+  })
+}
+
+// ## Recipes
+
+fn steps_of(tag: Str) -> List<StepBody> {
+  json.decode<List<StepBody>>(admin().get("/recipes/{tag}").json_at("steps"))
+}
+
+test "a recipe keeps its steps in order as it grows and shrinks, until it's deleted" {
+  with_server(() => {
+    expect put_recipe("other", [step("drying")]).status() == 201
+    expect put_recipe("resin", [step("heating"), step("filtration")]).status() == 201
+    for steps in [List.filled_by(12, i => step("c{i}", 100 - i)), [step("cooling")]] {
+      expect put_recipe("resin", steps).status() == 204
+      expect steps_of("resin") == steps
+    }
+
+    expect admin().get("/recipes").json_at("items")
+      == `[{"tag":"other","name":"Resin"},{"tag":"resin","name":"Resin"}]`
+
+    expect admin().delete("/recipes/resin").status() == 204
+    expect admin().delete("/recipes/resin").status() == 404
+    expect admin().get("/recipes/resin").status() == 404
+    expect test_db.rows("select recipe_tag from recipe_step") == [["other"]]
+  })
+}
+
+test "a recipe that makes no sense is refused, and the last one stays" {
+  with_server(() => {
+    expect put_recipe("resin", [step("heating")]).status() == 201
+    for steps in [
+      List<StepBody>(),
+      [step("heating", 0)],
+      [step("heating", 1_000_000_001)],
+      [step("cooling"), step("Heating")],
+      [step("cooling"), StepBody { ..step("heating"), name: "a\u{0}b" }],
+      List.filled(101, step("heating")),
+    ] {
+      expect put_recipe("resin", steps).status() == 400
+    }
+
+    expect steps_of("resin") == [step("heating")]
+  })
+}
+
+test "recipes that are saved at once are never mixed, even for someone who reads meanwhile" {
+  with_server(() => {
+    versions = List.filled_by(4, i => List.filled(i + 1, step("c{i}")))
+    expect put_recipe("resin", versions[0]).status() == 201
+    _ = tasks.map_index(8, i => {
+      if i % 2 == 0 { expect put_recipe("resin", versions[i / 2]).status() == 204 }
+      expect versions.has(steps_of("resin"))
+    })
   })
 }

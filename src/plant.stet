@@ -36,3 +36,15 @@ pub data Unit {
 
 pub Unit is Json
 pub Unit is Row
+
+pub type Name = Text where 1 <= it.char_count() <= 100
+pub type StepVolume = Millilitres where it >= 1
+
+// Its volume is for the recipe as it's written, at a scale of 1.
+pub data Step { name: Name, capabilities: Capabilities, volume_ml: StepVolume }
+pub Step is Json
+
+pub type Steps = List<Step> where 1 <= it.size <= 100
+
+pub data Recipe { tag: Tag, name: Name, steps: Steps }
+pub Recipe is Json
