@@ -1,0 +1,43 @@
+// Whether one unit can run one step of a scaled recipe.
+import ./plant { Step, StepVolume, Unit }
+
+// A scale is exact, since a float would round 100 mL times 1.1 up to 111.
+type Factor = Decimal(6)
+pub type Scale = Factor where 0 < it <= 1_000_000
+
+const million = 1_000_000
+
+// The step's volume in millionths of a millilitre, before any rounding.
+pub spec fn exact_volume(volume_ml: StepVolume, scale: Scale) -> Int { volume_ml * scale.units }
+
+// Rules 1 and 2 of NOTES.md.
+pub spec fn suits(unit: Unit, step: Step, scale: Scale) -> Bool {
+  volume_ml = exact_volume(step.volume_ml, scale).ceil_div(million)
+  unit.min_volume_ml <= volume_ml <= unit.max_volume_ml
+    and every needed in step.capabilities { unit.capabilities.has(needed) }
+}
+
+pub fn scaled_volume_ml(volume_ml: StepVolume, scale: Scale) -> Int {
+  claim (result - 1) * million < exact_volume(volume_ml, scale) <= result * million
+
+  // However small the scale, no step is rounded away to nothing.
+  claim result >= 1
+
+  volume_ml.mul_div(scale.units, million, :ceiling) else never
+}
+
+pub fn can_run(unit: Unit, step: Step, scale: Scale) -> Bool {
+  claim result == suits(unit, step, scale)
+
+  // Rounding never hides an overflow, or a shortfall of as much as a millilitre.
+  claim if result {
+    exact_volume(step.volume_ml, scale) <= unit.max_volume_ml * million
+  }
+
+  claim if result {
+    exact_volume(step.volume_ml, scale) > (unit.min_volume_ml - 1) * million
+  }
+
+  unit.min_volume_ml <= scaled_volume_ml(step.volume_ml, scale) <= unit.max_volume_ml
+    and step.capabilities.all(needed => unit.capabilities.has(needed))
+}
