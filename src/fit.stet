@@ -2,7 +2,7 @@
 import ./plant { Step, StepVolume, Unit }
 
 // A scale is exact, since a float would round 100 mL times 1.1 up to 111.
-type Factor = Decimal(6)
+pub type Factor = Decimal(6)
 pub type Scale = Factor where 0 < it <= 1_000_000
 
 const million = 1_000_000

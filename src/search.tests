@@ -1,0 +1,150 @@
+import ./plant { Capabilities, Capability, Tag }
+
+const generous = Limits { trains: 10_000, tries: 1_000_000 }
+
+fn vessel(tag: Tag, capabilities: Capabilities, connections: List<Tag>) -> Unit {
+  Unit { tag, capabilities, min_volume_ml: 1, max_volume_ml: 100, connections }
+}
+
+fn needing(needs: [Capability]) -> List<Step> {
+  needs.map(need => Step { name: "A step", capabilities: [need], volume_ml: 10 })
+}
+
+// Each train as its steps' tags, as in "AAB".
+fn spelled(units: [Unit], needs: [Capability]) -> List<Text> {
+  find_trains(units, needing(needs), 1, generous)
+    .map(train => train.map(at => Text(units[at].tag)).join(""))
+}
+
+// Units that can all heat, each with a pipe to every other.
+fn manifold(count: Size) -> List<Unit> {
+  tags = List.filled_by(count, i => Tag.of("U{i}") else panic("that's a tag"))
+  tags.map(tag => vessel(tag, ["heat"], tags.filter(other => other != tag)))
+}
+
+test "a batch stays in its unit or goes through one pipe" {
+  units = [
+    vessel("A", ["heat"], ["B"]),
+    vessel("B", ["heat"], ["A", "C"]),
+    vessel("C", ["dry"], ["B"]),
+  ]
+  expect spelled(units, ["heat", "heat"]) == ["AA", "AB", "BA", "BB"]
+  expect spelled(units, ["heat", "dry"]) == ["BC"]
+  expect spelled(units, ["heat", "heat", "dry"]) == ["ABC", "BBC"]
+  expect spelled(units, ["chill"]).is_empty()
+  expect spelled([], ["heat"]).is_empty()
+}
+
+test "a batch never goes back to a unit that it has left" {
+  units = [
+    vessel("A", ["heat"], ["F"]),
+    vessel("B", ["heat"], ["F"]),
+    vessel("F", ["filter"], ["A", "B"]),
+  ]
+  expect spelled(units, ["heat", "filter", "heat"]) == ["AFB", "BFA"]
+  expect spelled(units, ["heat", "heat", "filter", "filter", "heat"]) == ["AAFFB", "BBFFA"]
+  expect spelled(units, ["filter", "heat", "filter"]).is_empty()
+}
+
+test "an answer may reach the limit on trains, and one more is refused" {
+  (units, steps) = (manifold(3), needing(["heat", "heat"]))
+  expect find_trains(units, steps, 1, Limits { ..generous, trains: 9 }).size == 9
+  expect find_trains(units, steps, 1, Limits { ..generous, trains: 8 }) fails :too_many_trains
+}
+
+test "a step that no unit can run is noticed without walking the plant" {
+  steps = needing(List.filled(20, "heat")) + needing(["chill"])
+  expect find_trains(manifold(30), steps, 1, Limits { ..generous, tries: 30 }).is_empty()
+}
+
+test "a search that only meets dead ends is given up, and isn't taken for one with no trains" {
+  var units = manifold(30)
+  units[0].capabilities = ["charge"]
+  steps = needing(["charge"]) + needing(List.filled(20, "heat")) + needing(["charge"])
+  expect find_trains(units, steps, 1, generous) fails :search_too_long
+}
+
+// ## Against a model
+// It's written from SPEC.md's words, and tries every way to give each step a unit.
+
+type Small = Int where 0 <= it <= 3
+type Tenths = Int where 1 <= it <= 15
+
+data ModelUnit { heats: Bool, stirs: Bool, least: Small, spare: Small, pipes: [Bool; 5] }
+data ModelStep { heats: Bool, stirs: Bool, extra_ml: Small }
+type ModelUnits = List<ModelUnit> where it.size <= 5
+type ModelSteps = List<ModelStep> where 1 <= it.size <= 4
+
+fn are_piped(units: [ModelUnit], a: Int, b: Int) -> Bool {
+  a != b and (units[a].pipes[b] or units[b].pipes[a])
+}
+
+fn model_allows(units: [ModelUnit], steps: [ModelStep], tenths: Tenths, given: [Size]) -> Bool {
+  for i, step in steps {
+    unit = units[given[i]]
+    volume = ((1 + step.extra_ml) * tenths + 9) / 10
+    if (step.heats and not unit.heats) or (step.stirs and not unit.stirs) { return false }
+    if volume < unit.least or volume > unit.least + 2 * unit.spare { return false }
+  }
+
+  var chain = copy given
+  chain.dedup()
+  for i in 1..chain.size {
+    if not are_piped(units, chain[i - 1], chain[i]) { return false }
+  }
+
+  Set.of(chain).size == chain.size
+}
+
+fn model_trains(units: [ModelUnit], steps: [ModelStep], tenths: Tenths) -> List<Train> {
+  var ways: List<Train> = [[]]
+  for _ in steps {
+    ways = ways.flat_map(way => List.filled_by(units.size, unit => way + [unit]))
+  }
+
+  ways.filter(way => model_allows(units, steps, tenths, way))
+}
+
+fn capabilities(heats: Bool, stirs: Bool) -> Capabilities {
+  if heats and stirs {
+    ["heat", "stir"]
+  } else if heats {
+    ["heat"]
+  } else if stirs {
+    ["stir"]
+  } else {
+    []
+  }
+}
+
+test "the search finds just what trying everything does" (
+  units: ModelUnits,
+  steps: ModelSteps,
+  tenths: Tenths,
+) {
+  tags: List<Tag> = ["A", "B", "C", "D", "E"]
+  var real_units = List<Unit>()
+  for i, unit in units {
+    var connections = List<Tag>()
+    for j in 0..units.size {
+      if are_piped(units, i, j) { connections.push(tags[j]) }
+    }
+
+    real_units.push(Unit {
+      tag: tags[i],
+      capabilities: capabilities(unit.heats, unit.stirs),
+      min_volume_ml: unit.least,
+      max_volume_ml: unit.least + 2 * unit.spare,
+      connections,
+    })
+  }
+
+  real_steps = steps.map(step => Step {
+    name: "A step",
+    capabilities: capabilities(step.heats, step.stirs),
+    volume_ml: 1 + step.extra_ml,
+  })
+
+  scale = Scale.of(fit.Factor.units(tenths * 100_000)) else panic("that's a scale")
+  expect find_trains(real_units, real_steps, scale, generous) == model_trains(units, steps, tenths)
+}
