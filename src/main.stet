@@ -13,12 +13,14 @@ import ./access
 import ./accounts
 import ./database
 import ./recipes
+import ./trains
 import ./units
 
 fn add_routes(edit router: http.Router<Text>) {
   accounts.add_routes(edit router)
   units.add_routes(edit router)
   recipes.add_routes(edit router)
+  trains.add_routes(edit router)
   router.health("/healthz", () => true)
 }
 

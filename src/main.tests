@@ -249,3 +249,55 @@ test "recipes that are saved at once are never mixed, even for someone who reads
     })
   })
 }
+
+// ## Trains
+
+// A small reactor and a large one, each with a pipe to a filter, and a recipe that they can run.
+fn set_up_plant() {
+  expect put_unit("F1", unit_body(["filtration"], 100, 5000)).status() == 201
+  expect put_unit("R1", unit_body(["heating", "cooling"], 100, 1000, ["F1"])).status() == 201
+  expect put_unit("R2", unit_body(["heating", "cooling"], 500, 5000, ["F1"])).status() == 201
+  expect put_recipe("resin", [step("heating"), step("cooling", 501), step("filtration")]).status()
+    == 201
+}
+
+fn ask(scale: Str = "1", recipe: Str = "resin") -> Reply {
+  admin().get("/recipes/{recipe}/trains?scale={scale}")
+}
+
+data SeenTrain is Json { step_units: List<Text> }
+
+// Each train as its steps' units, as in "R1 R1 F1".
+fn trains_at(scale: Str = "1", recipe: Str = "resin") -> List<Text> {
+  json.decode<List<SeenTrain>>(ask(scale, recipe).json_at("trains"))
+    .map(train => train.step_units.join(" "))
+}
+
+test "the trains that can run a recipe depend on its scale" {
+  with_server(() => {
+    set_up_plant()
+    expect trains_at("1") == ["R1 R1 F1", "R2 R2 F1"]
+    expect trains_at("0.5") == ["R1 R1 F1"]
+    expect trains_at("1.996") == ["R1 R1 F1", "R2 R2 F1"]  // 501 mL becomes 999.996,
+    expect trains_at("1.997") == ["R2 R2 F1"]              // and here 1000.497.
+    expect trains_at("10").is_empty()
+
+    reply = add_account("sam", "scheduler").get("/recipes/resin/trains?scale=0.5")
+    expect reply.json_at("trains") == `[{"units":["R1","F1"],"step_units":["R1","R1","F1"]}]`
+    expect reply.json_at("steps.1") == `{"name":"cooling","volume_ml":251}`
+    expect reply.text_at("recipe") == "resin"
+  })
+}
+
+test "a scale is refused if it's out of range or would have to be rounded" {
+  with_server(() => {
+    set_up_plant()
+    for scale in ["", "0", "-1", "x", "NaN", "1.0000001", "1000000.000001", "9".repeat(30)] {
+      expect ask(scale).status() == 400
+    }
+
+    expect admin().get("/recipes/resin/trains").status() == 400
+    expect trains_at("0.000001").is_empty() and trains_at("1000000").is_empty()
+    expect ask("1", "missing").status() == 404
+  })
+}

@@ -30,6 +30,10 @@ fn unit_rows(plant: Plant) -> sql.Rows<Unit> {
     """
 }
 
+pub fn load_all(edit tx: Tx, plant: Plant) -> List<Unit> {
+  tx.all<Unit>("select * from {unit_rows(plant)} order by tag")
+}
+
 fn list_units(viewer: Viewer, edit tx: Tx, paging: owned.Wanted<100>) -> Page<Unit> {
   tx.page<Unit>(unit_rows(viewer.plant), "tag", paging.page())
 }

@@ -1,0 +1,81 @@
+// The routes that answer which trains can run a scaled recipe.
+import error
+import json { Json }
+import server/db { Tx }
+import server/http
+import server/verbs { Verbs }
+import ./access { Plant, Viewer }
+import ./fit { Scale }
+import ./plant { Name, Recipe, Tag }
+import ./recipes
+import ./search { TooLarge, Train }
+import ./units
+
+pub fn add_routes(edit router: http.Router<Text>) {
+  // The search and the reply are bounded by the limits below, which need more than the usual time.
+  router.with(http.Options { cpu: 5s }, group => {
+    group.query("GET /recipes/:tag/trains", list_trains)
+  })
+}
+
+// ## Working out an answer
+
+const max_steps_in_answer = 500_000  // Its trains times the recipe's steps.
+const max_tries = 100_000_000
+
+// A train's numbers are positions in `unit_tags`.
+data Found { unit_tags: List<Tag>, trains: List<Train> }
+
+fn Found.step_units(self, train: Train) -> List<Tag> { train.map(at => @unit_tags[at]) }
+
+fn trains_for(edit tx: Tx, plant: Plant, recipe: Recipe, scale: Scale) -> Found {
+  all_units = units.load_all(edit tx, plant)
+  limits = search.Limits { trains: max_steps_in_answer / recipe.steps.size, tries: max_tries }
+  trains = search.find_trains(all_units, recipe.steps, scale, limits) catch e { fail refusal(e) }
+  Found { unit_tags: all_units.map(unit => unit.tag), trains }
+}
+
+fn refusal(reason: TooLarge) -> error.Error {
+  match reason {
+    :too_many_trains => error.new(422, "there are too many trains to list", code: "too_many_trains")
+    :search_too_long =>
+      error.new(422, "there are too many routes to search", code: "search_too_long")
+  }
+}
+
+// ## As JSON
+
+data Scaled is http.Query { scale: Scale }
+
+data ScaledStep { name: Name, volume_ml: Int }
+
+data ListedTrain {
+  units: List<Tag>,       // The vessels, in the order that the batch goes through them.
+  step_units: List<Tag>,  // The one that each step runs in.
+}
+
+data Listing is Json {
+  recipe: Tag,
+  scale: Scale,
+  steps: List<ScaledStep>,
+  trains: List<ListedTrain>,
+}
+
+fn scaled_steps(recipe: Recipe, scale: Scale) -> List<ScaledStep> {
+  recipe.steps.map(step => ScaledStep {
+    name: step.name,
+    volume_ml: fit.scaled_volume_ml(step.volume_ml, scale),
+  })
+}
+
+fn list_trains(viewer: Viewer, edit tx: Tx, tag: Tag, asked: Scaled) -> Listing {
+  recipe = recipes.load(edit tx, viewer.plant, tag)
+  found = trains_for(edit tx, viewer.plant, recipe, asked.scale)
+  trains = found.trains.map(train => {
+    var listed = ListedTrain { units: found.step_units(train), step_units: found.step_units(train) }
+    listed.units.dedup()
+    listed
+  })
+
+  Listing { recipe: tag, scale: asked.scale, steps: scaled_steps(recipe, asked.scale), trains }
+}
