@@ -12,6 +12,7 @@ import server/http { SignedIn }
 import server/owned
 import server/tables { Admits }
 import server/verbs
+import ./trains
 
 // ## Callers
 
@@ -137,7 +138,12 @@ pub fn units(plant: Plant) -> sql.Rows<Units> { Units.readable(plant) }
 
 pub fn pipes(plant: Plant) -> sql.Rows<Pipes> { Pipes.readable(plant) }
 
-pub fn equipment_to_edit(editor: Editor) -> (sql.Writable<Units>, sql.Writable<Pipes>) {
+// This is the only way to write units or pipes, so no change to them can leave an old answer.
+pub fn equipment_to_edit(
+  edit tx: Tx,
+  editor: Editor,
+) -> (sql.Writable<Units>, sql.Writable<Pipes>) {
+  trains.drop_answers(edit tx, editor.plant)
   (Units.writable(editor.plant), Pipes.writable(editor.plant))
 }
 

@@ -1,4 +1,5 @@
 // The tables. `stet test` checks every statement in the program against them.
+import server/cached
 import server/db
 import server/db_group
 import server/idempotency_sql
@@ -76,5 +77,6 @@ pub Migrations is db.Schema {
           foreign key (plant_id, recipe_tag) references recipe)
         """,
     ),
+    cached.create_table,
   ]
 }

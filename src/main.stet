@@ -43,6 +43,7 @@ fn main() {
   // Admitting a caller to a change locks the plant, so changes take turns across all copies of the
   // server, and what a handler has checked is still true when it commits.
   var opened = db.open_from_settings(db.all_read_committed())
+  opened.track_changes()  // The cache of answers needs this.
   opened.migrate<database.Migrations>()
 
   // Up to four cores serve requests. They share what's created above, and the database's

@@ -4,7 +4,7 @@ import keys { FakeKeys }
 import sql
 import tasks
 import server/db { Schema }
-import server/scenarios { Reply, TestClient, anonymous, as_user }
+import server/scenarios { Reply, TestClient, anonymous, as_user, wait }
 import server/test_db
 
 with scenarios
@@ -299,5 +299,109 @@ test "a scale is refused if it's out of range or would have to be rounded" {
     expect admin().get("/recipes/resin/trains").status() == 400
     expect trains_at("0.000001").is_empty() and trains_at("1000000").is_empty()
     expect ask("1", "missing").status() == 404
+  })
+}
+
+// ## Kept answers
+
+// The server doesn't know of this, so its answers only change if it searches again.
+fn remove_pipes_secretly() {
+  with db.Pool = db.new_pool(), db.Db = test_db.of_scene() {
+    db.transaction(tx => tx.execute("delete from pipe"))
+  }
+}
+
+test "an answer is kept for its recipe and scale, until that recipe is edited" {
+  with_server(() => {
+    set_up_plant()
+    expect put_recipe("wax", [step("heating"), step("filtration")]).status() == 201
+    expect trains_at("1", "resin").size == 2 and trains_at("1", "wax").size == 2
+
+    remove_pipes_secretly()
+    expect trains_at("1.00", "resin").size == 2
+    expect trains_at("1.01", "resin").is_empty()
+
+    expect put_recipe("resin", [step("cooling"), step("filtration")]).status() == 204
+    expect trains_at("1", "resin").is_empty()
+    expect trains_at("1", "wax").size == 2
+
+    // A change that's refused drops nothing.
+    expect put_unit("R3", unit_body([], pipes: ["missing"])).status() == 400
+    expect trains_at("1", "wax").size == 2
+
+    wait(61m)
+    expect trains_at("1", "wax").is_empty()
+  })
+}
+
+test "each kind of change shows in the very next answer" {
+  with_server(() => {
+    set_up_plant()
+    expect trains_at() == ["R1 R1 F1", "R2 R2 F1"]
+
+    // A unit loses a capability.
+    expect put_unit("R1", unit_body(["heating"], 100, 1000, ["F1"])).status() == 204
+    expect trains_at() == ["R2 R2 F1"]
+
+    // A unit that the answer doesn't name gains a pipe.
+    expect put_unit("R1", unit_body(["heating"], 100, 1000, ["F1", "R2"])).status() == 204
+    expect trains_at() == ["R1 R2 F1", "R2 R2 F1"]
+
+    // A unit is added.
+    expect put_unit("F2", unit_body(["filtration"], pipes: ["R2"])).status() == 201
+    expect trains_at() == ["R1 R2 F1", "R1 R2 F2", "R2 R2 F1", "R2 R2 F2"]
+
+    // A working range shrinks.
+    expect put_unit("R1", unit_body(["heating"], 100, 499, ["F1", "R2"])).status() == 204
+    expect trains_at() == ["R2 R2 F1", "R2 R2 F2"]
+
+    expect admin().delete("/units/F1").status() == 204
+    expect trains_at() == ["R2 R2 F2"]
+
+    expect put_recipe("resin", [step("heating", 100)]).status() == 204
+    expect trains_at() == ["R1"]
+
+    expect admin().delete("/recipes/resin").status() == 204
+    expect ask().status() == 404
+    expect put_recipe("resin", [step("filtration")]).status() == 201
+    expect trains_at() == ["F2"]
+  })
+}
+
+// Each run puts the requests in another order, or loses a reply, or kills the server.
+test "a search that overlaps a change can't leave its answer behind" {
+  set_time_limit(5m)
+  with_server(() => {
+    set_up_plant()
+    expect trains_at("1").size == 2
+    simulate(() => {
+      _ = tasks.map_index(3, i => match i {
+        0 => admin().delete("/units/R1")
+        1 => ask("1")
+        else => ask("1.5")
+      })
+    })
+
+    // The change may or may not have been saved, and the answers have to agree with the plant.
+    wanted: List<Text> = if admin().get("/units/R1").status() == 404 {
+      ["R2 R2 F1"]
+    } else {
+      ["R1 R1 F1", "R2 R2 F1"]
+    }
+
+    expect trains_at("1") == wanted and trains_at("1.5") == wanted
+  })
+}
+
+test "engineers who edit at once each see their own change" {
+  with_server(() => {
+    set_up_plant()
+    _ = tasks.map_index(6, i => {
+      expect not trains_at().has("N{i} N{i} F1")
+      expect put_unit("N{i}", unit_body(["heating", "cooling"], pipes: ["F1"])).status() == 201
+      expect trains_at().has("N{i} N{i} F1")
+      expect admin().delete("/units/N{i}").status() == 204
+      expect not trains_at().has("N{i} N{i} F1")
+    })
   })
 }

@@ -1,6 +1,7 @@
 // The routes that answer which trains can run a scaled recipe.
 import error
 import json { Json }
+import server/cached
 import server/db { Tx }
 import server/http
 import server/verbs { Verbs }
@@ -18,7 +19,7 @@ pub fn add_routes(edit router: http.Router<Text>) {
   })
 }
 
-// ## Working out an answer
+// ## Working out answers, and keeping them
 
 const max_steps_in_answer = 500_000  // Its trains times the recipe's steps.
 const max_tries = 100_000_000
@@ -28,11 +29,39 @@ data Found { unit_tags: List<Tag>, trains: List<Train> }
 
 fn Found.step_units(self, train: Train) -> List<Tag> { train.map(at => @unit_tags[at]) }
 
+// A refusal is kept too, since it takes the longest to reach.
+type Answer = found(Found) | refused(TooLarge)
+Answer is Json
+
+// The question holds the whole recipe, and not just its tag. So once a recipe is edited, nobody can
+// ask what its old answers answered, and other recipes keep theirs.
+data Question is Json { recipe: Recipe, scale: Scale }
+
+Question is cached.Question<Plant> {
+  name = "trains"
+  ttl = 1h
+  ends_at_changes = false  // Only `drop_answers` ends them early.
+
+  fn answer(self, plant: Plant, edit tx: Tx) -> Answer {
+    all_units = units.load_all(edit tx, plant)
+    limits = search.Limits { trains: max_steps_in_answer / @recipe.steps.size, tries: max_tries }
+    trains = search.find_trains(all_units, @recipe.steps, @scale, limits) catch e {
+      return :refused(e)
+    }
+
+    :found(Found { unit_tags: all_units.map(unit => unit.tag), trains })
+  }
+}
+
+// Drops every answer when `tx` commits, on every copy of the server. A change to a unit touches
+// them all, since it can also make new trains for an answer that never named that unit.
+pub fn drop_answers(edit tx: Tx, plant: Plant) { cached.forget<Question, Plant>(edit tx, plant) }
+
 fn trains_for(edit tx: Tx, plant: Plant, recipe: Recipe, scale: Scale) -> Found {
-  all_units = units.load_all(edit tx, plant)
-  limits = search.Limits { trains: max_steps_in_answer / recipe.steps.size, tries: max_tries }
-  trains = search.find_trains(all_units, recipe.steps, scale, limits) catch e { fail refusal(e) }
-  Found { unit_tags: all_units.map(unit => unit.tag), trains }
+  match cached.get(edit tx, plant, Question { recipe, scale }) {
+    :found(found) => found
+    :refused(reason) => fail refusal(reason)
+  }
 }
 
 fn refusal(reason: TooLarge) -> error.Error {

@@ -54,7 +54,7 @@ fn put_unit(editor: Editor, edit tx: Tx, tag: Tag, body: UnitBody) -> http.Respo
     fail error.with_field(error.bad_request("min_volume_ml is over max_volume_ml"), "min_volume_ml")
   }
 
-  (units, pipes) = access.equipment_to_edit(editor)
+  (units, pipes) = access.equipment_to_edit(edit tx, editor)
   known = tx.all<Tag>("select tag from {units} where tag = any({body.connections}::text[])")
   if body.connections.has(tag) or not Set.of(known).has_all(Set.of(body.connections)) {
     fail error.with_field(error.bad_request("a pipe has to lead to another unit"), "connections")
@@ -97,6 +97,6 @@ fn replace_pipes(edit tx: Tx, pipes: sql.Writable<Pipes>, tag: Tag, others: [Tag
 
 // Its pipes go with it.
 fn delete_unit(editor: Editor, edit tx: Tx, tag: Tag) {
-  (units, _) = access.equipment_to_edit(editor)
+  (units, _) = access.equipment_to_edit(edit tx, editor)
   tx.must_change("delete from {units} where tag = {tag}")
 }
