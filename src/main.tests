@@ -1,4 +1,5 @@
 // These tests run the real server beside an empty database, on a simulated network and clock.
+import csv
 import json { Json }
 import keys { FakeKeys }
 import sql
@@ -299,6 +300,47 @@ test "a scale is refused if it's out of range or would have to be rounded" {
     expect admin().get("/recipes/resin/trains").status() == 400
     expect trains_at("0.000001").is_empty() and trains_at("1000000").is_empty()
     expect ask("1", "missing").status() == 404
+  })
+}
+
+// ## CSV
+
+fn sheet_at(scale: Str) -> List<List<Text>> {
+  csv.rows(admin().get("/recipes/resin/trains.csv?scale={scale}").body, ',')
+}
+
+test "a sheet has a row for each train, and follows changes as the list does" {
+  with_server(() => {
+    set_up_plant()
+    reply = add_account("sam", "scheduler").get("/recipes/resin/trains.csv?scale=1.5")
+    expect reply.header("content-type") == "text/csv; charset=utf-8"
+    expect reply.header("content-disposition").contains("resin-x1.5-trains.csv")
+    expect sheet_at("1.5") == [
+      [
+        "Train",
+        "Step 1: heating (750 mL)",
+        "Step 2: cooling (752 mL)",
+        "Step 3: filtration (750 mL)",
+      ],
+      ["1", "R1", "R1", "F1"],
+      ["2", "R2", "R2", "F1"],
+    ]
+
+    expect admin().delete("/units/R1").status() == 204
+    expect sheet_at("1.5")[1..] == [["1", "R2", "R2", "F1"]]
+    expect sheet_at("100").size == 1
+    expect admin().get("/recipes/missing/trains.csv?scale=1").status() == 404
+  })
+}
+
+test "a spreadsheet can't take a tag for a formula or a number, or split a step's name" {
+  with_server(() => {
+    for tag in ["-A1", "007"] { expect put_unit(tag, unit_body(["heating"])).status() == 201 }
+
+    expect put_recipe("resin", [StepBody { ..step("heating"), name: `Heat, "gently"` }]).status()
+      == 201
+    expect sheet_at("1")
+      == [["Train", `Step 1: Heat, "gently" (500 mL)`], ["1", "'-A1"], ["2", "'007"]]
   })
 }
 

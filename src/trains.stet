@@ -1,9 +1,11 @@
 // The routes that answer which trains can run a scaled recipe.
+import csv
 import error
 import json { Json }
 import server/cached
 import server/db { Tx }
 import server/http
+import server/sheets
 import server/verbs { Verbs }
 import ./access { Plant, Viewer }
 import ./fit { Scale }
@@ -16,6 +18,7 @@ pub fn add_routes(edit router: http.Router<Text>) {
   // The search and the reply are bounded by the limits below, which need more than the usual time.
   router.with(http.Options { cpu: 5s }, group => {
     group.query("GET /recipes/:tag/trains", list_trains)
+    group.query("GET /recipes/:tag/trains.csv", export_trains)
   })
 }
 
@@ -107,4 +110,28 @@ fn list_trains(viewer: Viewer, edit tx: Tx, tag: Tag, asked: Scaled) -> Listing 
   })
 
   Listing { recipe: tag, scale: asked.scale, steps: scaled_steps(recipe, asked.scale), trains }
+}
+
+// ## As CSV
+
+// The sheet has a row for each train, and a column for each step.
+fn export_trains(viewer: Viewer, edit tx: Tx, tag: Tag, asked: Scaled) -> http.Response {
+  recipe = recipes.load(edit tx, viewer.plant, tag)
+  found = trains_for(edit tx, viewer.plant, recipe, asked.scale)
+
+  var sheet = csv.Writer.for_people(',', List.filled(1 + recipe.steps.size, csv.ColumnFormat.words))
+  sheet.write_cell("Train")
+  for index, step in scaled_steps(recipe, asked.scale) {
+    sheet.write_cell("Step {index + 1}: {step.name} ({step.volume_ml} mL)")
+  }
+
+  sheet.end_row()
+  for index, train in found.trains {
+    sheet.write_cell("{index + 1}")
+    for unit in found.step_units(train) { sheet.write_cell(unit) }
+
+    sheet.end_row()
+  }
+
+  sheets.download("{tag}-x{asked.scale.text().without_trailing_zeros()}-trains.csv", sheet)
 }
