@@ -4,6 +4,7 @@ import json { Json }
 import keys { FakeKeys }
 import sql
 import tasks
+import server/access_test { Customer }
 import server/db { Schema }
 import server/scenarios { Reply, TestClient, anonymous, as_user, wait }
 import server/test_db
@@ -445,5 +446,55 @@ test "engineers who edit at once each see their own change" {
       expect admin().delete("/units/N{i}").status() == 204
       expect not trains_at().has("N{i} N{i} F1")
     })
+  })
+}
+
+// ## Roles
+
+fn set_up_people(name: Str) -> Customer {
+  engineer = add_account("{name}-engineer", "engineer")
+  scheduler = add_account("{name}-scheduler", "scheduler")
+  others: List<Text> = ["{name}-1", "{name}-2"]
+  for other in others {
+    expect engineer.put("/units/{other}", unit_body([])).status() == 201
+  }
+
+  reactor = unit_body(["heating", "cooling"], pipes: others)
+  expect engineer.put("/units/{name}", reactor).status() == 201
+  expect engineer.put("/recipes/{name}", recipe_body([step("heating")], name)).status() == 201
+  for list in ["trains", "trains.csv"] {
+    expect scheduler.get("/recipes/{name}/{list}?scale=1").status() == 200
+  }
+
+  Customer {
+    people: [engineer, scheduler],
+    staff: [admin()],
+    staff_only: ["/accounts/*"],
+    refused: [(scheduler, "POST PUT PATCH DELETE /*")],
+  }
+}
+
+// This finds each route by itself, including any that are added later. Everyone works at one plant,
+// so all of its data is shared.
+test "each route refuses the roles that it should" {
+  set_time_limit(5m)
+  access_test.run(with_server, set_up_people, [:shared("/*")])
+}
+
+test "a stranger sees nothing" {
+  with_server(() => {
+    set_up_plant()
+    for stranger in [anonymous(), with_token("eve", "a token that was never issued")] {
+      for path in [
+        "/units",
+        "/units/R1",
+        "/recipes",
+        "/recipes/resin",
+        "/recipes/resin/trains?scale=1",
+        "/recipes/resin/trains.csv?scale=1",
+      ] {
+        expect admin().get(path).status() == 200 and stranger.get(path).status() == 401
+      }
+    }
   })
 }
