@@ -1,0 +1,139 @@
+#!/usr/bin/env python3
+"""Runs the largest plant, recipe and answer through two real copies of the server."""
+import json
+import os
+import subprocess
+import time
+import urllib.error
+import urllib.request
+
+TOKEN = "the admin's token for this script"
+FIRST, SECOND = int(os.environ["PORT"]), int(os.environ["PORT"]) + 1
+
+
+def call(port, method, path, body=None):
+    request = urllib.request.Request(
+        f"http://127.0.0.1:{port}{path}",
+        data=None if body is None else json.dumps(body).encode(),
+        headers={"Authorization": f"Bearer {TOKEN}", "Content-Type": "application/json"},
+        method=method,
+    )
+    try:
+        with urllib.request.urlopen(request, timeout=60) as reply:
+            return reply.status, reply.read()
+    except urllib.error.HTTPError as refusal:
+        return refusal.code, refusal.read()
+
+
+def expect(status, port, method, path, body=None):
+    began = time.monotonic()
+    got, reply = call(port, method, path, body)
+    assert got == status, (method, path, got, reply[:200])
+    if method == "GET":
+        print(f"{time.monotonic() - began:6.3f} s {len(reply):9} bytes {got} {path}")
+    return reply
+
+
+def wait_until_up(port):
+    for _ in range(600):
+        try:
+            if call(port, "GET", "/healthz")[0] == 200:
+                return
+        except OSError:
+            pass
+        time.sleep(0.1)
+    raise AssertionError("the server didn't start")
+
+
+def tag(n):
+    return f"{n:04}".rjust(32, "U")
+
+
+def unit(n, connections):
+    # A step picks units by its volume: unit n takes n + 1 mL, and 5,000 mL or more fits none.
+    return {
+        "capabilities": CAPABILITIES,
+        "min_volume_ml": 1 if n else 0,
+        "max_volume_ml": n + 1,
+        "connections": [tag(other) for other in connections],
+    }
+
+
+def recipe(volumes):
+    steps = [
+        {"name": "\U0001f9ea" * 100, "capabilities": CAPABILITIES, "volume_ml": volume}
+        for volume in volumes
+    ]
+    return {"name": "\U0001f9ea" * 100, "steps": steps}
+
+
+def trains(port, name):
+    return json.loads(expect(200, port, "GET", f"/recipes/{name}/trains?scale=1"))["trains"]
+
+
+def refusal(port, name):
+    return json.loads(expect(422, port, "GET", f"/recipes/{name}/trains?scale=1"))["code"]
+
+
+CAPABILITIES = [f"{n:02}".rjust(40, "c") for n in range(32)]
+
+
+def check():
+    # 1,000 units and 50,000 pipes: each has one to the 50 before it, and the last has 949 more.
+    for n in range(999):
+        expect(201, FIRST, "PUT", f"/units/{tag(n)}", unit(n, range(max(n - 50, 0), n)))
+    expect(201, FIRST, "PUT", f"/units/{tag(999)}", unit(999, range(999)))
+    pipes = sum(min(n, 50) for n in range(999)) + 999
+    spare = 50_000 - pipes
+    expect(204, FIRST, "PUT", f"/units/{tag(0)}", unit(0, [*range(1, 51 + spare), 999]))
+    full = expect(409, FIRST, "PUT", f"/units/{tag(0)}", unit(0, [*range(1, 52 + spare), 999]))
+    assert json.loads(full)["code"] == "too_many_pipes"
+    full = expect(409, FIRST, "PUT", "/units/extra", unit(0, []))
+    assert json.loads(full)["code"] == "too_many_units"
+    assert len(json.loads(expect(200, SECOND, "GET", "/units?limit=100"))["items"]) == 100
+
+    # The 50 largest units all have pipes to each other, so these have nearly the largest answers.
+    expect(201, FIRST, "PUT", "/recipes/wide", recipe([951, 951, 951]))
+    for port in FIRST, FIRST, SECOND:
+        assert len(trains(port, "wide")) == 50**3 - 50 * 49
+    sheet = expect(200, SECOND, "GET", "/recipes/wide/trains.csv?scale=1")
+    assert sheet.count(b"\n") == 1 + 50**3 - 50 * 49
+
+    # The longest recipe starts in either of two units, and has to end in the larger.
+    expect(201, FIRST, "PUT", "/recipes/long", recipe([999] * 99 + [1000]))
+    assert len(json.loads(expect(200, SECOND, "GET", "/recipes/long"))["steps"]) == 100
+    assert len(trains(SECOND, "long")) == 100
+
+    expect(201, FIRST, "PUT", "/recipes/anywhere", recipe([1] * 100))
+    assert refusal(SECOND, "anywhere") == "too_many_trains"
+
+    # This starts and ends in the largest unit, so every way out of it is a dead end.
+    expect(201, FIRST, "PUT", "/recipes/loop", recipe([1000] + [1] * 98 + [1000]))
+    for _ in range(2):
+        assert refusal(SECOND, "loop") == "search_too_long"
+
+    # A change through one copy drops the answers that the other keeps.
+    expect(204, FIRST, "DELETE", f"/units/{tag(999)}")
+    assert len(trains(SECOND, "wide")) == 49**3 - 49 * 48
+    assert trains(SECOND, "loop") == []
+    expect(204, FIRST, "PUT", "/recipes/wide", recipe([998]))
+    assert len(trains(SECOND, "wide")) == 2
+    expect(204, FIRST, "DELETE", "/recipes/long")
+
+
+servers = [
+    subprocess.Popen(
+        [os.environ["PROGRAM"]],
+        env={**os.environ, "PORT": str(port), "ADMIN_TOKEN": TOKEN},
+        stderr=open(f"server-{port}.log", "w"),
+    )
+    for port in (FIRST, SECOND)
+]
+try:
+    wait_until_up(FIRST)
+    wait_until_up(SECOND)
+    check()
+finally:
+    for server in servers:
+        server.terminate()
+        server.wait()
