@@ -13,9 +13,63 @@ pub data Limits {
 
 pub type TooLarge = too_many_trains | search_too_long
 
+// ## What a train is
+
+// Rules 1 to 3 of NOTES.md.
+pub spec fn is_train(units: [Unit], steps: [Step], scale: Scale, train: [Size]) -> Bool {
+  train.size == steps.size
+    and every i in 0..train.size {
+      train[i] < units.size and fit.suits(units[train[i]], steps[i], scale)
+    }
+    and every i in 1..train.size {
+      train[i] == train[i - 1] or units[train[i - 1]].connections.has(units[train[i]].tag)
+    }
+    and never_returns(train)
+}
+
+// A unit that has run an earlier step can only run this one if the batch is still in it.
+spec fn never_returns(train: [Size]) -> Bool {
+  every i in 1..train.size {
+    every earlier in 0..i {
+      if train[earlier] == train[i] { train[i - 1] == train[i] }
+    }
+  }
+}
+
+// Returns the units that the batch goes through, in order.
+pub fn vessels(train: Train) -> List<Size> {
+  claim every unit: Size { result.has(unit) == train.has(unit) }
+
+  // No unit appears twice.
+  claim if never_returns(train) {
+    every unit in result { result.count(each => each == unit) == 1 }
+  }
+
+  var chain = List<Size>()
+  for step, unit in train {
+    invariant every each: Size { chain.has(each) == train[..step].has(each) }
+    invariant if never_returns(train) {
+      every seen in chain { chain.count(each => each == seen) == 1 }
+    }
+
+    if step == 0 or unit != train[step - 1] { chain.push(unit) }
+  }
+
+  chain
+}
+
+// ## The search
+
 // Returns the trains in order of their first step's unit, then their second's, and so on. It fails
 // rather than leave any out.
 pub fn find_trains(units: [Unit], steps: [Step], scale: Scale, limits: Limits) -> List<Train> {
+  // Every train is listed exactly once, and nothing else is listed.
+  claim if succeeds {
+    every train: Train {
+      times_listed(result, train) == if is_train(units, steps, scale, train) { 1 } else { 0 }
+    }
+  }
+
   moves = List.filled_by(units.size, from => moves_from(units, from))
   choices = Choices {
     starts: List.filled_by(units.size, unit => unit),
@@ -23,9 +77,22 @@ pub fn find_trains(units: [Unit], steps: [Step], scale: Scale, limits: Limits) -
     moves,
   }
 
+  prove every train: Train {
+    choices.completes([], train) == is_train(units, steps, scale, train)
+  }
+
   var search = Search { is_visited: List.filled(units.size, false), left: limits }
   search.extend(choices)
   take search.found
+}
+
+spec fn times_listed(trains: [Train], train: Train) -> Int { trains.count(each => each == train) }
+
+// Whether these are positions among `count` units, in rising order.
+spec fn are_rising(positions: [Size], count: Int) -> Bool {
+  every i in 0..positions.size {
+    positions[i] < count and every earlier in 0..i { positions[earlier] < positions[i] }
+  }
 }
 
 type Choices {
@@ -34,11 +101,46 @@ type Choices {
   usable: List<List<Bool>>,  // For each step, whether each unit is worth trying.
 }
 
+spec fn Choices.is_well_formed(self) -> Bool {
+  @starts.size == @moves.size
+    and every unit in 0..@starts.size {
+      @starts[unit] == unit and are_rising(@moves[unit], @starts.size)
+    }
+    and every row in @usable { row.size == @starts.size }
+}
+
+// Whether the search may take this path, which needn't be a whole train yet.
+spec fn Choices.allows(self, path: [Size]) -> Bool {
+  path.size <= @usable.size
+    and every i in 0..path.size { path[i] < @moves.size and @usable[i].get(path[i]) == true }
+    and every i in 1..path.size { @moves[path[i - 1]].has(path[i]) }
+    and never_returns(path)
+}
+
+// Whether the search may carry on from `path` to all of `train`.
+spec fn Choices.completes(self, path: [Size], train: [Size]) -> Bool {
+  train.size == @usable.size
+    and @allows(train)
+    and path.size <= train.size
+    and every i in 0..path.size { train[i] == path[i] }
+}
+
 // A batch can stay where it is, or go through a pipe.
 fn moves_from(units: [Unit], from: Size) -> List<Size> {
+  require from < units.size
+  claim are_rising(result, units.size)
+  claim every to in 0..units.size {
+    result.has(to) == (to == from or units[from].connections.has(units[to].tag))
+  }
+
   piped = Set.of(units[from].connections)
   var moves = List<Size>()
   for to, unit in units {
+    invariant are_rising(moves, to)
+    invariant every done in 0..to {
+      moves.has(done) == (done == from or piped.has(units[done].tag))
+    }
+
     if to == from or piped.has(unit.tag) { moves.push(to) }
   }
 
@@ -46,16 +148,46 @@ fn moves_from(units: [Unit], from: Size) -> List<Size> {
 }
 
 // Works back from the last step, and keeps a unit only if it can run its step and leads on to one
-// that was kept for the next. So the search only meets a dead end where it would have to go back
-// to a unit that it has left.
+// that was kept for the next. So the search only meets a dead end where it would have to go back to
+// a unit that it has left.
 fn usable_units(
   units: [Unit],
   steps: [Step],
   scale: Scale,
   moves: [List<Size>],
 ) -> List<List<Bool>> {
+  proved require moves.size == units.size and every row in moves { are_rising(row, units.size) }
+  claim result.size == steps.size and every row in result { row.size == units.size }
+
+  // Only units that suit their step are kept, and none is left out that a train needs.
+  claim every step in 0..steps.size {
+    every unit in 0..units.size {
+      if result[step][unit] { fit.suits(units[unit], steps[step], scale) }
+    }
+  }
+
+  claim every train: Train {
+    if follows_moves(units, steps, scale, moves, train) {
+      every step in 0..steps.size { result[step][train[step]] }
+    }
+  }
+
   var usable = List.filled(steps.size, List<Bool>())
   for step in reverse 0..steps.size {
+    invariant usable.size == steps.size
+      and every done in step..steps.size { usable[done].size == units.size }
+    invariant every done in step..steps.size {
+      every unit in 0..units.size {
+        if usable[done][unit] { fit.suits(units[unit], steps[done], scale) }
+      }
+    }
+
+    invariant every train: Train {
+      if follows_moves(units, steps, scale, moves, train) {
+        every done in step..steps.size { usable[done][train[done]] }
+      }
+    }
+
     usable[step] = List.filled_by(units.size, unit => {
       (step + 1 == steps.size or moves[unit].any(next => usable[step + 1][next]))
         and fit.can_run(units[unit], steps[step], scale)
@@ -63,6 +195,21 @@ fn usable_units(
   }
 
   usable
+}
+
+spec fn follows_moves(
+  units: [Unit],
+  steps: [Step],
+  scale: Scale,
+  moves: [List<Size>],
+  train: [Size],
+) -> Bool {
+  train.size == steps.size
+    and moves.size == units.size
+    and every i in 0..train.size {
+      train[i] < units.size and fit.suits(units[train[i]], steps[i], scale)
+    }
+    and every i in 1..train.size { moves[train[i - 1]].has(train[i]) }
 }
 
 type Search {
@@ -74,6 +221,20 @@ type Search {
 
 // Finds each train that begins with the path.
 fn Search.extend(edit self, choices: Choices) {
+  proved require choices.is_well_formed() and choices.allows(@path)
+  proved require @is_visited.size == choices.starts.size
+    and every unit in 0..@is_visited.size { @is_visited[unit] == @path.has(unit) }
+
+  decreases choices.usable.size - @path.size
+  claim terminates
+  claim if succeeds { @path == old @path and @is_visited == old @is_visited }
+  claim if succeeds {
+    every train: Train {
+      times_listed(@found, train)
+        == times_listed(old @found, train) + if choices.completes(old @path, train) { 1 } else { 0 }
+    }
+  }
+
   step = @path.size
   if step == choices.usable.size {
     if @left.trains < 1 { fail TooLarge.too_many_trains }
@@ -87,13 +248,24 @@ fn Search.extend(edit self, choices: Choices) {
   if @left.tries < candidates.size { fail TooLarge.search_too_long }
   @left.tries -= candidates.size
 
-  for unit in candidates {
+  for at, unit in candidates {
+    invariant @path == old @path and @is_visited == old @is_visited
+    invariant every train: Train {
+      times_listed(@found, train)
+        == times_listed(old @found, train)
+          + if choices.completes(old @path, train) and candidates[..at].has(train[step]) {
+            1
+          } else {
+            0
+          }
+    }
+
     stays = current == unit
     if not choices.usable[step][unit] or (@is_visited[unit] and not stays) { continue }
 
     @path.push(unit)
     @is_visited[unit] = true
-    @extend(choices)
+    @extend(choices)  // allow(deep-input): it goes one level deeper for each step of the recipe.
     @is_visited[unit] = stays
     @path.truncate(step)
   }

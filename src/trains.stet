@@ -30,7 +30,7 @@ const max_tries = 100_000_000
 // A train's numbers are positions in `unit_tags`.
 data Found { unit_tags: List<Tag>, trains: List<Train> }
 
-fn Found.step_units(self, train: Train) -> List<Tag> { train.map(at => @unit_tags[at]) }
+fn Found.tags_of(self, positions: [Size]) -> List<Tag> { positions.map(at => @unit_tags[at]) }
 
 // A refusal is kept too, since it takes the longest to reach.
 type Answer = found(Found) | refused(TooLarge)
@@ -103,10 +103,9 @@ fn scaled_steps(recipe: Recipe, scale: Scale) -> List<ScaledStep> {
 fn list_trains(viewer: Viewer, edit tx: Tx, tag: Tag, asked: Scaled) -> Listing {
   recipe = recipes.load(edit tx, viewer.plant, tag)
   found = trains_for(edit tx, viewer.plant, recipe, asked.scale)
-  trains = found.trains.map(train => {
-    var listed = ListedTrain { units: found.step_units(train), step_units: found.step_units(train) }
-    listed.units.dedup()
-    listed
+  trains = found.trains.map(train => ListedTrain {
+    units: found.tags_of(search.vessels(train)),
+    step_units: found.tags_of(train),
   })
 
   Listing { recipe: tag, scale: asked.scale, steps: scaled_steps(recipe, asked.scale), trains }
@@ -128,7 +127,7 @@ fn export_trains(viewer: Viewer, edit tx: Tx, tag: Tag, asked: Scaled) -> http.R
   sheet.end_row()
   for index, train in found.trains {
     sheet.write_cell("{index + 1}")
-    for unit in found.step_units(train) { sheet.write_cell(unit) }
+    for unit in found.tags_of(train) { sheet.write_cell(unit) }
 
     sheet.end_row()
   }
