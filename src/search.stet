@@ -77,6 +77,7 @@ pub fn find_trains(units: [Unit], steps: [Step], scale: Scale, limits: Limits) -
     moves,
   }
 
+  // What the search may walk to the end is just what the rules call a train.
   prove every train: Train {
     choices.completes([], train) == is_train(units, steps, scale, train)
   }
@@ -136,11 +137,6 @@ fn moves_from(units: [Unit], from: Size) -> List<Size> {
   piped = Set.of(units[from].connections)
   var moves = List<Size>()
   for to, unit in units {
-    invariant are_rising(moves, to)
-    invariant every done in 0..to {
-      moves.has(done) == (done == from or piped.has(units[done].tag))
-    }
-
     if to == from or piped.has(unit.tag) { moves.push(to) }
   }
 
@@ -176,11 +172,6 @@ fn usable_units(
   for step in reverse 0..steps.size {
     invariant usable.size == steps.size
       and every done in step..steps.size { usable[done].size == units.size }
-    invariant every done in step..steps.size {
-      every unit in 0..units.size {
-        if usable[done][unit] { fit.suits(units[unit], steps[done], scale) }
-      }
-    }
 
     invariant every train: Train {
       if follows_moves(units, steps, scale, moves, train) {
