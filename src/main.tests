@@ -252,6 +252,16 @@ test "recipes that are saved at once are never mixed, even for someone who reads
   })
 }
 
+test "a retry under the same key doesn't undo a later edit" {
+  with_server(() => {
+    retrying = admin().with_header("idempotency-key", "k")
+    expect retrying.put("/recipes/resin", recipe_body([step("heating")])).status() == 201
+    expect put_recipe("resin", [step("cooling")]).status() == 204
+    expect retrying.put("/recipes/resin", recipe_body([step("heating")])).status() == 201
+    expect steps_of("resin") == [step("cooling")]
+  })
+}
+
 // ## Trains
 
 // A small reactor and a large one, each with a pipe to a filter, and a recipe that they can run.
