@@ -36,6 +36,13 @@ spec fn never_returns(train: [Size]) -> Bool {
   }
 }
 
+spec fn first_step_in(train: [Size], unit: Size) -> Int { train.find(unit) else train.size }
+
+// Whether the batch leaves `from` for `to` between two consecutive steps.
+spec fn is_transfer(train: [Size], from: Size, to: Size) -> Bool {
+  from != to and any i in 1..train.size { train[i - 1] == from and train[i] == to }
+}
+
 // Returns the units that the batch goes through, in order.
 pub fn vessels(train: Train) -> List<Size> {
   claim every unit: Size { result.has(unit) == train.has(unit) }
@@ -45,6 +52,16 @@ pub fn vessels(train: Train) -> List<Size> {
     every unit in result { result.count(each => each == unit) == 1 }
   }
 
+  // They're in the order that the batch reaches them.
+  claim if never_returns(train) {
+    every i in 1..result.size {
+      first_step_in(train, result[i - 1]) < first_step_in(train, result[i])
+    }
+  }
+
+  // The batch goes straight from each to the next.
+  claim every i in 1..result.size { is_transfer(train, result[i - 1], result[i]) }
+
   var chain = List<Size>()
   for step, unit in train {
     invariant every each: Size { chain.has(each) == train[..step].has(each) }
@@ -52,10 +69,22 @@ pub fn vessels(train: Train) -> List<Size> {
       every seen in chain { chain.count(each => each == seen) == 1 }
     }
 
+    invariant if step > 0 { chain.last() == train[step - 1] } else { chain.is_empty() }
+    invariant every i in 1..chain.size { is_transfer(train, chain[i - 1], chain[i]) }
+
     if step == 0 or unit != train[step - 1] { chain.push(unit) }
   }
 
   chain
+}
+
+// Nobody who follows a train's list of vessels comes to a missing pipe.
+pub proof fn vessels_are_connected(units: [Unit], steps: [Step], scale: Scale, train: Train) {
+  require is_train(units, steps, scale, train)
+  claim {
+    chain = vessels(train)
+    every i in 1..chain.size { units[chain[i - 1]].connections.has(units[chain[i]].tag) }
+  }
 }
 
 // ## The search
