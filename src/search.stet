@@ -89,8 +89,7 @@ pub proof fn vessels_are_connected(units: [Unit], steps: [Step], scale: Scale, t
 
 // ## The search
 
-// Returns the trains in order of their first step's unit, then their second's, and so on. It fails
-// rather than leave any out.
+// It fails rather than leave any train out.
 pub fn find_trains(units: [Unit], steps: [Step], scale: Scale, limits: Limits) -> List<Train> {
   // Every train is listed exactly once, and nothing else is listed.
   claim if succeeds {
@@ -98,6 +97,9 @@ pub fn find_trains(units: [Unit], steps: [Step], scale: Scale, limits: Limits) -
       times_listed(result, train) == if is_train(units, steps, scale, train) { 1 } else { 0 }
     }
   }
+
+  // They're in order of their first step's unit, then their second's, and so on.
+  claim if succeeds { are_in_order(result) }
 
   moves = List.filled_by(units.size, from => moves_from(units, from))
   choices = Choices {
@@ -117,6 +119,17 @@ pub fn find_trains(units: [Unit], steps: [Step], scale: Scale, limits: Limits) -
 }
 
 spec fn times_listed(trains: [Train], train: Train) -> Int { trains.count(each => each == train) }
+
+// Whether `a` has the earlier unit at the first step where the two differ.
+pub spec fn comes_before(a: [Size], b: [Size]) -> Bool {
+  any step in 0..min(a.size, b.size) {
+    a[step] < b[step] and every earlier in 0..step { a[earlier] == b[earlier] }
+  }
+}
+
+pub spec fn are_in_order(trains: [Train]) -> Bool {
+  every i in 1..trains.size { comes_before(trains[i - 1], trains[i]) }
+}
 
 // Whether these are positions among `count` units, in rising order.
 spec fn are_rising(positions: [Size], count: Int) -> Bool {
@@ -245,6 +258,9 @@ fn Search.extend(edit self, choices: Choices) {
   proved require @is_visited.size == choices.starts.size
     and every unit in 0..@is_visited.size { @is_visited[unit] == @path.has(unit) }
 
+  proved require are_in_order(@found)
+  proved require if @found.last() is some(latest) { comes_before(latest, @path) }
+
   decreases choices.usable.size - @path.size
   claim terminates
   claim if succeeds { @path == old @path and @is_visited == old @is_visited }
@@ -253,6 +269,11 @@ fn Search.extend(edit self, choices: Choices) {
       times_listed(@found, train)
         == times_listed(old @found, train) + if choices.completes(old @path, train) { 1 } else { 0 }
     }
+  }
+
+  claim if succeeds { are_in_order(@found) }
+  claim if succeeds and @found.last() is some(latest) {
+    (old @found).last() == latest or choices.completes(old @path, latest)
   }
 
   step = @path.size
@@ -278,6 +299,12 @@ fn Search.extend(edit self, choices: Choices) {
           } else {
             0
           }
+    }
+
+    invariant are_in_order(@found)
+    invariant if @found.last() is some(latest) {
+      (old @found).last() == latest
+        or (choices.completes(old @path, latest) and candidates[..at].has(latest[step]))
     }
 
     stays = current == unit
