@@ -7,8 +7,8 @@ pub type Train = List<Size>
 
 // Trains can be exponentially many, and so can the dead ends on the way to them.
 pub data Limits {
-  trains: Int,
-  tries: Int,  // How many times a unit may be considered for a step.
+  trains: Size,
+  tries: Size,  // How many times a unit may be considered for a step.
 }
 
 pub type TooLarge = too_many_trains | search_too_long
@@ -101,6 +101,10 @@ pub fn find_trains(units: [Unit], steps: [Step], scale: Scale, limits: Limits) -
   // They're in order of their first step's unit, then their second's, and so on.
   claim if succeeds { are_in_order(result) }
 
+  // An answer is within the limit on trains, and a question is only refused for that if it's over.
+  claim if succeeds { result.size <= limits.trains }
+  claim if fails :too_many_trains { has_more_trains_than(limits.trains, units, steps, scale) }
+
   moves = List.filled_by(units.size, from => moves_from(units, from))
   choices = Choices {
     starts: List.filled_by(units.size, unit => unit),
@@ -129,6 +133,15 @@ pub spec fn comes_before(a: [Size], b: [Size]) -> Bool {
 
 pub spec fn are_in_order(trains: [Train]) -> Bool {
   every i in 1..trains.size { comes_before(trains[i - 1], trains[i]) }
+}
+
+// Whether more than `count` different trains can run the recipe.
+pub spec fn has_more_trains_than(count: Int, units: [Unit], steps: [Step], scale: Scale) -> Bool {
+  any trains: List<Train> {
+    trains.size > count and every train: Train {
+      times_listed(trains, train) <= if is_train(units, steps, scale, train) { 1 } else { 0 }
+    }
+  }
 }
 
 // Whether these are positions among `count` units, in rising order.
@@ -271,6 +284,17 @@ fn Search.extend(edit self, choices: Choices) {
     }
   }
 
+  claim if succeeds {
+    @found.size + @left.trains == old @found.size + old @left.trains
+  }
+
+  claim if fails :too_many_trains {
+    @found.size > old @found.size + old @left.trains and every train: Train {
+      times_listed(@found, train)
+        <= times_listed(old @found, train) + if choices.completes(old @path, train) { 1 } else { 0 }
+    }
+  }
+
   claim if succeeds { are_in_order(@found) }
   claim if succeeds and @found.last() is some(latest) {
     (old @found).last() == latest or choices.completes(old @path, latest)
@@ -278,9 +302,9 @@ fn Search.extend(edit self, choices: Choices) {
 
   step = @path.size
   if step == choices.usable.size {
+    @found.push(copy @path)
     if @left.trains < 1 { fail TooLarge.too_many_trains }
     @left.trains -= 1
-    @found.push(copy @path)
     return
   }
 
@@ -301,6 +325,7 @@ fn Search.extend(edit self, choices: Choices) {
           }
     }
 
+    invariant @found.size + @left.trains == old @found.size + old @left.trains
     invariant are_in_order(@found)
     invariant if @found.last() is some(latest) {
       (old @found).last() == latest
