@@ -1,4 +1,6 @@
 // Finds every train of units that can run a scaled recipe.
+part search_tries
+
 import ./fit { Scale }
 import ./plant { Step, Unit }
 
@@ -105,6 +107,9 @@ pub fn find_trains(units: [Unit], steps: [Step], scale: Scale, limits: Limits) -
   claim if succeeds { result.size <= limits.trains }
   claim if fails :too_many_trains { has_more_trains_than(limits.trains, units, steps, scale) }
 
+  // It only gives up where a plain search would be over the limit on tries too.
+  claim if fails :search_too_long { plain_tries(units, steps, scale) > limits.tries }
+
   moves = List.filled_by(units.size, from => moves_from(units, from))
   choices = Choices {
     starts: List.filled_by(units.size, unit => unit),
@@ -116,6 +121,8 @@ pub fn find_trains(units: [Unit], steps: [Step], scale: Scale, limits: Limits) -
   prove every train: Train {
     choices.completes([], train) == is_train(units, steps, scale, train)
   }
+
+  proof tries_no_more_than_plain(units, steps, scale, choices, [], choices.starts)
 
   var search = Search { is_visited: List.filled(units.size, false), left: limits }
   search.extend(choices)
@@ -184,6 +191,7 @@ spec fn Choices.completes(self, path: [Size], train: [Size]) -> Bool {
 // A batch can stay where it is, or go through a pipe.
 fn moves_from(units: [Unit], from: Size) -> List<Size> {
   require from < units.size
+  claim result == reachable(units, from)
   claim are_rising(result, units.size)
   claim every to in 0..units.size {
     result.has(to) == (to == from or units[from].connections.has(units[to].tag))
@@ -192,6 +200,8 @@ fn moves_from(units: [Unit], from: Size) -> List<Size> {
   piped = Set.of(units[from].connections)
   var moves = List<Size>()
   for to, unit in units {
+    invariant moves == reachable_below(units, from, to)
+
     if to == from or piped.has(unit.tag) { moves.push(to) }
   }
 
@@ -295,6 +305,9 @@ fn Search.extend(edit self, choices: Choices) {
     }
   }
 
+  claim if succeeds { @left.tries == old @left.tries - choices.tries(old @path) }
+  claim if fails :search_too_long { old @left.tries < choices.tries(old @path) }
+
   claim if succeeds { are_in_order(@found) }
   claim if succeeds and @found.last() is some(latest) {
     (old @found).last() == latest or choices.completes(old @path, latest)
@@ -326,11 +339,15 @@ fn Search.extend(edit self, choices: Choices) {
     }
 
     invariant @found.size + @left.trains == old @found.size + old @left.trains
+    invariant @left.tries
+      == old @left.tries - (candidates.size - at) - choices.tries_among(old @path, candidates[..at])
     invariant are_in_order(@found)
     invariant if @found.last() is some(latest) {
       (old @found).last() == latest
         or (choices.completes(old @path, latest) and candidates[..at].has(latest[step]))
     }
+
+    proof each_candidate_takes_a_try(choices, @path, candidates, at + 1)
 
     stays = current == unit
     if not choices.usable[step][unit] or (@is_visited[unit] and not stays) { continue }

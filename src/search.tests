@@ -57,6 +57,13 @@ test "an answer may reach the limit on trains, and one more is refused" {
   expect find_trains(units, steps, 1, Limits { ..generous, trains: 8 }) fails :too_many_trains
 }
 
+test "a search may use its last try, and is given up if it needs one more" {
+  // It tries three units for the first step, and three after each of those.
+  (units, steps) = (manifold(3), needing(["heat", "heat"]))
+  expect find_trains(units, steps, 1, Limits { ..generous, tries: 12 }).size == 9
+  expect find_trains(units, steps, 1, Limits { ..generous, tries: 11 }) fails :search_too_long
+}
+
 test "a step that no unit can run is noticed without walking the plant" {
   steps = needing(List.filled(20, "heat")) + needing(["chill"])
   expect find_trains(manifold(30), steps, 1, Limits { ..generous, tries: 30 }).is_empty()

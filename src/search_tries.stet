@@ -1,0 +1,95 @@
+// How long a search is, for the claims about when it may give up. None of this runs.
+part of search
+
+// ## By the rules alone
+
+// How many times a plain search would consider a unit for a step. It tries each unit for the first
+// step, and each that the batch can get to for the next, until its path has broken a rule.
+pub spec fn plain_tries(units: [Unit], steps: [Step], scale: Scale) -> Int {
+  plain_tries_after(units, steps, scale, [], range_list(0, units.size))
+}
+
+spec fn plain_tries_after(
+  units: [Unit],
+  steps: [Step],
+  scale: Scale,
+  path: [Size],
+  candidates: [Size],
+) -> Int {
+  decreases (max(steps.size - path.size, 0), candidates.size)
+  claim result >= candidates.size
+
+  unit = candidates.last() else return 0
+  so_far = plain_tries_after(units, steps, scale, path, candidates[..candidates.size - 1]) + 1
+  longer = path + [unit]
+  if longer.size >= steps.size or not is_train(units, steps[..longer.size], scale, longer) {
+    return so_far
+  }
+
+  so_far + plain_tries_after(units, steps, scale, longer, reachable(units, unit))
+}
+
+// Where a batch that's in `from` can be for its next step.
+spec fn reachable(units: [Unit], from: Size) -> [Size] { reachable_below(units, from, units.size) }
+
+spec fn reachable_below(units: [Unit], from: Size, end: Int) -> [Size] {
+  if from >= units.size or not (0 < end <= units.size) { return [] }
+  to = end - 1
+  earlier = reachable_below(units, from, to)
+  if to == from or units[from].connections.has(units[to].tag) { earlier + [to] } else { earlier }
+}
+
+// ## By the search's own choices
+
+// How many tries it takes to find each train that begins with the path.
+spec fn Choices.tries(self, path: [Size]) -> Int {
+  if path.size >= @usable.size { return 0 }
+  @tries_among(path, if path.last() is some(unit) { @moves.get(unit) else [] } else { @starts })
+}
+
+// The same, for the trains that go on to one of the candidates.
+spec fn Choices.tries_among(self, path: [Size], candidates: [Size]) -> Int {
+  decreases (max(@usable.size - path.size, 0), candidates.size)
+  claim result >= candidates.size
+
+  unit = candidates.last() else return 0
+  so_far = @tries_among(path, candidates[..candidates.size - 1]) + 1
+  longer = path + [unit]
+  if longer.size >= @usable.size or not @allows(longer) { return so_far }
+  so_far + @tries_among(longer, @moves[unit])
+}
+
+proof fn each_candidate_takes_a_try(choices: Choices, path: [Size], candidates: [Size], at: Size) {
+  require at <= candidates.size
+  claim choices.tries_among(path, candidates)
+    >= choices.tries_among(path, candidates[..at]) + candidates.size - at
+
+  if at < candidates.size {
+    each_candidate_takes_a_try(choices, path, candidates[..candidates.size - 1], at)
+  }
+}
+
+proof fn tries_no_more_than_plain(
+  units: [Unit],
+  steps: [Step],
+  scale: Scale,
+  choices: Choices,
+  path: [Size],
+  candidates: [Size],
+) {
+  require choices.usable.size == steps.size and choices.moves.size == units.size
+  require every from in 0..units.size { choices.moves[from] == reachable(units, from) }
+  require every start: [Size] {
+    if choices.allows(start) { is_train(units, steps[..start.size], scale, start) }
+  }
+
+  decreases (max(steps.size - path.size, 0), candidates.size)
+  claim choices.tries_among(path, candidates)
+    <= plain_tries_after(units, steps, scale, path, candidates)
+
+  unit = candidates.last() else return
+  tries_no_more_than_plain(units, steps, scale, choices, path, candidates[..candidates.size - 1])
+  if path.size + 1 < steps.size {
+    tries_no_more_than_plain(units, steps, scale, choices, path + [unit], reachable(units, unit))
+  }
+}
