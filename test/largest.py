@@ -121,6 +121,45 @@ def check():
     expect(204, FIRST, "DELETE", "/recipes/long")
 
 
+def put_stage(capability, numbers, connections):
+    """Replaces these units with ones that only have that capability, and returns their numbers."""
+    for n in numbers:
+        body = {**unit(n, connections), "capabilities": [capability]}
+        expect(204, FIRST, "PUT", f"/units/{tag(n)}", body)
+    return numbers
+
+
+def put_staged_recipe(name, capabilities):
+    steps = [{"name": "Step", "capabilities": [each], "volume_ml": 1} for each in capabilities]
+    expect(201, FIRST, "PUT", f"/recipes/{name}", {"name": name, "steps": steps})
+
+
+def check_limit_on_answers():
+    # 50 x 100 trains of 100 steps come to just 500,000, and one more train is too many.
+    heaters = put_stage("heat", range(50), [])
+    put_stage("filter", range(50, 150), heaters)
+    put_staged_recipe("exact", ["heat"] * 50 + ["filter"] * 50)
+    assert len(trains(SECOND, "exact")) == 5_000
+    put_stage("filter", [150], heaters[:1])
+    assert refusal(SECOND, "exact") == "too_many_trains"
+
+    # 167 x 2 x 499 trains of 3 steps come to 499,998, which is the most trains of any answer.
+    mixers = put_stage("mix", range(2), [])
+    chargers = put_stage("charge", range(2, 169), mixers)
+    dryers = put_stage("dry", range(169, 668), mixers)
+    put_staged_recipe("most", ["charge", "mix", "dry"])
+    for _ in range(2):
+        assert len(trains(SECOND, "most")) == 166_666
+    sheet = expect(200, SECOND, "GET", "/recipes/most/trains.csv?scale=1")
+    assert sheet.count(b"\n") == 1 + 166_666
+
+    # One more comes to 500,001.
+    put_stage("mix", [668], [chargers[0], dryers[0]])
+    assert refusal(SECOND, "most") == "too_many_trains"
+    refused = expect(422, SECOND, "GET", "/recipes/most/trains.csv?scale=1")
+    assert json.loads(refused)["code"] == "too_many_trains"
+
+
 servers = [
     subprocess.Popen(
         [os.environ["PROGRAM"]],
@@ -133,6 +172,7 @@ try:
     wait_until_up(FIRST)
     wait_until_up(SECOND)
     check()
+    check_limit_on_answers()
 finally:
     for server in servers:
         server.terminate()

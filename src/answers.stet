@@ -1,0 +1,61 @@
+// Works out the answer to a question from plain values, and puts it as a user sees it.
+import json { Json }
+import ./fit { Scale }
+import ./plant { Name, Recipe, Step, Steps, Tag, Unit }
+import ./search { TooLarge, Train }
+
+// ## Working out an answer
+
+const max_steps_in_answer = 500_000  // Its trains times the recipe's steps.
+const max_tries = 100_000_000
+
+// A train's numbers are positions in `unit_tags`.
+pub data Found { unit_tags: List<Tag>, trains: List<Train> }
+
+pub fn Found.tags_of(self, positions: [Size]) -> List<Tag> { positions.map(at => @unit_tags[at]) }
+
+// A refusal is kept too, since it takes the longest to reach.
+pub type Answer = found(Found) | refused(TooLarge)
+pub Answer is Json
+
+pub fn work_out(units: [Unit], steps: Steps, scale: Scale) -> Answer {
+  // The numbers are those of NOTES.md, so that a slip in a constant can't go unnoticed.
+  claim match result {
+    :found(found) => found.trains.size * steps.size <= 500_000
+    :refused(:too_many_trains) =>
+      search.has_more_trains_than(500_000 / steps.size, units, steps, scale)
+    :refused(:search_too_long) => search.plain_tries(units, steps, scale) > 100_000_000
+  }
+
+  limits = search.Limits { trains: max_steps_in_answer / steps.size, tries: max_tries }
+  trains = search.find_trains(units, steps, scale, limits) catch e { return :refused(e) }
+  :found(Found { unit_tags: units.map(unit => unit.tag), trains })
+}
+
+// ## As a user sees it
+
+pub data ScaledStep { name: Name, volume_ml: Int }
+
+pub data ListedTrain {
+  units: List<Tag>,       // The vessels, in the order that the batch goes through them.
+  step_units: List<Tag>,  // The one that each step runs in.
+}
+
+pub data Listing { recipe: Tag, scale: Scale, steps: List<ScaledStep>, trains: List<ListedTrain> }
+pub Listing is Json
+
+pub fn scaled_steps(recipe: Recipe, scale: Scale) -> List<ScaledStep> {
+  recipe.steps.map(step => ScaledStep {
+    name: step.name,
+    volume_ml: fit.scaled_volume_ml(step.volume_ml, scale),
+  })
+}
+
+pub fn listing(recipe: Recipe, scale: Scale, found: Found) -> Listing {
+  trains = found.trains.map(train => ListedTrain {
+    units: found.tags_of(search.vessels(train)),
+    step_units: found.tags_of(train),
+  })
+
+  Listing { recipe: recipe.tag, scale, steps: scaled_steps(recipe, scale), trains }
+}
