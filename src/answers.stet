@@ -1,4 +1,6 @@
 // Works out the answer to a question from plain values, and puts it as a user sees it.
+part answers_by_tag
+
 import json { Json }
 import ./fit { Scale }
 import ./plant { Name, Recipe, Step, Steps, Tag, Unit }
@@ -12,13 +14,32 @@ const max_tries = 100_000_000
 // A train's numbers are positions in `unit_tags`.
 pub data Found { unit_tags: List<Tag>, trains: List<Train> }
 
-pub fn Found.tags_of(self, positions: [Size]) -> List<Tag> { positions.map(at => @unit_tags[at]) }
+pub fn Found.tags_of(self, positions: [Size]) -> List<Tag> {
+  claim are_tags_at(@unit_tags, positions, result)
+
+  positions.map(at => @unit_tags[at])
+}
+
+spec fn Found.is_answer_to(self, units: [Unit], steps: [Step], scale: Scale) -> Bool {
+  @unit_tags.size == units.size
+    and every i in 0..units.size { @unit_tags[i] == units[i].tag }
+    and every train: Train {
+      search.times_listed(@trains, train)
+        == if search.is_train(units, steps, scale, train) { 1 } else { 0 }
+    }
+    and search.are_in_order(@trains)
+}
 
 // A refusal is kept too, since it takes the longest to reach.
 pub type Answer = found(Found) | refused(TooLarge)
 pub Answer is Json
 
 pub fn work_out(units: [Unit], steps: Steps, scale: Scale) -> Answer {
+  // The database gives them in this order, and a tag names only one of them.
+  require every i in 1..units.size { units[i - 1].tag < units[i].tag }
+
+  claim if result is :found(found) { found.is_answer_to(units, steps, scale) }
+
   // The numbers are those of NOTES.md, so that a slip in a constant can't go unnoticed.
   claim match result {
     :found(found) => found.trains.size * steps.size <= 500_000
@@ -52,6 +73,10 @@ pub fn scaled_steps(recipe: Recipe, scale: Scale) -> List<ScaledStep> {
 }
 
 pub fn listing(recipe: Recipe, scale: Scale, found: Found) -> Listing {
+  claim result.trains.size == found.trains.size and every i in 0..found.trains.size {
+    are_tags_at(found.unit_tags, found.trains[i], result.trains[i].step_units)
+  }
+
   trains = found.trains.map(train => ListedTrain {
     units: found.tags_of(search.vessels(train)),
     step_units: found.tags_of(train),

@@ -129,7 +129,9 @@ pub fn find_trains(units: [Unit], steps: [Step], scale: Scale, limits: Limits) -
   take search.found
 }
 
-spec fn times_listed(trains: [Train], train: Train) -> Int { trains.count(each => each == train) }
+pub spec fn times_listed(trains: [Train], train: Train) -> Int {
+  trains.count(each => each == train)
+}
 
 // Whether `a` has the earlier unit at the first step where the two differ.
 pub spec fn comes_before(a: [Size], b: [Size]) -> Bool {
