@@ -21,8 +21,7 @@ pub fn Found.tags_of(self, positions: [Size]) -> List<Tag> {
 }
 
 spec fn Found.is_answer_to(self, units: [Unit], steps: [Step], scale: Scale) -> Bool {
-  @unit_tags.size == units.size
-    and every i in 0..units.size { @unit_tags[i] == units[i].tag }
+  are_tags_of(units, @unit_tags)
     and every train: Train {
       search.times_listed(@trains, train)
         == if search.is_train(units, steps, scale, train) { 1 } else { 0 }
@@ -66,21 +65,29 @@ pub data Listing { recipe: Tag, scale: Scale, steps: List<ScaledStep>, trains: L
 pub Listing is Json
 
 pub fn scaled_steps(recipe: Recipe, scale: Scale) -> List<ScaledStep> {
+  claim result.size == recipe.steps.size and every i, step in recipe.steps {
+    result[i].name == step.name
+      and result[i].volume_ml == fit.exact_volume(step.volume_ml, scale).ceil_div(1_000_000)
+  }
+
   recipe.steps.map(step => ScaledStep {
     name: step.name,
     volume_ml: fit.scaled_volume_ml(step.volume_ml, scale),
   })
 }
 
+fn Found.listed(self, train: Train) -> ListedTrain {
+  claim @is_listed_as(train, result)
+
+  ListedTrain { units: @tags_of(search.vessels(train)), step_units: @tags_of(train) }
+}
+
 pub fn listing(recipe: Recipe, scale: Scale, found: Found) -> Listing {
-  claim result.trains.size == found.trains.size and every i in 0..found.trains.size {
-    are_tags_at(found.unit_tags, found.trains[i], result.trains[i].step_units)
-  }
+  claim result.recipe == recipe.tag and result.scale == scale
+  claim result.steps == scaled_steps(recipe, scale)
+  claim result.trains.size == found.trains.size
+    and every i in 0..found.trains.size { found.is_listed_as(found.trains[i], result.trains[i]) }
 
-  trains = found.trains.map(train => ListedTrain {
-    units: found.tags_of(search.vessels(train)),
-    step_units: found.tags_of(train),
-  })
-
+  trains = found.trains.map(train => found.listed(train))
   Listing { recipe: recipe.tag, scale, steps: scaled_steps(recipe, scale), trains }
 }

@@ -48,6 +48,92 @@ pub proof fn lists_just_the_trains(
   }
 }
 
+// No train is shown twice, and they're in order of their steps' tags.
+pub proof fn lists_each_once_in_order(
+  units: [Unit],
+  recipe: Recipe,
+  scale: Scale,
+  found: Found,
+  shown: Listing,
+) {
+  require are_sorted_by_tag(units)
+  require work_out(units, recipe.steps, scale) == :found(found)
+  require listing(recipe, scale, found) == shown
+  claim every i in 0..shown.trains.size {
+    every earlier in 0..i {
+      shown.trains[earlier].step_units != shown.trains[i].step_units
+    }
+  }
+
+  claim every i in 1..shown.trains.size {
+    sorts_before(shown.trains[i - 1].step_units, shown.trains[i].step_units)
+  }
+
+  tags_rise(units)
+  prove every i in 0..shown.trains.size {
+    every earlier in 0..i {
+      shown.trains[earlier].step_units != shown.trains[i].step_units
+    }
+  } by {
+    is_not_repeated(units, recipe.steps, scale, found, earlier, i)
+    tags_tell_apart(
+      units,
+      found.unit_tags,
+      found.trains[earlier],
+      found.trains[i],
+      shown.trains[earlier].step_units,
+      shown.trains[i].step_units,
+    )
+  }
+
+  prove every i in 1..shown.trains.size {
+    sorts_before(shown.trains[i - 1].step_units, shown.trains[i].step_units)
+  } by {
+    tags_tell_apart(
+      units,
+      found.unit_tags,
+      found.trains[i - 1],
+      found.trains[i],
+      shown.trains[i - 1].step_units,
+      shown.trains[i].step_units,
+    )
+  }
+}
+
+// Whoever follows a train's `units` meets each of its vessels once and in turn, through pipes.
+pub proof fn lists_each_trains_vessels(
+  units: [Unit],
+  recipe: Recipe,
+  scale: Scale,
+  found: Found,
+  shown: Listing,
+) {
+  require are_sorted_by_tag(units)
+  require work_out(units, recipe.steps, scale) == :found(found)
+  require listing(recipe, scale, found) == shown
+  claim every train in shown.trains { train.is_a_chain(units) }
+
+  prove every i in 0..shown.trains.size { shown.trains[i].is_a_chain(units) } by {
+    is_a_train(units, recipe.steps, scale, found, i)
+    prove every chain: List<Size> {
+      if search.are_vessels_of(found.trains[i], chain)
+          and are_tags_at(found.unit_tags, chain, shown.trains[i].units) {
+        shown.trains[i].is_a_chain(units)
+      }
+    } by {
+      vessels_make_a_chain(
+        units,
+        recipe.steps,
+        scale,
+        found.unit_tags,
+        found.trains[i],
+        chain,
+        shown.trains[i],
+      )
+    }
+  }
+}
+
 // Rules 1 to 3 of NOTES.md, for the unit that each step is given.
 spec fn can_be_run(units: [Unit], steps: [Step], scale: Scale, tags: [Tag]) -> Bool {
   tags.size == steps.size
@@ -65,16 +151,46 @@ spec fn has_pipe(units: [Unit], from: Tag, to: Tag) -> Bool {
   any unit in units { unit.tag == from and unit.connections.has(to) }
 }
 
+spec fn ListedTrain.is_a_chain(self, plant: [Unit]) -> Bool {
+  every tag in @units { @step_units.has(tag) }
+    and every tag in @step_units { @units.has(tag) }
+    and every i in 0..@units.size {
+      every earlier in 0..i { @units[earlier] != @units[i] }
+    }
+    and every i in 1..@units.size {
+      has_pipe(plant, @units[i - 1], @units[i]) and any step in 1..@step_units.size {
+        @step_units[step - 1] == @units[i - 1] and @step_units[step] == @units[i]
+      }
+    }
+}
+
+// Whether `a` has the lesser tag at the first step where the two differ.
+spec fn sorts_before(a: [Tag], b: [Tag]) -> Bool {
+  any step in 0..min(a.size, b.size) {
+    a[step] < b[step] and every earlier in 0..step { a[earlier] == b[earlier] }
+  }
+}
+
 spec fn are_sorted_by_tag(units: [Unit]) -> Bool {
   every i in 1..units.size { units[i - 1].tag < units[i].tag }
 }
 
 // ## From positions to tags
 
+spec fn are_tags_of(units: [Unit], tags: [Tag]) -> Bool {
+  tags.size == units.size and every i in 0..units.size { tags[i] == units[i].tag }
+}
+
 // Whether `tags` has the tag that's at each of the positions in `unit_tags`.
 spec fn are_tags_at(unit_tags: [Tag], positions: [Size], tags: [Tag]) -> Bool {
   tags.size == positions.size and every i in 0..tags.size {
     positions[i] < unit_tags.size and tags[i] == unit_tags[positions[i]]
+  }
+}
+
+spec fn Found.is_listed_as(self, train: Train, listed: ListedTrain) -> Bool {
+  are_tags_at(@unit_tags, train, listed.step_units) and any chain: List<Size> {
+    search.are_vessels_of(train, chain) and are_tags_at(@unit_tags, chain, listed.units)
   }
 }
 
@@ -103,7 +219,7 @@ proof fn rules_agree(
   tags: [Tag],
 ) {
   require are_sorted_by_tag(units)
-  require unit_tags.size == units.size and every i in 0..units.size { unit_tags[i] == units[i].tag }
+  require are_tags_of(units, unit_tags)
   require are_tags_at(unit_tags, train, tags)
   claim if search.is_train(units, steps, scale, train) { can_be_run(units, steps, scale, tags) }
   claim if can_be_run(units, steps, scale, tags) { search.is_train(units, steps, scale, train) }
@@ -134,4 +250,74 @@ proof fn is_found(units: [Unit], steps: Steps, scale: Scale, found: Found, tags:
   prove every tag in tags { found.unit_tags.has(tag) }
   rules_agree(units, steps, scale, found.unit_tags, train, tags)
   prove search.times_listed(found.trains, train) == 1
+}
+
+proof fn is_not_repeated(
+  units: [Unit],
+  steps: [Step],
+  scale: Scale,
+  found: Found,
+  earlier: Size,
+  i: Size,
+) {
+  require found.is_answer_to(units, steps, scale) and earlier < i < found.trains.size
+  claim found.trains[earlier] != found.trains[i]
+
+  train = found.trains[i]
+  prove search.times_listed(found.trains, train) <= 1
+  count_join(found.trains[..i], found.trains[i..], each => each == train)
+}
+
+proof fn tags_tell_apart(
+  units: [Unit],
+  unit_tags: [Tag],
+  a: [Size],
+  b: [Size],
+  a_tags: [Tag],
+  b_tags: [Tag],
+) {
+  require are_sorted_by_tag(units)
+  require are_tags_of(units, unit_tags)
+  require are_tags_at(unit_tags, a, a_tags) and are_tags_at(unit_tags, b, b_tags)
+  claim if a_tags == b_tags { a == b }
+  claim if search.comes_before(a, b) { sorts_before(a_tags, b_tags) }
+
+  tags_rise(units)
+}
+
+proof fn vessels_make_a_chain(
+  units: [Unit],
+  steps: [Step],
+  scale: Scale,
+  unit_tags: [Tag],
+  train: Train,
+  chain: List<Size>,
+  listed: ListedTrain,
+) {
+  require are_sorted_by_tag(units) and are_tags_of(units, unit_tags)
+  require search.is_train(units, steps, scale, train) and search.are_vessels_of(train, chain)
+  require are_tags_at(unit_tags, train, listed.step_units)
+    and are_tags_at(unit_tags, chain, listed.units)
+  claim listed.is_a_chain(units)
+
+  // These steps keep the proof quick.
+  tags_rise(units)
+  prove every i in 0..chain.size {
+    train.has(chain[i]) and listed.step_units.has(listed.units[i])
+  }
+
+  prove every i in 0..train.size {
+    chain.has(train[i]) and listed.units.has(listed.step_units[i])
+  }
+
+  prove every i in 0..chain.size {
+    every earlier in 0..i { chain[earlier] != chain[i] }
+  }
+
+  prove every i in 0..chain.size {
+    every earlier in 0..i { listed.units[earlier] != listed.units[i] }
+  }
+
+  prove every i in 1..chain.size { units[chain[i - 1]].connections.has(units[chain[i]].tag) }
+  prove every i in 1..chain.size { has_pipe(units, listed.units[i - 1], listed.units[i]) }
 }

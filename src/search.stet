@@ -45,30 +45,36 @@ spec fn is_transfer(train: [Size], from: Size, to: Size) -> Bool {
   from != to and any i in 1..train.size { train[i - 1] == from and train[i] == to }
 }
 
-// Returns the units that the batch goes through, in order.
-pub fn vessels(train: Train) -> List<Size> {
-  claim every unit: Size { result.has(unit) == train.has(unit) }
-
-  // No unit appears twice.
-  claim if never_returns(train) {
-    every unit in result { result.count(each => each == unit) == 1 }
-  }
-
-  // They're in the order that the batch reaches them.
-  claim if never_returns(train) {
-    every i in 1..result.size {
-      first_step_in(train, result[i - 1]) < first_step_in(train, result[i])
+// Whether `chain` has the units that the batch goes through, and it goes straight from each to the
+// next. Unless it goes back to one, they're each there once, in the order that it reaches them.
+pub spec fn are_vessels_of(train: [Size], chain: [Size]) -> Bool {
+  every unit: Size { chain.has(unit) == train.has(unit) }
+    and every i in 1..chain.size { is_transfer(train, chain[i - 1], chain[i]) }
+    and if never_returns(train) {
+      every unit in chain { chain.count(each => each == unit) == 1 } and every i in 0..chain.size {
+        every earlier in 0..i {
+          first_step_in(train, chain[earlier]) < first_step_in(train, chain[i])
+        }
+      }
     }
-  }
+}
 
-  // The batch goes straight from each to the next.
-  claim every i in 1..result.size { is_transfer(train, result[i - 1], result[i]) }
+pub fn vessels(train: Train) -> List<Size> {
+  claim are_vessels_of(train, result)
 
   var chain = List<Size>()
   for step, unit in train {
     invariant every each: Size { chain.has(each) == train[..step].has(each) }
     invariant if never_returns(train) {
       every seen in chain { chain.count(each => each == seen) == 1 }
+    }
+
+    invariant if never_returns(train) {
+      every i in 0..chain.size {
+        every earlier in 0..i {
+          first_step_in(train, chain[earlier]) < first_step_in(train, chain[i])
+        }
+      }
     }
 
     invariant if step > 0 { chain.last() == train[step - 1] } else { chain.is_empty() }
