@@ -50,8 +50,12 @@ pub type Plant = owned.TenantOf<PlantKind>
 
 data Membership is Row { role: Role }
 
+fn find_account(by: SignedIn<Text>, edit tx: Tx) -> (Plant, Membership) {
+  Accounts.admit_in(edit tx, by.owner(), plant_id)
+}
+
 fn admit_at_least(least: Role, by: SignedIn<Text>, edit tx: Tx) -> Plant {
-  (plant, membership) = Accounts.admit_in(edit tx, by.owner(), plant_id)
+  (plant, membership) = find_account(by, edit tx)
   if Int(membership.role) < Int(least) { fail error.forbidden() }
   plant
 }
@@ -72,6 +76,10 @@ pub check Editor { pub readonly plant: Plant }
 pub Editor is verbs.Caller<Text> {
   checks = ["account", "engineer"]
   fn admit(take by: SignedIn<Text>, _given: (), edit tx: Tx) -> Editor {
+    claim if succeeds {
+      any find_account returned (_, membership) { membership.role is :engineer | :admin }
+    }
+
     Editor { plant: admit_at_least(:engineer, by, edit tx) }
   }
 }
@@ -81,6 +89,10 @@ pub check Admin { plant: Plant }
 pub Admin is verbs.Caller<Text> {
   checks = ["account", "admin"]
   fn admit(take by: SignedIn<Text>, _given: (), edit tx: Tx) -> Admin {
+    claim if succeeds {
+      any find_account returned (_, membership) { membership.role is :admin }
+    }
+
     Admin { plant: admit_at_least(:admin, by, edit tx) }
   }
 }
@@ -143,6 +155,10 @@ pub fn equipment_to_edit(
   edit tx: Tx,
   editor: Editor,
 ) -> (sql.Writable<Units>, sql.Writable<Pipes>) {
+  claim if succeeds {
+    any trains.drop_answers(_, plant) returned _ { plant == editor.plant }
+  }
+
   trains.drop_answers(edit tx, editor.plant)
   (Units.writable(editor.plant), Pipes.writable(editor.plant))
 }

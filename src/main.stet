@@ -9,12 +9,21 @@ import system
 import server/config
 import server/db { Db, Tx }
 import server/http
+import server/tables
 import ./access
 import ./accounts
 import ./database
 import ./recipes
 import ./trains
 import ./units
+
+// Only these hand out rows to write. Each needs an Editor or an Admin, and the one that has units
+// and pipes drops the kept answers.
+claim never uses tables.OfTenant.writable except [
+  access.accounts,
+  access.equipment_to_edit,
+  access.recipe_to_edit,
+]
 
 fn add_routes(edit router: http.Router<Text>) {
   accounts.add_routes(edit router)

@@ -39,9 +39,24 @@ Question is cached.Question<Plant> {
   }
 }
 
+// The cache keeps both as JSON, so nothing may be lost in writing them.
+pub proof fn different_questions_have_different_keys(a: Question, b: Question) {
+  claim if json.encode(a) == json.encode(b) {
+    json.try_decode<Question>(json.encode(a)) == a and a == b
+  }
+}
+
+pub proof fn a_kept_answer_reads_back(answer: Answer) {
+  claim json.try_decode<Answer>(json.encode(answer)) == answer
+}
+
 // Drops every answer when `tx` commits, on every copy of the server. A change to a unit touches
 // them all, since it can also make new trains for an answer that never named that unit.
-pub fn drop_answers(edit tx: Tx, plant: Plant) { cached.forget<Question, Plant>(edit tx, plant) }
+pub fn drop_answers(edit tx: Tx, plant: Plant) {
+  claim any cached.forget<Question, Plant>(_, owner) returned _ { owner == plant }
+
+  cached.forget<Question, Plant>(edit tx, plant)
+}
 
 fn trains_for(edit tx: Tx, plant: Plant, recipe: Recipe, scale: Scale) -> Found {
   match cached.get(edit tx, plant, Question { recipe, scale }) {
@@ -66,6 +81,10 @@ fn list_trains(viewer: Viewer, edit tx: Tx, tag: Tag, asked: Scaled) -> Listing 
   recipe = recipes.load(edit tx, viewer.plant, tag)
   found = trains_for(edit tx, viewer.plant, recipe, asked.scale)
   answers.listing(recipe, asked.scale, found)
+}
+
+pub proof fn a_listing_reads_back(listing: Listing) {
+  claim json.try_decode<Listing>(json.encode(listing)) == listing
 }
 
 // ## As CSV
