@@ -1,0 +1,178 @@
+// A plain model of the service, written from SPEC.md and NOTES.md. It shares no code with the
+// service, keeps no answers, and finds trains by trying every way to give each step a unit.
+import json { Json }
+
+// ## What's sent and shown
+
+pub data UnitBody {
+  capabilities: List<Text>,
+  min_volume_ml: Int,
+  max_volume_ml: Int,
+  connections: List<Text>,
+}
+
+pub UnitBody is Json
+
+pub data StepBody { name: Text, capabilities: List<Text>, volume_ml: Int }
+pub StepBody is Json
+
+pub data RecipeBody { name: Text, steps: List<StepBody> }
+pub RecipeBody is Json
+
+pub type Edit =
+  | put_unit(Text, UnitBody)
+  | delete_unit(Text)
+  | put_recipe(Text, RecipeBody)
+  | delete_recipe(Text)
+
+pub data Question { recipe: Text, millionths: Int }
+
+pub fn Question.scale(self) -> Text {
+  "{@millionths / 1_000_000}.{(@millionths % 1_000_000).zero_pad(6)}"
+}
+
+// A reply's status, and its body if that's 200. A sheet is given as its cells, in JSON.
+pub data Shown { status: Int, body: Text = "" }
+
+// ## The plant
+
+pub data Plant {
+  units: Map<Text, UnitBody> = Map(),  // Their own connections are ignored.
+  pipes: Set<(Text, Text)> = Set(),    // Each is there in both directions.
+  recipes: Map<Text, RecipeBody> = Map(),
+}
+
+// Returns the status that the edit should get.
+pub fn Plant.apply(edit self, change: Edit) -> Int {
+  match change {
+    :put_unit(tag, unit) => {
+      if unit.min_volume_ml > unit.max_volume_ml { return 400 }
+      if unit.connections.any(other => other == tag or not @units.has(other)) { return 400 }
+      existed = @remove_unit(tag)
+      @units[tag] = unit
+      for other in unit.connections { @pipes.extend([(tag, other), (other, tag)]) }
+
+      if existed { 204 } else { 201 }
+    }
+    :delete_unit(tag) => if @remove_unit(tag) { 204 } else { 404 }
+    :put_recipe(tag, recipe) => {
+      existed = @recipes.has(tag)
+      @recipes[tag] = recipe
+      if existed { 204 } else { 201 }
+    }
+    :delete_recipe(tag) => if @recipes.swap_remove(tag) is none { 404 } else { 204 }
+  }
+}
+
+fn Plant.remove_unit(edit self, tag: Str) -> Bool {
+  @pipes.retain(((from, to)) => from != tag and to != tag)
+  @units.swap_remove(tag) is not none
+}
+
+// ## Its trains
+
+fn scaled_ml(step: StepBody, question: Question) -> Int {
+  (step.volume_ml * question.millionths + 999_999) / 1_000_000
+}
+
+fn vessels(step_units: [Text]) -> List<Text> {
+  var chain = copy step_units
+  chain.dedup()
+  chain
+}
+
+fn Plant.trains(self, steps: [StepBody], question: Question) -> List<List<Text>> {
+  var ways: List<List<Text>> = [[]]
+  for step in steps {
+    var fitting = List<Text>()
+    for tag, unit in @units {
+      if unit.min_volume_ml <= scaled_ml(step, question) <= unit.max_volume_ml
+          and step.capabilities.all(needed => unit.capabilities.has(needed)) {
+        fitting.push(tag)
+      }
+    }
+
+    ways = ways.flat_map(way => fitting.map(tag => way + [tag]))
+  }
+
+  ways.filter(way => @is_a_route(vessels(way))).sorted()
+}
+
+fn Plant.is_a_route(self, chain: [Text]) -> Bool {
+  for i in 1..chain.size {
+    if not @pipes.has((chain[i - 1], chain[i])) { return false }
+  }
+
+  Set.of(chain).size == chain.size
+}
+
+// ## Its replies
+
+// Something to GET.
+pub type Read = unit(Text) | recipe(Text) | trains(Question) | sheet(Question)
+
+pub fn Read.path(self) -> Text {
+  match self {
+    :unit(tag) => "/units/{tag}"
+    :recipe(tag) => "/recipes/{tag}"
+    :trains(question) => "/recipes/{question.recipe}/trains?scale={question.scale()}"
+    :sheet(question) => "/recipes/{question.recipe}/trains.csv?scale={question.scale()}"
+  }
+}
+
+pub fn Plant.show(self, what: Read) -> Shown {
+  body = match what {
+    :unit(tag) => @unit_json(tag)
+    :recipe(tag) => @recipe_json(tag)
+    :trains(question) => @trains_json(question)
+    :sheet(question) => @sheet_cells(question)
+  }
+
+  Shown { status: 200, body: body else return Shown { status: 404 } }
+}
+
+fn Plant.unit_json(self, tag: Text) -> Text? {
+  unit = try @units.get(tag)
+  json.object()
+    .put("tag", tag)
+    .put("capabilities", unit.capabilities)
+    .put("min_volume_ml", unit.min_volume_ml)
+    .put("max_volume_ml", unit.max_volume_ml)
+    .put("connections", @units.keys().filter(other => @pipes.has((tag, other))).sorted())
+    .finish()
+}
+
+fn Plant.recipe_json(self, tag: Text) -> Text? {
+  recipe = try @recipes.get(tag)
+  json.object().put("tag", tag).put("name", recipe.name).put("steps", recipe.steps).finish()
+}
+
+data ShownStep is Json { name: Text, volume_ml: Int }
+data ShownTrain is Json { units: List<Text>, step_units: List<Text> }
+
+fn Plant.trains_json(self, question: Question) -> Text? {
+  recipe = try @recipes.get(question.recipe)
+  steps =
+    recipe.steps.map(step => ShownStep { name: step.name, volume_ml: scaled_ml(step, question) })
+  trains =
+    @trains(recipe.steps, question).map(way => ShownTrain { units: vessels(way), step_units: way })
+  json.object()
+    .put("recipe", question.recipe)
+    .put("scale", json.decode<json.RawJson>(question.scale()))
+    .put("steps", steps)
+    .put("trains", trains)
+    .finish()
+}
+
+// This is only for tags that need no ' before them.
+fn Plant.sheet_cells(self, question: Question) -> Text? {
+  recipe = try @recipes.get(question.recipe)
+  var rows: List<List<Text>> = [["Train"]]
+  for i, step in recipe.steps {
+    rows[0].push("Step {i + 1}: {step.name} ({scaled_ml(step, question)} mL)")
+  }
+
+  for i, way in @trains(recipe.steps, question) { rows.push(["{i + 1}"] + way) }
+
+  json.encode(rows)
+}
