@@ -420,31 +420,6 @@ test "each kind of change shows in the very next answer" {
   })
 }
 
-// Each run puts the requests in another order, or loses a reply, or kills the server.
-test "a search that overlaps a change can't leave its answer behind" {
-  set_time_limit(5m)
-  with_server(() => {
-    set_up_plant()
-    expect trains_at("1").size == 2
-    simulate(() => {
-      _ = tasks.map_index(3, i => match i {
-        0 => admin().delete("/units/R1")
-        1 => ask("1")
-        else => ask("1.5")
-      })
-    })
-
-    // The change may or may not have been saved, and the answers have to agree with the plant.
-    wanted: List<Text> = if admin().get("/units/R1").status() == 404 {
-      ["R2 R2 F1"]
-    } else {
-      ["R1 R1 F1", "R2 R2 F1"]
-    }
-
-    expect trains_at("1") == wanted and trains_at("1.5") == wanted
-  })
-}
-
 test "engineers who edit at once each see their own change" {
   with_server(() => {
     set_up_plant()
@@ -590,6 +565,99 @@ test "every reply agrees with a plain model, over drawn edits and questions" (
       for what in reads { expect show(what) == modeled.show(what) }
     }
   })
+}
+
+// ## Changes that overlap a search
+
+fn vessel(
+  capabilities: List<Text>,
+  connections: List<Text>,
+  max_volume_ml: Int = 1000,
+) -> UnitBody {
+  UnitBody { capabilities, min_volume_ml: 100, max_volume_ml, connections }
+}
+
+// R1 and R2 each have a pipe to F1, and none leads to F2.
+fn set_up_modeled_plant() -> model.Plant {
+  var modeled = model.Plant {}
+  for tag in ["F1", "F2"] {
+    edit_both(edit modeled, :put_unit(tag, vessel(["filtration"], [])))
+  }
+
+  for tag in ["R1", "R2"] {
+    edit_both(edit modeled, :put_unit(tag, vessel(["heating"], ["F1"])))
+  }
+
+  steps = [step("heating"), step("filtration")]
+  edit_both(edit modeled, :put_recipe("resin", RecipeBody { name: "Resin", steps }))
+  modeled
+}
+
+// A fault may leave a request with no reply, or with a 5xx.
+fn was_answered(reply: Reply) -> Bool { reply.end is :status(status) and status < 500 }
+
+// Each run puts the requests in another order, or loses a reply, or kills the server.
+fn expect_no_answer_outlives(change: Edit) {
+  kept = Read.trains(Question { recipe: "resin", millionths: 1_000_000 })
+  new = Read.trains(Question { recipe: "resin", millionths: 1_500_000 })
+  stored: Read = match change {
+    :put_unit(tag, _) | :delete_unit(tag) => :unit(tag)
+    :put_recipe(tag, _) | :delete_recipe(tag) => :recipe(tag)
+  }
+
+  with_server(() => {
+    before = set_up_modeled_plant()
+    var after = copy before
+    status = after.apply(change)
+    expect [kept, new, stored].all(what => before.show(what) != after.show(what))
+    expect show(kept) == before.show(kept)
+
+    (was_confirmed, _) = simulate(
+      () => tasks.all(
+        () => {
+          reply = send(change)
+          if not was_answered(reply) { return false }
+          expect reply.status() == status
+
+          // The other search may still be running, and this mustn't be given its answer.
+          next = admin().get(new.path())
+          if was_answered(next) { expect shown(next) == after.show(new) }
+          true
+        },
+        () => tasks.map([kept, new], what => {
+          reply = admin().get(what.path())
+          if was_answered(reply) {
+            expect [before.show(what), after.show(what)].has(shown(reply))
+          }
+        }),
+      )
+    )
+
+    // A change that wasn't confirmed may still have been saved, but only as a whole.
+    now = if was_confirmed or show(stored) != before.show(stored) { after } else { before }
+    for what in [stored, kept, new] { expect show(what) == now.show(what) }
+  })
+}
+
+test "no answer outlives deleting a unit, whatever fails" {
+  set_time_limit(5m)
+  expect_no_answer_outlives(:delete_unit("R1"))
+}
+
+test "no answer outlives replacing a unit, whatever fails" {
+  set_time_limit(5m)
+  expect_no_answer_outlives(:put_unit("R1", vessel(["heating"], ["F1"], max_volume_ml: 499)))
+}
+
+test "no answer outlives adding a pipe to a unit that it didn't name, whatever fails" {
+  set_time_limit(5m)
+  expect_no_answer_outlives(:put_unit("F2", vessel(["filtration"], ["R2"])))
+}
+
+test "no answer outlives editing its recipe, whatever fails" {
+  set_time_limit(5m)
+  steps = [step("filtration"), step("heating", 600)]
+  expect_no_answer_outlives(:put_recipe("resin", RecipeBody { name: "Wax", steps }))
 }
 
 // ## Roles
