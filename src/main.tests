@@ -241,13 +241,20 @@ test "a recipe that makes no sense is refused, and the last one stays" {
 }
 
 test "recipes that are saved at once are never mixed, even for someone who reads meanwhile" {
+  versions = List.filled_by(4, i => RecipeBody {
+    name: "Version {i}",
+    steps: List.filled(i + 1, step("c{i}")),
+  })
+
   with_server(() => {
-    versions = List.filled_by(4, i => List.filled(i + 1, step("c{i}")))
-    expect put_recipe("resin", versions[0]).status() == 201
-    _ = tasks.map_index(8, i => {
-      if i % 2 == 0 { expect put_recipe("resin", versions[i / 2]).status() == 204 }
-      expect versions.has(steps_of("resin"))
-    })
+    expect send(:put_recipe("resin", versions[0])).status() == 201
+    _ = simulate(only: [], () => tasks.map_index(8, i => {
+      if i % 2 == 0 {
+        expect send(:put_recipe("resin", versions[i / 2])).status() == 204
+      }
+
+      expect versions.has(json.decode<RecipeBody>(admin().get("/recipes/resin").body))
+    }))
   })
 }
 
@@ -547,7 +554,7 @@ test "every reply agrees with a plain model, over drawn edits and questions" (
   actions: Actions,
 ) {
   set_time_limit(5m)
-  var reads = drawn_tags.map(tag => Read.unit(tag))
+  var reads = [Read.units] + drawn_tags.map(tag => Read.unit(tag))
   for recipe in drawn_recipes {
     reads.push(:recipe(recipe))
     for scale in scales {
@@ -658,6 +665,80 @@ test "no answer outlives editing its recipe, whatever fails" {
   set_time_limit(5m)
   steps = [step("filtration"), step("heating", 600)]
   expect_no_answer_outlives(:put_recipe("resin", RecipeBody { name: "Wax", steps }))
+}
+
+// ## Reads that overlap a change
+
+// Makes the changes in turn, while others read again and again. Each reply has to show the plant as
+// one of the changes left it, and can't be older than the last that had been confirmed.
+fn expect_only_whole_edits(changes: [Edit], reads: [Read]) {
+  with_server(() => {
+    var modeled = set_up_modeled_plant()
+    var versions: List<model.Plant> = [copy modeled]
+    for change in changes {
+      expect modeled.apply(change) < 300
+      versions.push(copy modeled)
+    }
+
+    _ = simulate(
+      only: [],
+      () => tasks.all(
+        () => for change in changes {
+          expect send(change).status() < 300
+          Progress.confirm()
+        },
+        () => tasks.map(reads + reads, what => {
+          while Progress.confirmed() < changes.size {
+            oldest = Progress.confirmed()
+            seen = show(what)
+            expect versions[oldest..].map(version => version.show(what)).has(seen)
+          }
+        }),
+      ),
+    )
+
+    for what in reads { expect show(what) == modeled.show(what) }
+  })
+}
+
+type Tally { count: Size = 0 }
+
+fn Tally.confirm(edit self) { @count += 1 }
+
+fn Tally.confirmed(self) -> Size { @count }
+
+// How many of the changes have been confirmed.
+shared port Progress = Tally { confirm, confirmed }
+
+with Progress = Tally {}
+
+const resin_as_written = Question { recipe: "resin", millionths: 1_000_000 }
+
+test "nobody sees a unit without its pipes, or with another version's" {
+  set_time_limit(5m)
+  expect_only_whole_edits(
+    [
+      :put_unit("R1", vessel(["heating", "cooling"], ["F2", "R2"])),
+      :put_unit("R1", vessel(["filtration"], ["F1", "F2"], max_volume_ml: 2000)),
+      :delete_unit("R1"),
+      :put_unit("R1", vessel(["heating"], ["F1", "F2"])),
+    ],
+    [:unit("R1"), :units, :trains(resin_as_written)],
+  )
+}
+
+test "nobody sees a recipe's name without its steps, or with another version's" {
+  set_time_limit(5m)
+  expect_only_whole_edits(
+    [
+      :put_recipe("resin", RecipeBody { name: "Longer", steps: List.filled(3, step("heating")) }),
+      :put_recipe("resin", RecipeBody { name: "Shorter", steps: [step("filtration")] }),
+      :delete_recipe("resin"),
+      :put_recipe("resin", RecipeBody { name: "Again", steps: [step("heating", 200)] }),
+      :delete_recipe("resin"),
+    ],
+    [:recipe("resin"), :trains(resin_as_written), :sheet(resin_as_written)],
+  )
 }
 
 // ## Roles

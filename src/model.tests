@@ -109,10 +109,11 @@ fn Plant.is_a_route(self, chain: [Text]) -> Bool {
 // ## Its replies
 
 // Something to GET.
-pub type Read = unit(Text) | recipe(Text) | trains(Question) | sheet(Question)
+pub type Read = units | unit(Text) | recipe(Text) | trains(Question) | sheet(Question)
 
 pub fn Read.path(self) -> Text {
   match self {
+    :units => "/units"
     :unit(tag) => "/units/{tag}"
     :recipe(tag) => "/recipes/{tag}"
     :trains(question) => "/recipes/{question.recipe}/trains?scale={question.scale()}"
@@ -122,6 +123,7 @@ pub fn Read.path(self) -> Text {
 
 pub fn Plant.show(self, what: Read) -> Shown {
   body = match what {
+    :units => some(@units_json())
     :unit(tag) => @unit_json(tag)
     :recipe(tag) => @recipe_json(tag)
     :trains(question) => @trains_json(question)
@@ -129,6 +131,12 @@ pub fn Plant.show(self, what: Read) -> Shown {
   }
 
   Shown { status: 200, body: body else return Shown { status: 404 } }
+}
+
+// They all fit on one page.
+fn Plant.units_json(self) -> Text {
+  items = @units.keys().sorted().filter_map(tag => @unit_json(tag))
+  "\{\"items\":[{items.join(",")}]\}"
 }
 
 fn Plant.unit_json(self, tag: Text) -> Text? {
