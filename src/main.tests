@@ -111,6 +111,17 @@ test "a unit that makes no sense is refused" {
   })
 }
 
+test "a tag, a capability and a list of them may each reach its limit" {
+  with_server(() => {
+    for (extra, status, tag_status) in [(1, 400, 404), (0, 201, 201)] {
+      expect put_unit("T".repeat(32 + extra), unit_body([])).status() == tag_status
+      expect put_unit("R1", unit_body(["c".repeat(40 + extra)])).status() == status
+      expect put_unit("R2", unit_body(List.filled_by(32 + extra, i => "c{i}"))).status() == status
+      expect put_unit("R3", unit_body([], 0, 1_000_000_000 + extra)).status() == status
+    }
+  })
+}
+
 test "of two units that are added at once, only one gets the last place" {
   with_rows(
     ["insert into unit select 1, 'U' || n, '\{}', 0, 1 from generate_series(1, 999) n"],
@@ -197,6 +208,53 @@ test "a pipe that's added as its other unit is deleted isn't left hanging" {
   })
 }
 
+// The limit is only met after the unit has been saved and its old pipes have been removed.
+test "of two edits that want the last pipe, the one that's refused changes nothing" {
+  with_rows(
+    [
+      "insert into unit select 1, 'U' || n, '\{}', 0, 1 from generate_series(1, 317) n",
+      """
+        insert into pipe select 1, low.tag, high.tag from unit low, unit high
+        where low.tag < high.tag order by 2, 3 limit 49997
+        """,
+    ],
+    () => {
+      tags = ["A", "B"]
+      for tag in tags {
+        expect put_unit(tag, unit_body([], pipes: ["U1"])).status() == 201
+      }
+
+      before = tags.map(tag => admin().get("/units/{tag}").body)
+      replies = tasks.map(tags, tag => put_unit(tag, unit_body(["heating"], pipes: ["U2", "U3"])))
+      expect replies.map(reply => reply.status()).sorted() == [204, 409]
+      refused = if replies[0].status() == 409 { 0 } else { 1 }
+      expect replies[refused].text_at("code") == "too_many_pipes"
+      expect admin().get("/units/{tags[refused]}").body == before[refused]
+      expect connections(tags[1 - refused]) == `["U2","U3"]`
+    },
+  )
+}
+
+// Whether the database lets a statement through that doesn't come from the server.
+fn is_accepted(statement: sql.Statement) -> Bool {
+  with db.Pool = db.new_pool(), db.Db = test_db.of_scene() {
+    db.transaction(tx => tx.execute(statement)) catch _ { return false }
+    true
+  }
+}
+
+test "the database itself refuses a pipe to a missing unit, and a backward working range" {
+  with_server(() => {
+    for tag in ["B", "C"] { expect put_unit(tag, unit_body([], 10, 20)).status() == 201 }
+
+    expect not is_accepted("insert into pipe values (1, 'A', 'B')")
+    expect not is_accepted("insert into pipe values (1, 'C', 'D')")
+    expect is_accepted("insert into pipe values (1, 'B', 'C')")
+    expect not is_accepted("update unit set min_volume_ml = 21")
+    expect is_accepted("update unit set min_volume_ml = 20")
+  })
+}
+
 // ## Recipes
 
 fn steps_of(tag: Str) -> List<StepBody> {
@@ -265,6 +323,21 @@ test "a retry under the same key doesn't undo a later edit" {
     expect put_recipe("resin", [step("cooling")]).status() == 204
     expect retrying.put("/recipes/resin", recipe_body([step("heating")])).status() == 201
     expect steps_of("resin") == [step("cooling")]
+  })
+}
+
+test "a retry under the same key doesn't bring a unit back, or delete its successor" {
+  with_server(() => {
+    adding = admin().with_header("idempotency-key", "add")
+    deleting = admin().with_header("idempotency-key", "delete")
+    expect adding.put("/units/R1", unit_body([])).status() == 201
+    expect deleting.delete("/units/R1").status() == 204
+    expect adding.put("/units/R1", unit_body([])).status() == 201
+    expect admin().get("/units/R1").status() == 404
+
+    expect put_unit("R1", unit_body([])).status() == 201
+    expect deleting.delete("/units/R1").status() == 204
+    expect admin().get("/units/R1").status() == 200
   })
 }
 
@@ -358,6 +431,18 @@ test "a spreadsheet can't take a tag for a formula or a number, or split a step'
       == 201
     expect sheet_at("1")
       == [["Train", `Step 1: Heat, "gently" (500 mL)`], ["1", "'-A1"], ["2", "'007"]]
+  })
+}
+
+test "a tag is only marked in a sheet if a spreadsheet would change it" {
+  with_server(() => {
+    for tag in ["12", "123456789012", "1E5", "3-4", "R-101", "true"] {
+      expect put_unit(tag, unit_body(["heating"])).status() == 201
+    }
+
+    expect put_recipe("resin", [step("heating")]).status() == 201
+    expect sheet_at("1")[1..].map(row => copy row[1])
+      == ["12", "'123456789012", "'1E5", "'3-4", "R-101", "'true"]
   })
 }
 
