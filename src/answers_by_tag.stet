@@ -25,7 +25,6 @@ pub proof fn lists_just_the_trains(
   prove every i in 0..shown.trains.size {
     can_be_run(units, recipe.steps, scale, shown.trains[i].step_units)
   } by {
-    is_a_train(units, recipe.steps, scale, found, i)
     rules_agree(
       units,
       recipe.steps,
@@ -42,9 +41,6 @@ pub proof fn lists_just_the_trains(
     }
   } by {
     is_found(units, recipe.steps, scale, found, tags)
-    prove every i in 0..found.trains.size {
-      if are_tags_at(found.unit_tags, found.trains[i], tags) { shown.trains[i].step_units == tags }
-    }
   }
 }
 
@@ -69,7 +65,6 @@ pub proof fn lists_each_once_in_order(
     sorts_before(shown.trains[i - 1].step_units, shown.trains[i].step_units)
   }
 
-  tags_rise(units)
   prove every i in 0..shown.trains.size {
     every earlier in 0..i {
       shown.trains[earlier].step_units != shown.trains[i].step_units
@@ -114,7 +109,6 @@ pub proof fn lists_each_trains_vessels(
   claim every train in shown.trains { train.is_a_chain(units) }
 
   prove every i in 0..shown.trains.size { shown.trains[i].is_a_chain(units) } by {
-    is_a_train(units, recipe.steps, scale, found, i)
     prove every chain: List<Size> {
       if search.are_vessels_of(found.trains[i], chain)
           and are_tags_at(found.unit_tags, chain, shown.trains[i].units) {
@@ -224,21 +218,11 @@ proof fn rules_agree(
   claim if search.is_train(units, steps, scale, train) { can_be_run(units, steps, scale, tags) }
   claim if can_be_run(units, steps, scale, tags) { search.is_train(units, steps, scale, train) }
 
-  tags_rise(units)
   prove every a in 0..units.size {
     every b in 0..units.size {
       if units[a].tag == units[b].tag { a == b }
     }
   }
-
-  prove every i in 0..tags.size { units[train[i]].tag == tags[i] }
-}
-
-proof fn is_a_train(units: [Unit], steps: [Step], scale: Scale, found: Found, i: Size) {
-  require found.is_answer_to(units, steps, scale) and i < found.trains.size
-  claim search.is_train(units, steps, scale, found.trains[i])
-
-  prove search.times_listed(found.trains, found.trains[i]) > 0
 }
 
 proof fn is_found(units: [Unit], steps: Steps, scale: Scale, found: Found, tags: [Tag]) {
@@ -247,9 +231,7 @@ proof fn is_found(units: [Unit], steps: Steps, scale: Scale, found: Found, tags:
   claim any i in 0..found.trains.size { are_tags_at(found.unit_tags, found.trains[i], tags) }
 
   train = found.positions_of(tags)
-  prove every tag in tags { found.unit_tags.has(tag) }
   rules_agree(units, steps, scale, found.unit_tags, train, tags)
-  prove search.times_listed(found.trains, train) == 1
 }
 
 proof fn is_not_repeated(
@@ -262,10 +244,6 @@ proof fn is_not_repeated(
 ) {
   require found.is_answer_to(units, steps, scale) and earlier < i < found.trains.size
   claim found.trains[earlier] != found.trains[i]
-
-  train = found.trains[i]
-  prove search.times_listed(found.trains, train) <= 1
-  count_join(found.trains[..i], found.trains[i..], each => each == train)
 }
 
 proof fn tags_tell_apart(
@@ -281,8 +259,6 @@ proof fn tags_tell_apart(
   require are_tags_at(unit_tags, a, a_tags) and are_tags_at(unit_tags, b, b_tags)
   claim if a_tags == b_tags { a == b }
   claim if search.comes_before(a, b) { sorts_before(a_tags, b_tags) }
-
-  tags_rise(units)
 }
 
 proof fn vessels_make_a_chain(
@@ -318,6 +294,5 @@ proof fn vessels_make_a_chain(
     every earlier in 0..i { listed.units[earlier] != listed.units[i] }
   }
 
-  prove every i in 1..chain.size { units[chain[i - 1]].connections.has(units[chain[i]].tag) }
   prove every i in 1..chain.size { has_pipe(units, listed.units[i - 1], listed.units[i]) }
 }

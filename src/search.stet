@@ -64,7 +64,6 @@ pub fn vessels(train: Train) -> List<Size> {
 
   var chain = List<Size>()
   for step, unit in train {
-    invariant every each: Size { chain.has(each) == train[..step].has(each) }
     invariant if never_returns(train) {
       every seen in chain { chain.count(each => each == seen) == 1 }
     }
