@@ -44,15 +44,29 @@ Each takes a bearer token. An engineer may do all that a scheduler may, and the 
 `GET /healthz` needs no token. A refusal is JSON with an `error`, and may have a `code` or a `field`. NOTES.md has the limits, and how SPEC.md was read.
 
 ## What's proved, and what's only tested
-Proved, for whatever units, steps and scale the search is given:
-- A step's scaled volume is its exact volume rounded up to a whole millilitre. Rounding never hides an overflow, or a shortfall of as much as a millilitre.
-- In every train that the search finds, each step's unit has all of its capabilities and holds its scaled volume, the batch only moves to a unit that's among its unit's connections, and it never goes back to a unit that it has left. The train's list of vessels has each of its units once.
-- The search ends. Unless it refuses the question as too large, it finds every such train, each exactly once.
+### Proved
+For any units, recipe and scale, of the list that's worked out from them:
+- Each step is shown with its exact scaled volume, rounded up to a whole millilitre. Rounding never hides an overflow, or a shortfall of as much as a millilitre.
+- In every train, each step's tag names a unit that has all of its capabilities and holds its scaled volume. The batch only moves to a unit that's among its unit's connections, and never goes back to one that it has left.
+- Every such train is listed, exactly once, in order of its steps' tags.
+- A train's `units` has each of its vessels once, in the order that the batch goes through them, and each is connected to the next.
+- The search ends. No answer's trains times steps is over 500,000, and a question only gets `too_many_trains` if its own really would be.
+- A question only gets `search_too_long` if a plain search, which turns back as soon as it has broken a rule, would take over 100,000,000 tries. The search refuses nothing else.
 
-Only tested:
-- That the search doesn't refuse a question that's within the limits, and the order of the trains and of their vessels. The search is also compared with trying every assignment, on generated plants.
-- Saving and loading units, pipes and recipes, and turning trains into JSON and CSV.
-- That answers are kept, and that none is out of date after a change: with requests at the same time, simulated crashes and lost replies, and across two real copies of the server.
-- Who may call each route.
+Around that:
+- A list and a kept answer each read back from their JSON unchanged, and questions that differ in their scale or in any part of their recipe have different JSON to be kept under.
+- Code only gets units or pipes to write from one function, which always tells the cache to drop its answers.
+- That function and the one for recipes need a caller whose account was found to be an engineer's or the admin's. Writing accounts needs an admin's.
 
-Checked at run time: inputs are tested against their limits as they're read. The database refuses a pipe to a missing unit and a backward working range, and each save of a recipe checks that it has steps with no gaps.
+The proofs start from units and a recipe that have been loaded, and end at the list and its JSON. They know nothing of what a SQL statement does, of how the cache keeps and drops entries, or of which account a token belongs to. Nor do they rule out a request that panics or runs out of time or memory, which gets a 5xx and no list.
+
+### Only tested
+- Saving and loading units, pipes and recipes, that a pipe works both ways, that a route passes on the right recipe, scale and answer, the JSON's field names, and the sheet. Replies are compared with a plain model over drawn edits, questions and restarts, on plants of up to five units.
+- That answers are kept, and that none is out of date after a change. Deleting a unit, replacing one, adding a pipe and editing a recipe are each simulated during a search, with a sample of the possible crashes, lost replies and orders. A script also checks it across two real copies of the server.
+- That nobody sees half of an edit, with readers running while units and recipes are replaced and deleted.
+- That the search skips dead ends that a plain one would walk, so that it answers more than is proved above. Also that it stops at its limit on tries, which is tested at the edge of a small limit.
+- The limits on units and pipes, the time that the largest answers take, and retries under an `idempotency-key`.
+- Signing in, and who may call each route.
+
+### Checked at run time
+Inputs are tested against their limits as they're read. Each search checks that its units came sorted by tag, with no tag twice, which the proofs rely on. The database refuses a pipe to a missing unit and a backward working range, and each save of a recipe checks that it has steps with no gaps.

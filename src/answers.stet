@@ -37,6 +37,7 @@ pub fn work_out(units: [Unit], steps: Steps, scale: Scale) -> Answer {
   // The database gives them in this order, and a tag names only one of them.
   require every i in 1..units.size { units[i - 1].tag < units[i].tag }
 
+  claim terminates
   claim if result is :found(found) { found.is_answer_to(units, steps, scale) }
 
   // The numbers are those of NOTES.md, so that a slip in a constant can't go unnoticed.
