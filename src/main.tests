@@ -79,6 +79,21 @@ test "only the admin hands out tokens, and a new token ends the last one" {
   })
 }
 
+test "a stolen token can't make an account once it has been replaced" {
+  with_server(() => {
+    thief = add_account("bo", "admin").with_slow_body(1s)
+    _ = tasks.all(
+      () => expect thief.post("/accounts", `{"name":"eve","role":"admin"}`).status() == 401,
+      () => {
+        wait(500ms)
+        expect admin().post("/accounts/2/token", "").status() == 201
+      },
+    )
+
+    expect test_db.rows("select name from account order by id") == [["admin"], ["bo"]]
+  })
+}
+
 // ## Units
 
 test "an engineer stores a unit and replaces it, and nobody else does" {
