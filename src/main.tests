@@ -94,6 +94,45 @@ test "a stolen token can't make an account once it has been replaced" {
   })
 }
 
+fn everything_stored() -> List<List<Text?>> {
+  test_db.rows("""
+    select account::text from account
+    union all select unit::text from unit
+    union all select pipe::text from pipe
+    union all select recipe::text from recipe
+    union all select recipe_step::text from recipe_step
+    order by 1
+    """)
+}
+
+test "once a token's replacement is confirmed, nothing more is saved with the old one" {
+  set_time_limit(5m)
+  (method, path, body) = each(
+    ("PUT", "/units/R1", unit_body([])),
+    ("DELETE", "/units/R1", ""),
+    ("PUT", "/recipes/resin", recipe_body([step("drying")])),
+    ("DELETE", "/recipes/resin", ""),
+    ("POST", "/accounts", `{"name":"eve","role":"admin"}`),
+    ("POST", "/accounts/2/token", ""),
+  )
+
+  with_server(() => {
+    set_up_plant()
+    thief = add_account("bo", "admin")
+    ((token, when_confirmed), status) = simulate(
+      only: [],
+      () => tasks.all(
+        () => (admin().post("/accounts/2/token", "").text_at("token"), everything_stored()),
+        () => thief.call(method, path, body).status(),
+      ),
+    )
+
+    expect everything_stored() == when_confirmed
+    expect status < 300 or status == 401
+    expect with_token("bo", token).get("/units").status() == 200
+  })
+}
+
 // ## Units
 
 test "an engineer stores a unit and replaces it, and nobody else does" {
