@@ -13,6 +13,7 @@
 5. Once a change to a unit or a recipe has committed, no answer that it made out of date is returned.
 6. Nobody sees half of an edit: a recipe is saved with all of its steps, and a unit with all of its pipes.
 7. Only engineers and the admin change units and recipes, and strangers see nothing.
+8. Once an account's token has been replaced, nothing more is saved with the old one, even by a request that had already begun.
 
 ## Other rules
 - There's one plant, and everyone who has an account sees all of it.

@@ -23,24 +23,32 @@ pub Role is Row
 
 // The first migration adds the plant and the admin's account.
 const plant_id: Str = "1"
-const admin_id: Str = "1"
+const admin_id = 1
+
+// Who signed in, and with which stored token. It has no hash if they sent ADMIN_TOKEN.
+pub type Bearer { account_id: Int, token_hash: [u8; 32]? }
+
+fn Bearer.id(self) -> Text { "{@account_id}" }
 
 data TokenOwner is Row { id: Int, role: Role }
 
 // The admin's token is a setting. Every other is stored, as its hash.
-pub fn sign_in(request: http.SignInRequest, admin_token: keys.Key) -> auth.SignIn<Text> {
+pub fn sign_in(request: http.SignInRequest, admin_token: keys.Key) -> auth.SignIn<Bearer> {
   proof = auth.verify_key("ADMIN_TOKEN", request.bearer(), admin_token) catch e {
     return auth.key_unavailable(e)
   }
 
   if proof is not none {
-    return auth.by_proof_lookup(proof, _ => :found(copy admin_id, Int(Role.admin)))
+    admin = Bearer { account_id: admin_id, token_hash: none }
+    return auth.by_proof_lookup_with_id(proof, _ => :found(admin, Int(Role.admin)), Bearer.id)
   }
 
-  auth.by_hash(request.bearer(), hash => {
-    owner = Accounts.whole().find_by_token<TokenOwner>("token_hash", hash) else return :unknown
-    :found("{owner.id}", Int(owner.role))
-  })
+  auth.by_hash_with_id(request.bearer(), find_bearer, Bearer.id)
+}
+
+fn find_bearer(take hash: [u8; 32]) -> auth.LookupResult<Bearer> {
+  owner = Accounts.whole().find_by_token<TokenOwner>("token_hash", hash) else return :unknown
+  :found(Bearer { account_id: owner.id, token_hash: hash }, Int(owner.role))
 }
 
 // There's one plant, which owns every row. That gives changes one lock to take turns on.
@@ -50,12 +58,24 @@ pub type Plant = owned.TenantOf<PlantKind>
 
 data Membership is Row { role: Role }
 
-fn find_account(by: SignedIn<Text>, edit tx: Tx) -> (Plant, Membership) {
+fn find_account(by: SignedIn<Bearer>, edit tx: Tx) -> (Plant, Membership) {
   Accounts.admit_in(edit tx, by.owner(), plant_id)
 }
 
-fn admit_at_least(least: Role, by: SignedIn<Text>, edit tx: Tx) -> Plant {
+fn Bearer.still_has_token(self, edit tx: Tx, plant: Plant) -> Bool {
+  hash = @token_hash else return true
+  tx.one<Int>("""
+    select id from {Accounts.readable(plant)} where id = {@account_id} and token_hash = {hash}
+    """)
+    is not none
+}
+
+fn admit_at_least(least: Role, by: SignedIn<Bearer>, edit tx: Tx) -> Plant {
   (plant, membership) = find_account(by, edit tx)
+
+  // The token may have been replaced since sign-in. A change now has the plant's lock, so it can't
+  // be replaced from here to the commit.
+  if not by.id.still_has_token(edit tx, plant) { fail error.new(401, "that token has ended") }
   if Int(membership.role) < Int(least) { fail error.forbidden() }
   plant
 }
@@ -63,9 +83,9 @@ fn admit_at_least(least: Role, by: SignedIn<Text>, edit tx: Tx) -> Plant {
 // Anyone who has an account.
 pub check Viewer { pub readonly plant: Plant }
 
-pub Viewer is verbs.Caller<Text> {
+pub Viewer is verbs.Caller<Bearer> {
   checks = ["account"]
-  fn admit(take by: SignedIn<Text>, _given: (), edit tx: Tx) -> Viewer {
+  fn admit(take by: SignedIn<Bearer>, _given: (), edit tx: Tx) -> Viewer {
     Viewer { plant: admit_at_least(:scheduler, by, edit tx) }
   }
 }
@@ -73,9 +93,9 @@ pub Viewer is verbs.Caller<Text> {
 // An engineer or the admin.
 pub check Editor { pub readonly plant: Plant }
 
-pub Editor is verbs.Caller<Text> {
+pub Editor is verbs.Caller<Bearer> {
   checks = ["account", "engineer"]
-  fn admit(take by: SignedIn<Text>, _given: (), edit tx: Tx) -> Editor {
+  fn admit(take by: SignedIn<Bearer>, _given: (), edit tx: Tx) -> Editor {
     claim if succeeds {
       any find_account returned (_, membership) { membership.role is :engineer | :admin }
     }
@@ -86,9 +106,9 @@ pub Editor is verbs.Caller<Text> {
 
 pub check Admin { plant: Plant }
 
-pub Admin is verbs.Caller<Text> {
+pub Admin is verbs.Caller<Bearer> {
   checks = ["account", "admin"]
-  fn admit(take by: SignedIn<Text>, _given: (), edit tx: Tx) -> Admin {
+  fn admit(take by: SignedIn<Bearer>, _given: (), edit tx: Tx) -> Admin {
     claim if succeeds {
       any find_account returned (_, membership) { membership.role is :admin }
     }

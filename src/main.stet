@@ -10,7 +10,7 @@ import server/config
 import server/db { Db, Tx }
 import server/http
 import server/tables
-import ./access
+import ./access { Bearer }
 import ./accounts
 import ./database
 import ./recipes
@@ -25,7 +25,7 @@ claim never uses tables.OfTenant.writable except [
   access.recipe_to_edit,
 ]
 
-fn add_routes(edit router: http.Router<Text>) {
+fn add_routes(edit router: http.Router<Bearer>) {
   accounts.add_routes(edit router)
   units.add_routes(edit router)
   recipes.add_routes(edit router)

@@ -7,10 +7,10 @@ import server/db_group
 import server/http
 import server/owned
 import server/verbs { Verbs }
-import ./access { Editor, Plant, Viewer }
+import ./access { Bearer, Editor, Plant, Viewer }
 import ./plant { Capabilities, Name, Recipe, Step, StepVolume, Steps, Tag }
 
-pub fn add_routes(edit router: http.Router<Text>) {
+pub fn add_routes(edit router: http.Router<Bearer>) {
   router.query("GET /recipes", list_recipes)
   router.query("GET /recipes/:tag", show_recipe)
   router.change("PUT /recipes/:tag", put_recipe)

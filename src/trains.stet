@@ -7,7 +7,7 @@ import server/db { Tx }
 import server/http
 import server/sheets
 import server/verbs { Verbs }
-import ./access { Plant, Viewer }
+import ./access { Bearer, Plant, Viewer }
 import ./answers { Answer, Found, Listing }
 import ./fit { Scale }
 import ./plant { Recipe, Tag }
@@ -15,7 +15,7 @@ import ./recipes
 import ./search { TooLarge }
 import ./units
 
-pub fn add_routes(edit router: http.Router<Text>) {
+pub fn add_routes(edit router: http.Router<Bearer>) {
   // The limits in src/answers.stet allow a search and a reply more than the usual time.
   router.with(http.Options { cpu: 5s }, group => {
     group.query("GET /recipes/:tag/trains", list_trains)

@@ -7,10 +7,10 @@ import server/http
 import server/owned
 import server/row
 import server/verbs { Verbs }
-import ./access { Editor, Pipes, Plant, Viewer }
+import ./access { Bearer, Editor, Pipes, Plant, Viewer }
 import ./plant { Capabilities, Millilitres, Tag, Unit, max_pipes, max_units }
 
-pub fn add_routes(edit router: http.Router<Text>) {
+pub fn add_routes(edit router: http.Router<Bearer>) {
   router.query("GET /units", list_units)
   router.query("GET /units/:tag", show_unit)
   router.change("PUT /units/:tag", put_unit)
