@@ -79,6 +79,13 @@ test "only the admin hands out tokens, and a new token ends the last one" {
   })
 }
 
+test "the first admin isn't given a second token, since that couldn't end ADMIN_TOKEN" {
+  with_server(() => {
+    refused = admin().post("/accounts/1/token", "")
+    expect refused.status() == 409 and refused.text_at("code") == "token_is_a_setting"
+  })
+}
+
 test "a stolen token can't make an account once it has been replaced" {
   with_server(() => {
     thief = add_account("bo", "admin").with_slow_body(1s)
