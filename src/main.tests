@@ -86,6 +86,29 @@ test "the first admin isn't given a second token, since that couldn't end ADMIN_
   })
 }
 
+test "each account has just one token that works, whichever are replaced" {
+  set_time_limit(2m)
+  ids = [each(1..=4), each(1..=4)]
+  with_server(() => {
+    // Account 1 is the first. Each list has that account's tokens, with the newest last.
+    var holders: List<List<TestClient>> = [[admin()]]
+    for role in ["scheduler", "engineer", "admin"] { holders.push([add_account(role, role)]) }
+
+    for id in ids {
+      reply = admin().post("/accounts/{id}/token", "")
+      if id > 1 { expect reply.status() == 201 }
+      if reply.status() == 201 {
+        holders[id - 1].push(with_token("new", reply.text_at("token")))
+      }
+
+      for clients in holders {
+        expect clients.map(client => client.get("/units").status())
+          == List.filled(clients.size - 1, 401) + [200]
+      }
+    }
+  })
+}
+
 test "a stolen token can't make an account once it has been replaced" {
   with_server(() => {
     thief = add_account("bo", "admin").with_slow_body(1s)
