@@ -24,6 +24,7 @@
 - A scale has to be given. It's over 0 and at most 1,000,000, with up to six decimal places. One that would have to be rounded is refused.
 - A unit's connections have to be other units that already exist.
 - If two people replace the same unit or recipe, the later one wins. Replacing a unit removes each of its pipes that the request doesn't list, even one that was added from the other end.
+- Account 1's only token is ADMIN_TOKEN. Asking for another gets 409 `token_is_a_setting`. To replace it, change the setting and restart every copy.
 - A write that's sent again with the same `idempotency-key` header isn't done twice, apart from one that makes a token.
 - A recipe that no train can run gets an empty list, or a sheet with only its headings.
 - Trains are in order of their first step's unit, then their second's, and so on, comparing tags by their bytes.

@@ -39,7 +39,7 @@ Each takes a bearer token. An engineer may do all that a scheduler may, and the 
 | `PUT /units/:tag`, `PUT /recipes/:tag` | engineer | Adds one (201), or replaces it whole (204). A unit's `connections` replace all of its pipes |
 | `DELETE /units/:tag`, `DELETE /recipes/:tag` | engineer | Deletes one, with its pipes or its steps |
 | `POST /accounts` | admin | Takes a `name` and a `role` (`scheduler`, `engineer` or `admin`), and returns an `id` |
-| `POST /accounts/:id/token` | admin | Returns a new `token`, which ends that account's last one |
+| `POST /accounts/:id/token` | admin | Returns a new `token`, which ends that account's last one. Account 1 is refused, since its token is ADMIN_TOKEN |
 
 `GET /healthz` needs no token. A refusal is JSON with an `error`, and may have a `code` or a `field`. NOTES.md has the limits, and how SPEC.md was read.
 

@@ -23,7 +23,7 @@ pub Role is Row
 
 // The first migration adds the plant and the admin's account.
 const plant_id: Str = "1"
-const admin_id = 1
+pub const admin_id = 1
 
 // Who signed in, and with which stored token. It has no hash if they sent ADMIN_TOKEN.
 pub type Bearer { account_id: Int, token_hash: [u8; 32]? }

@@ -78,5 +78,14 @@ pub Migrations is db.Schema {
         """,
     ),
     cached.create_table,
+    // The first admin's token is ADMIN_TOKEN. A stored one would go on working after that changed.
+    db.step(
+      "forbid_first_admins_stored_token",
+      """
+        update account set token_hash = null where id = 1;
+        alter table account
+          add constraint has_one_token check (id <> 1 or token_hash is null)
+        """,
+    ).ignorable(),
   ]
 }

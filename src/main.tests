@@ -86,6 +86,20 @@ test "the first admin isn't given a second token, since that couldn't end ADMIN_
   })
 }
 
+test "an upgrade ends a token that was stored for the first admin, and nobody else's" {
+  inserts: List<Sql> = [
+    "update account set token_hash = sha256('first')",
+    "insert into account values (2, 1, 'bo', 'admin', sha256('second'))",
+  ]
+
+  test_db.run(main, database.Migrations.steps[..8], inserts: inserts, () => {
+    expect with_token("first", "first").get("/units").status() == 401
+    expect with_token("second", "second").get("/units").status() == 200
+    expect admin().get("/units").status() == 200
+    expect not is_accepted("update account set token_hash = sha256('first') where id = 1")
+  })
+}
+
 test "each account has just one token that works, whichever are replaced" {
   set_time_limit(2m)
   ids = [each(1..=4), each(1..=4)]
