@@ -544,6 +544,17 @@ test "a tag is only marked in a sheet if a spreadsheet would change it" {
   })
 }
 
+test "a spreadsheet can't take a separator's or a decanter's tag for a date" {
+  with_server(() => {
+    for tag in ["DEC-2", "SEP-01", "SEP1"] {
+      expect put_unit(tag, unit_body(["heating"])).status() == 201
+    }
+
+    expect put_recipe("resin", [step("heating")]).status() == 201
+    expect sheet_at("1")[1..].map(row => copy row[1]) == ["'DEC-2", "'SEP-01", "'SEP1"]
+  })
+}
+
 // ## Kept answers
 
 // The server doesn't know of this, so its answers only change if it searches again.
