@@ -555,6 +555,34 @@ test "a spreadsheet can't take a separator's or a decanter's tag for a date" {
   })
 }
 
+const months: Str =
+  "January February March April May June July August September October November December"
+
+// The cell that a unit gets in a sheet where it's the only one.
+fn cell_for(tag: Str) -> Text {
+  expect put_unit(tag, unit_body(["heating"])).status() == 201
+  cell = copy sheet_at("1")[1][1]
+  expect admin().delete("/units/{tag}").status() == 204
+  cell
+}
+
+test "a month with a number is marked however it's written, and other tags are left as they are" {
+  set_time_limit(2m)
+  month = each(months.words().list())
+  with_server(() => {
+    expect put_recipe("resin", [step("heating")]).status() == 201
+    for word in [month[..3].upper_ascii(), month.first_bytes(4).lower_ascii(), Text(month)] {
+      for tag in ["{word}1", "{word}-01", "{word}-2027", "1{word}", "1-{word}", "1-{word}-27"] {
+        expect cell_for(tag) == "'{tag}"
+      }
+
+      for tag in [word, "{word[..2]}-1", "{word}_1", "{word}X-1", "R-{word}-1"] {
+        expect cell_for(tag) == tag
+      }
+    }
+  })
+}
+
 // ## Kept answers
 
 // The server doesn't know of this, so its answers only change if it searches again.
