@@ -31,4 +31,4 @@
 - A question gets 422 `too_many_trains` if its trains times its steps would be over 500,000, and 422 `search_too_long` if the search would consider a unit for a step over 100,000,000 times.
 - An answer or a refusal is kept for up to an hour, for one scale and one exact content of a recipe. A change to any unit drops them all. A change to a recipe leaves other recipes' answers alone.
 - A change to units or pipes that's made straight in the database drops nothing. Save any unit through the service afterward.
-- In a sheet, a tag that a spreadsheet would run as a formula or change, such as -A1, 007, 1E5, 3-4 or true, has a ' before it. A plain whole number of up to 11 digits is written as it is, and so is a tag such as SEP1, which a spreadsheet may show as a date.
+- In a sheet, a tag that a spreadsheet would run as a formula or change, such as -A1, 007, 1E5, 3-4, true or SEP-1, has a ' before it. A plain whole number of up to 11 digits is written as it is. If a sheet lists a tag that has an English month and a number, such as SEP-1, its steps' headings and its other tags that have a digit get a ' too.

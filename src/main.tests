@@ -555,6 +555,17 @@ test "a spreadsheet can't take a separator's or a decanter's tag for a date" {
   })
 }
 
+test "ordinary tags are only marked in a sheet that also lists one like a date" {
+  with_server(() => {
+    expect put_unit("R-101", unit_body(["heating"])).status() == 201
+    expect put_unit("SEP-1", unit_body(["heating"], 1000, 2000)).status() == 201
+    expect put_recipe("resin", [step("heating")]).status() == 201
+    expect sheet_at("1") == [["Train", "Step 1: heating (500 mL)"], ["1", "R-101"]]
+    expect sheet_at("2")
+      == [["Train", "'Step 1: heating (1000 mL)"], ["1", "'R-101"], ["2", "'SEP-1"]]
+  })
+}
+
 const months: Str =
   "January February March April May June July August September October November December"
 

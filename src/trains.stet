@@ -94,7 +94,8 @@ fn export_trains(viewer: Viewer, edit tx: Tx, tag: Tag, asked: Scaled) -> http.R
   recipe = recipes.load(edit tx, viewer.plant, tag)
   found = trains_for(edit tx, viewer.plant, recipe, asked.scale)
 
-  var sheet = csv.Writer.for_people(',', List.filled(1 + recipe.steps.size, csv.ColumnFormat.words))
+  step_columns = List.filled(recipe.steps.size, tag_format(found))
+  var sheet = csv.Writer.for_people(',', [csv.ColumnFormat.words] + step_columns)
   sheet.write_cell("Train")
   for index, step in answers.scaled_steps(recipe, asked.scale) {
     sheet.write_cell("Step {index + 1}: {step.name} ({step.volume_ml} mL)")
@@ -109,4 +110,24 @@ fn export_trains(viewer: Viewer, edit tx: Tx, tag: Tag, asked: Scaled) -> http.R
   }
 
   sheets.download("{tag}-x{asked.scale.text().without_trailing_zeros()}-trains.csv", sheet)
+}
+
+// :words doesn't mark a tag that would be shown as a date. :codes does, but it also marks ordinary
+// tags such as R-101, so it's only used for a sheet that needs it.
+fn tag_format(found: Found) -> csv.ColumnFormat {
+  is_date = found.unit_tags.map(looks_like_a_date)
+  if found.trains.any(train => train.any(unit => is_date[unit])) { :codes } else { :words }
+}
+
+const months: Str =
+  "january february march april may june july august september october november december"
+
+const digits_and_hyphens = ascii_set("0123456789-")
+
+// A month's name, or at least three letters of it, with a number, as in SEP-1 or 2DEC.
+fn looks_like_a_date(tag: Tag) -> Bool {
+  word = tag.trim_chars(digits_and_hyphens).lower_ascii()
+  word.size >= 3
+    and months.words().any(month => month.starts_with(word))
+    and tag.bytes.any(c => c.is_digit())
 }
