@@ -478,6 +478,22 @@ test "the trains that can run a recipe depend on its scale" {
   })
 }
 
+test "a recipe that starts and ends in the one vacuum reactor gets its train" {
+  with_server(() => {
+    var tags: List<Text> = ["R"]
+    expect put_unit("R", unit_body(["vacuum", "agitation"])).status() == 201
+    for n in 0..12 {
+      expect put_unit("T{n}", unit_body(["agitation"], pipes: tags)).status() == 201
+      tags.push("T{n}")
+    }
+
+    steps = [step("vacuum")] + List.filled(7, step("agitation")) + [step("vacuum")]
+    expect put_recipe("resin", steps).status() == 201
+    expect ask().status() == 200
+    expect trains_at() == ["R R R R R R R R R"]
+  })
+}
+
 test "a scale is refused if it's out of range or would have to be rounded" {
   with_server(() => {
     set_up_plant()
