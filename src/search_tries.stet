@@ -4,7 +4,8 @@ part of search
 // ## By the rules alone
 
 // How many times a plain search would consider a unit for a step. It tries each unit for the first
-// step, and each that the batch can get to for the next, until its path has broken a rule.
+// step, and each that the batch can get to for the next, until its path has broken a rule or has
+// left a unit that it still needs.
 pub spec fn plain_tries(units: [Unit], steps: [Step], scale: Scale) -> Int {
   plain_tries_after(units, steps, scale, [], range_list(0, units.size))
 }
@@ -22,11 +23,23 @@ spec fn plain_tries_after(
   unit = candidates.last() else return 0
   so_far = plain_tries_after(units, steps, scale, path, candidates[..candidates.size - 1]) + 1
   longer = path + [unit]
-  if longer.size >= steps.size or not is_train(units, steps[..longer.size], scale, longer) {
+  if longer.size >= steps.size or not is_worth_extending(units, steps, scale, longer) {
     return so_far
   }
 
   so_far + plain_tries_after(units, steps, scale, longer, reachable(units, unit))
+}
+
+spec fn is_worth_extending(units: [Unit], steps: [Step], scale: Scale, path: [Size]) -> Bool {
+  path.size <= steps.size
+    and is_train(units, steps[..path.size], scale, path)
+    and every i in 1..path.size {
+      path[i] == path[i - 1] or every later in i..steps.size {
+        any other in 0..units.size {
+          other != path[i - 1] and fit.suits(units[other], steps[later], scale)
+        }
+      }
+    }
 }
 
 // Where a batch that's in `from` can be for its next step.
@@ -80,7 +93,7 @@ proof fn tries_no_more_than_plain(
   require choices.usable.size == steps.size and choices.moves.size == units.size
   require every from in 0..units.size { choices.moves[from] == reachable(units, from) }
   require every start: [Size] {
-    if choices.allows(start) { is_train(units, steps[..start.size], scale, start) }
+    if choices.allows(start) { is_worth_extending(units, steps, scale, start) }
   }
 
   decreases (max(steps.size - path.size, 0), candidates.size)
