@@ -3,7 +3,8 @@
 ## Open questions
 - **May one unit run several steps in a row?** SPEC.md says that no unit appears twice in a train, and also speaks of "consecutive steps on different units". We take a train to be a chain of vessels: a batch may stay in a unit for consecutive steps, but never comes back to one that it has left. Two ways to share the steps among the same vessels are two trains.
 - **Do pipes have a direction?** SPEC.md only says "connected", so a pipe works both ways, and shows on both of its units. If the plant has one-way lines, trains that run against them are listed too.
-- **What if there are too many trains to list?** Their number can grow exponentially with the steps. Such a question is refused, and never answered with part of the list.
+- **What if there are too many trains to list?** Their number can grow exponentially with the steps. Such a question is refused, and never answered with part of the list. It needn't take a large plant: a dozen steps that most units can run, on 20 units with eight pipes each, is usually too many. If that's your plant, the list would need pages, or a rule for which trains are worth listing.
+- **Is it acceptable that a hard search is refused, even if it has few trains or none?** No method is quick for every plant, so there's a limit on tries. A long recipe can reach it on 20 well-connected units, as when three steps that are apart each need a filter and there are only two. It gets `search_too_long`, and never an empty list.
 
 ## Rules that must always hold
 1. Every step is given a unit that has all of its capabilities.

@@ -51,7 +51,7 @@ For any units, recipe and scale, of the list that's worked out from them:
 - Every such train is listed, exactly once, in order of its steps' tags.
 - A train's `units` has each of its vessels once, in the order that the batch goes through them, and each is connected to the next.
 - The search ends. No answer's trains times steps is over 500,000, and a question only gets `too_many_trains` if its own really would be.
-- A question only gets `search_too_long` if a plain search, which turns back as soon as it has broken a rule, would take over 100,000,000 tries. The search refuses nothing else.
+- A question only gets `search_too_long` if a plain search, which turns back as soon as it has broken a rule or left the only unit that suits a later step, would take over 100,000,000 tries. The search refuses nothing else.
 
 Around that:
 - A list and a kept answer each read back from their JSON unchanged, and questions that differ in their scale or in any part of their recipe have different JSON to be kept under.

@@ -116,15 +116,32 @@ pub fn find_trains(units: [Unit], steps: [Step], scale: Scale, limits: Limits) -
   claim if fails :search_too_long { plain_tries(units, steps, scale) > limits.tries }
 
   moves = List.filled_by(units.size, from => moves_from(units, from))
+  usable = usable_units(units, steps, scale, moves)
   choices = Choices {
     starts: List.filled_by(units.size, unit => unit),
-    usable: usable_units(units, steps, scale, moves),
+    needed_until: List.filled_by(units.size, unit => needed_until(usable, unit)),
+    usable,
     moves,
+  }
+
+  // No train leaves a unit while it's needed, since it would have to go back.
+  prove every train: Train {
+    if is_train(units, steps, scale, train) { choices.waits_while_needed(train) }
+  } by {
+    if is_train(units, steps, scale, train) { a_train_waits_while_needed(choices, train) }
   }
 
   // What the search may walk to the end is just what the rules call a train.
   prove every train: Train {
     choices.completes([], train) == is_train(units, steps, scale, train)
+  }
+
+  prove every start: [Size] {
+    if choices.allows(start) { is_worth_extending(units, steps, scale, start) }
+  } by {
+    if choices.allows(start) {
+      allows_no_more_than_plain(units, steps, scale, choices, start)
+    }
   }
 
   proof tries_no_more_than_plain(units, steps, scale, choices, [], choices.starts)
@@ -169,10 +186,12 @@ type Choices {
   starts: List<Size>,
   moves: List<List<Size>>,   // For each unit, where a batch that's in it can be for the next step.
   usable: List<List<Bool>>,  // For each step, whether each unit is worth trying.
+  needed_until: List<Size>,  // For each unit, the first step that a batch can leave it for.
 }
 
 spec fn Choices.is_well_formed(self) -> Bool {
   @starts.size == @moves.size
+    and @starts.size == @needed_until.size
     and every unit in 0..@starts.size {
       @starts[unit] == unit and are_rising(@moves[unit], @starts.size)
     }
@@ -184,7 +203,14 @@ spec fn Choices.allows(self, path: [Size]) -> Bool {
   path.size <= @usable.size
     and every i in 0..path.size { path[i] < @moves.size and @usable[i].get(path[i]) == true }
     and every i in 1..path.size { @moves[path[i - 1]].has(path[i]) }
+    and @waits_while_needed(path)
     and never_returns(path)
+}
+
+spec fn Choices.waits_while_needed(self, path: [Size]) -> Bool {
+  every i in 1..path.size {
+    path[i] == path[i - 1] or (@needed_until.get(path[i - 1]) is some(until) and until <= i)
+  }
 }
 
 // Whether the search may carry on from `path` to all of `train`.
@@ -260,6 +286,50 @@ fn usable_units(
   usable
 }
 
+// Returns the step after the last one that no other unit is usable for. A batch that left the unit
+// any sooner would have to go back to it.
+fn needed_until(usable: [List<Bool>], unit: Size) -> Size {
+  proved require every row in usable { unit < row.size }
+  claim result <= usable.size
+  claim if result > 0 { not has_another(usable[result - 1], unit) }
+  claim every later in result..usable.size { has_another(usable[later], unit) }
+
+  last = usable.find_last_where(row => not row[..unit].has(true) and not row[unit + 1..].has(true))
+  (last else return 0) + 1
+}
+
+spec fn has_another(row: [Bool], unit: Size) -> Bool {
+  any other in 0..row.size { other != unit and row[other] }
+}
+
+proof fn a_train_waits_while_needed(choices: Choices, train: [Size]) {
+  require never_returns(train) and train.size == choices.usable.size
+  require every i in 0..train.size {
+    train[i] < choices.needed_until.size and choices.usable[i].get(train[i]) == true
+  }
+
+  require every unit, until in choices.needed_until {
+    until <= train.size and (until == 0 or not has_another(choices.usable[until - 1], unit))
+  }
+
+  claim choices.waits_while_needed(train)
+
+  prove every i in 1..train.size {
+    train[i] == train[i - 1] or choices.needed_until[train[i - 1]] <= i
+  } by {
+    until = choices.needed_until[train[i - 1]]
+    if until > i { stays_between(train, i, until - 1) }
+  }
+}
+
+proof fn stays_between(train: [Size], step: Size, later: Size) {
+  require never_returns(train) and 1 <= step <= later < train.size
+  require train[later] == train[step - 1]
+  claim train[step] == train[step - 1]
+
+  if later > step { stays_between(train, step, later - 1) }
+}
+
 spec fn follows_moves(
   units: [Unit],
   steps: [Step],
@@ -330,6 +400,7 @@ fn Search.extend(edit self, choices: Choices) {
 
   current = @path.last()
   candidates = if current is some(unit) { choices.moves[unit] } else { choices.starts }
+  may_leave = if current is some(unit) { choices.needed_until[unit] <= step } else { true }
   if @left.tries < candidates.size { fail TooLarge.search_too_long }
   @left.tries -= candidates.size
 
@@ -357,7 +428,9 @@ fn Search.extend(edit self, choices: Choices) {
     proof each_candidate_takes_a_try(choices, @path, candidates, at + 1)
 
     stays = current == unit
-    if not choices.usable[step][unit] or (@is_visited[unit] and not stays) { continue }
+    if not choices.usable[step][unit] or not (stays or (may_leave and not @is_visited[unit])) {
+      continue
+    }
 
     @path.push(unit)
     @is_visited[unit] = true

@@ -71,9 +71,22 @@ test "a step that no unit can run is noticed without walking the plant" {
 
 test "a search that only meets dead ends is given up, and isn't taken for one with no trains" {
   var units = manifold(30)
-  units[0].capabilities = ["charge"]
-  steps = needing(["charge"]) + needing(List.filled(20, "heat")) + needing(["charge"])
+  for edit unit in units[..2] { unit.capabilities = ["charge"] }
+
+  // It would take three units that can charge.
+  steps = needing(["charge"] + List.filled(20, "heat") + ["charge", "heat", "charge"])
   expect find_trains(units, steps, 1, generous) fails :search_too_long
+}
+
+test "a batch stays in a unit until the last step that needs it, and may then move on" {
+  units = [
+    vessel("A", ["heat"], ["B", "R"]),
+    vessel("B", ["heat"], ["A", "R"]),
+    vessel("R", ["heat", "vacuum"], ["A", "B"]),
+  ]
+  expect spelled(units, ["vacuum", "heat", "vacuum", "heat"]) == ["RRRA", "RRRB", "RRRR"]
+  expect spelled(units, ["heat", "heat", "vacuum"])
+    == ["AAR", "ABR", "ARR", "BAR", "BBR", "BRR", "RRR"]
 }
 
 // ## Against a model

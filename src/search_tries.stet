@@ -82,6 +82,29 @@ proof fn each_candidate_takes_a_try(choices: Choices, path: [Size], candidates: 
   }
 }
 
+proof fn allows_no_more_than_plain(
+  units: [Unit],
+  steps: [Step],
+  scale: Scale,
+  choices: Choices,
+  path: [Size],
+) {
+  require choices.allows(path) and choices.is_well_formed()
+  require choices.usable.size == steps.size and choices.starts.size == units.size
+  require is_train(units, steps[..path.size], scale, path)
+  require every step in 0..steps.size {
+    every unit in 0..units.size {
+      if choices.usable[step][unit] { fit.suits(units[unit], steps[step], scale) }
+    }
+  }
+
+  require every unit, until in choices.needed_until {
+    every later in until..steps.size { has_another(choices.usable[later], unit) }
+  }
+
+  claim is_worth_extending(units, steps, scale, path)
+}
+
 proof fn tries_no_more_than_plain(
   units: [Unit],
   steps: [Step],

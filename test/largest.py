@@ -50,7 +50,7 @@ def tag(n):
 
 
 def unit(n, connections):
-    # A step picks units by its volume: unit n takes n + 1 mL, and 5,000 mL or more fits none.
+    # A step picks units by its volume: unit n takes n + 1 mL, and over 1,000 mL fits none.
     return {
         "capabilities": CAPABILITIES,
         "min_volume_ml": 1 if n else 0,
@@ -109,8 +109,7 @@ def check():
 
     # This starts and ends in the largest unit, so every way out of it is a dead end.
     expect(201, FIRST, "PUT", "/recipes/loop", recipe([1000] + [1] * 98 + [1000]))
-    for _ in range(2):
-        assert refusal(SECOND, "loop") == "search_too_long"
+    assert [train["units"] for train in trains(SECOND, "loop")] == [[tag(999)]]
 
     # A change through one copy drops the answers that the other keeps.
     expect(204, FIRST, "DELETE", f"/units/{tag(999)}")
@@ -119,6 +118,16 @@ def check():
     expect(204, FIRST, "PUT", "/recipes/wide", recipe([998]))
     assert len(trains(SECOND, "wide")) == 2
     expect(204, FIRST, "DELETE", "/recipes/long")
+
+    # Three steps that are apart need a 2,000 mL unit each, and there are only two.
+    for n in 997, 998:
+        body = {**unit(n, range(n - 50, n)), "min_volume_ml": 2000, "max_volume_ml": 2000}
+        expect(204, FIRST, "PUT", f"/units/{tag(n)}", body)
+    expect(201, FIRST, "PUT", "/recipes/stuck", recipe([2000] + [1] * 96 + [2000, 1, 2000]))
+    for _ in range(2):
+        assert refusal(SECOND, "stuck") == "search_too_long"
+    expect(204, FIRST, "DELETE", f"/units/{tag(998)}")
+    assert trains(SECOND, "stuck") == []
 
 
 def put_stage(capability, numbers, connections):
