@@ -164,7 +164,19 @@ RecipeSteps is tables.OfTenant {
   tenant_column = "plant_id"
 }
 
-pub fn accounts(admin: Admin) -> sql.Writable<Accounts> { Accounts.writable(admin.plant) }
+// src/main.stet lets three functions make tables writable, so each claims to leave the others'
+// alone.
+spec fn leaves_accounts_alone() -> Bool { tables.OfTenant.writable<Accounts> never called }
+
+spec fn leaves_equipment_alone() -> Bool {
+  tables.OfTenant.writable<Units> never called and tables.OfTenant.writable<Pipes> never called
+}
+
+pub fn accounts(admin: Admin) -> sql.Writable<Accounts> {
+  claim leaves_equipment_alone()
+
+  Accounts.writable(admin.plant)
+}
 
 pub fn units(plant: Plant) -> sql.Rows<Units> { Units.readable(plant) }
 
@@ -175,6 +187,7 @@ pub fn equipment_to_edit(
   edit tx: Tx,
   editor: Editor,
 ) -> (sql.Writable<Units>, sql.Writable<Pipes>) {
+  claim leaves_accounts_alone()
   claim if succeeds {
     any trains.drop_answers(_, plant) returned _ { plant == editor.plant }
   }
@@ -189,6 +202,8 @@ pub fn recipe_steps(plant: Plant) -> sql.Rows<RecipeSteps> { RecipeSteps.readabl
 
 // A recipe and its steps can only be written as a group.
 pub fn recipe_to_edit(editor: Editor, tag: Str) -> db_group.Key {
+  claim leaves_accounts_alone() and leaves_equipment_alone()
+
   db_group.owned_tables(Recipes.writable(editor.plant))
     .with_table(RecipeSteps.writable(editor.plant))
     .key([tag])

@@ -20,6 +20,9 @@ pub spec fn suits(unit: Unit, step: Step, scale: Scale) -> Bool {
 pub fn scaled_volume_ml(volume_ml: StepVolume, scale: Scale) -> Int {
   claim (result - 1) * million < exact_volume(volume_ml, scale) <= result * million
 
+  // The claim above counts in the scale's own units, so this ties those to a whole scale.
+  claim if scale == 1 { result == volume_ml }
+
   // However small the scale, no step is rounded away to nothing.
   claim result >= 1
 

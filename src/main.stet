@@ -9,6 +9,7 @@ import system
 import server/config
 import server/db { Db, Tx }
 import server/http
+import server/owned
 import server/tables
 import ./access { Bearer }
 import ./accounts
@@ -24,6 +25,9 @@ claim never uses tables.OfTenant.writable except [
   access.equipment_to_edit,
   access.recipe_to_edit,
 ]
+
+// This would give a handler any table to write, without going through those functions.
+claim never uses owned.Whole.for_staff
 
 fn add_routes(edit router: http.Router<Bearer>) {
   accounts.add_routes(edit router)
