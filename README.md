@@ -56,7 +56,7 @@ For any units, recipe and scale, of the list that's worked out from them:
 Around that:
 - A list and a kept answer each read back from their JSON unchanged, and questions that differ in their scale or in any part of their recipe have different JSON to be kept under.
 - Code only gets units or pipes to write from one function, which always tells the cache to drop its answers.
-- That function and the one for recipes need a caller whose account was found to be an engineer's or the admin's. Writing accounts needs an admin's.
+- That function and the one for recipes need a caller whose account was found to be an engineer's or the admin's. Writing accounts needs an admin's. That's proved of the code that admits such callers. Only src/access.stet can make one, and nothing but review stops it from gaining another way to.
 
 The proofs start from units and a recipe that have been loaded, and end at the list and its JSON. They know nothing of what a SQL statement does, of how the cache keeps and drops entries, or of which account a token belongs to. Nor do they rule out a request that panics or runs out of time or memory, which gets a 5xx and no list.
 
@@ -66,7 +66,8 @@ The proofs start from units and a recipe that have been loaded, and end at the l
 - That nobody sees half of an edit, with readers running while units and recipes are replaced and deleted.
 - That the search skips dead ends that a plain one would walk, so that it answers more than is proved above. Also that it stops at its limit on tries, which is tested at the edge of a small limit.
 - The limits on units and pipes, the time that the largest answers take, and retries under an `idempotency-key`.
-- Signing in, and who may call each route.
+- Signing in, and who may call each route. That an account has one token, and that nothing is saved with it once it's replaced, with each write route raced against the replacement.
+- Which tags a sheet marks with a ', though no spreadsheet is run on it.
 
 ### Checked at run time
-Inputs are tested against their limits as they're read. Each search checks that its units came sorted by tag, with no tag twice, which the proofs rely on. The database refuses a pipe to a missing unit and a backward working range, and each save of a recipe checks that it has steps with no gaps.
+Inputs are tested against their limits as they're read. Each search checks that its units came sorted by tag, with no tag twice, which the proofs rely on. A caller's token is checked again inside each request's transaction. The database refuses a pipe to a missing unit, a backward working range and a stored token for account 1, and each save of a recipe checks that it has steps with no gaps.
