@@ -1,20 +1,20 @@
 # Notes
 
 ## Open questions
-- **May one unit run several steps in a row?** SPEC.md says that no unit appears twice in a train, and also speaks of "consecutive steps on different units". We take a train to be a chain of vessels: a batch may stay in a unit for consecutive steps, but never comes back to one that it has left. Two ways to share the steps among the same vessels are two trains.
-- **Do pipes have a direction?** SPEC.md only says "connected", so a pipe works both ways, and shows on both of its units. If the plant has one-way lines, trains that run against them are listed too.
-- **What if there are too many trains to list?** Their number can grow exponentially with the steps. Such a question is refused, and never answered with part of the list. It needn't take a large plant: a dozen steps that most units can run, on 20 units with eight pipes each, is usually too many. If that's your plant, the list would need pages, or a rule for which trains are worth listing.
-- **Is it acceptable that a hard search is refused, even if it has few trains or none?** No method is quick for every plant, so there's a limit on tries. A long recipe can reach it on 20 well-connected units, as when three steps that are apart each need a filter and there are only two. It gets `search_too_long`, and never an empty list.
+None.
 
 ## Rules that must always hold
 1. Every step is given a unit that has all of its capabilities.
 2. No vessel is overfilled or underfilled: a step's scaled volume, rounded up to a whole millilitre, is within its unit's working range.
-3. A batch only moves between units that are connected, and no unit appears twice in a train.
-4. An answer has every train that can run the recipe, each once.
-5. Once a change to a unit or a recipe has committed, no answer that it made out of date is returned.
+3. A batch only moves between units that are connected, and a pipe works both ways. It may stay in a unit for consecutive steps, and never returns to one that it has left.
+4. The full list has every train that can run the recipe, each once. It's refused and never cut short, whether it has too many trains or its search is too long.
+5. Once a change to a unit or a recipe has committed, no answer that it made out of date is returned. Nobody gets an answer that was kept for another narrowing or limit.
 6. Nobody sees half of an edit: a recipe is saved with all of its steps, and a unit with all of its pipes.
 7. Only engineers and the admin change units and recipes, and strangers see nothing.
 8. Once an account's token has been replaced, nothing more is saved with the old one, even by a request that had already begun.
+9. A narrowed list has exactly those trains of the full list that use no avoided unit and keep every pin, in the same order.
+10. Every shortlisted train is in the narrowed list, no chain appears twice, and no chain that's left out ranks above one that's listed. A chain is a train's `units`, in order.
+11. The shortlist never gets `too_many_trains`. It may get `search_too_long` in place of a list that might not be the best, but never where the full list, narrowed alike, is answered.
 
 ## Other rules
 - There's one plant, and everyone who has an account sees all of it.
@@ -28,8 +28,14 @@
 - Account 1's only token is ADMIN_TOKEN. Asking for another gets 409 `token_is_a_setting`. To replace it, change the setting and restart every copy.
 - A write that's sent again with the same `idempotency-key` header isn't done twice, apart from one that makes a token.
 - A recipe that no train can run gets an empty list, or a sheet with only its headings.
-- Trains are in order of their first step's unit, then their second's, and so on, comparing tags by their bytes.
-- A question gets 422 `too_many_trains` if its trains times its steps would be over 500,000, and 422 `search_too_long` if the search would consider a unit for a step over 100,000,000 times.
-- An answer or a refusal is kept for up to an hour, for one scale and one exact content of a recipe. A change to any unit drops them all. A change to a recipe leaves other recipes' answers alone.
+- Two ways to share the steps among the same vessels are two trains. The full list is in order of the first step's unit, then the second's, and so on, comparing tags by their bytes.
+- The full list gets 422 `too_many_trains` if the trains that remain after narrowing, times the steps, would be over 500,000. It gets 422 `search_too_long` if the search would consider a unit for a step over 100,000,000 times.
+- `avoid` may repeat a tag, and an empty `avoid` or `pin` narrows nothing. Other steps may run in a pinned unit too. Pinning a unit that doesn't suit its step gives no trains.
+- A malformed `avoid` or `pin`, or one that names a unit that doesn't exist, gets 400 with that parameter as `field`. So does a `pin` that names a step the recipe lacks, a step twice or an avoided unit, and any parameter that a list or a shortlist doesn't take.
+- The shortlist ranks chains by fewest vessels, then least capacity (the sum of their `max_volume_ml`), then their tags' bytes, first vessel first. Its `limit` is 1 to 100, and 10 by default, and `more` is true just when a further chain exists.
+- Of the narrowed trains that share a chain, the shortlist has the one whose first transfer comes latest, then its second, and so on.
+- A step's `candidates` are the units that have its capabilities, hold its scaled volume, aren't avoided and fit its own pin, whatever their pipes, in order of tag.
+- An ordinary plant with millions of equally short chains gets its shortlist within a second.
+- An answer or a refusal is kept for up to an hour, for one scale, narrowing and limit, and one exact content of a recipe. A change to any unit drops them all. A change to a recipe leaves other recipes' answers alone.
 - A change to units or pipes that's made straight in the database drops nothing. Save any unit through the service afterward.
 - In a sheet, a tag that a spreadsheet would run as a formula or change, such as -A1, 007, 1E5, 3-4, true or SEP-1, has a ' before it. A plain whole number of up to 11 digits is written as it is. If a sheet lists a tag that has an English month and a number, such as SEP-1, its steps' headings and its other tags that have a digit get a ' too.
