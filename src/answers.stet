@@ -2,8 +2,8 @@
 part answers_by_tag
 
 import json { Json }
-import ./fit { Scale }
-import ./plant { Name, Recipe, Step, Steps, Tag, Unit }
+import ./fit { Batch, Scale }
+import ./plant { Name, Recipe, Step, Tag, Unit }
 import ./search { TooLarge, Train }
 
 // ## Working out an answer
@@ -20,11 +20,11 @@ pub fn Found.tags_of(self, positions: [Size]) -> List<Tag> {
   positions.map(at => @unit_tags[at])
 }
 
-spec fn Found.is_answer_to(self, units: [Unit], steps: [Step], scale: Scale) -> Bool {
+spec fn Found.is_answer_to(self, units: [Unit], batch: Batch) -> Bool {
   are_tags_of(units, @unit_tags)
     and every train: Train {
       search.times_listed(@trains, train)
-        == if search.is_train(units, steps, scale, train) { 1 } else { 0 }
+        == if search.is_train(units, batch, train) { 1 } else { 0 }
     }
     and search.are_in_order(@trains)
 }
@@ -33,23 +33,23 @@ spec fn Found.is_answer_to(self, units: [Unit], steps: [Step], scale: Scale) -> 
 pub type Answer = found(Found) | refused(TooLarge)
 pub Answer is Json
 
-pub fn work_out(units: [Unit], steps: Steps, scale: Scale) -> Answer {
+pub fn work_out(units: [Unit], batch: Batch) -> Answer {
   // The database gives them in this order, and a tag names only one of them.
   require every i in 1..units.size { units[i - 1].tag < units[i].tag }
 
   claim terminates
-  claim if result is :found(found) { found.is_answer_to(units, steps, scale) }
+  claim if result is :found(found) { found.is_answer_to(units, batch) }
 
   // The numbers are those of NOTES.md, so that a slip in a constant can't go unnoticed.
   claim match result {
-    :found(found) => found.trains.size * steps.size <= 500_000
+    :found(found) => found.trains.size * batch.steps.size <= 500_000
     :refused(:too_many_trains) =>
-      search.has_more_trains_than(500_000 / steps.size, units, steps, scale)
-    :refused(:search_too_long) => search.plain_tries(units, steps, scale) > 100_000_000
+      search.has_more_trains_than(500_000 / batch.steps.size, units, batch)
+    :refused(:search_too_long) => search.plain_tries(units, batch) > 100_000_000
   }
 
-  limits = search.Limits { trains: max_steps_in_answer / steps.size, tries: max_tries }
-  trains = search.find_trains(units, steps, scale, limits) catch e { return :refused(e) }
+  limits = search.Limits { trains: max_steps_in_answer / batch.steps.size, tries: max_tries }
+  trains = search.find_trains(units, batch, limits) catch e { return :refused(e) }
   :found(Found { unit_tags: units.map(unit => unit.tag), trains })
 }
 

@@ -4,43 +4,36 @@ part of answers
 
 // ## What's proved
 
-// A user is shown every train that can run the recipe, and nothing else.
+// A user is shown every train that can run the recipe within the narrowing, and nothing else.
 pub proof fn lists_just_the_trains(
   units: [Unit],
   recipe: Recipe,
-  scale: Scale,
+  batch: Batch,
   found: Found,
   shown: Listing,
 ) {
   require are_sorted_by_tag(units)
-  require work_out(units, recipe.steps, scale) == :found(found)
-  require listing(recipe, scale, found) == shown
-  claim every train in shown.trains { can_be_run(units, recipe.steps, scale, train.step_units) }
+  require work_out(units, batch) == :found(found)
+  require listing(recipe, batch.scale, found) == shown
+  claim every train in shown.trains { can_be_run(units, batch, train.step_units) }
   claim every tags: List<Tag> {
-    if can_be_run(units, recipe.steps, scale, tags) {
+    if can_be_run(units, batch, tags) {
       any train in shown.trains { train.step_units == tags }
     }
   }
 
   prove every i in 0..shown.trains.size {
-    can_be_run(units, recipe.steps, scale, shown.trains[i].step_units)
+    can_be_run(units, batch, shown.trains[i].step_units)
   } by {
-    rules_agree(
-      units,
-      recipe.steps,
-      scale,
-      found.unit_tags,
-      found.trains[i],
-      shown.trains[i].step_units,
-    )
+    rules_agree(units, batch, found.unit_tags, found.trains[i], shown.trains[i].step_units)
   }
 
   prove every tags: List<Tag> {
-    if can_be_run(units, recipe.steps, scale, tags) {
+    if can_be_run(units, batch, tags) {
       any train in shown.trains { train.step_units == tags }
     }
   } by {
-    is_found(units, recipe.steps, scale, found, tags)
+    is_found(units, batch, found, tags)
   }
 }
 
@@ -48,13 +41,13 @@ pub proof fn lists_just_the_trains(
 pub proof fn lists_each_once_in_order(
   units: [Unit],
   recipe: Recipe,
-  scale: Scale,
+  batch: Batch,
   found: Found,
   shown: Listing,
 ) {
   require are_sorted_by_tag(units)
-  require work_out(units, recipe.steps, scale) == :found(found)
-  require listing(recipe, scale, found) == shown
+  require work_out(units, batch) == :found(found)
+  require listing(recipe, batch.scale, found) == shown
   claim every i in 0..shown.trains.size {
     every earlier in 0..i {
       shown.trains[earlier].step_units != shown.trains[i].step_units
@@ -70,7 +63,7 @@ pub proof fn lists_each_once_in_order(
       shown.trains[earlier].step_units != shown.trains[i].step_units
     }
   } by {
-    is_not_repeated(units, recipe.steps, scale, found, earlier, i)
+    is_not_repeated(units, batch, found, earlier, i)
     tags_tell_apart(
       units,
       found.unit_tags,
@@ -99,13 +92,13 @@ pub proof fn lists_each_once_in_order(
 pub proof fn lists_each_trains_vessels(
   units: [Unit],
   recipe: Recipe,
-  scale: Scale,
+  batch: Batch,
   found: Found,
   shown: Listing,
 ) {
   require are_sorted_by_tag(units)
-  require work_out(units, recipe.steps, scale) == :found(found)
-  require listing(recipe, scale, found) == shown
+  require work_out(units, batch) == :found(found)
+  require listing(recipe, batch.scale, found) == shown
   claim every train in shown.trains { train.is_a_chain(units) }
 
   prove every i in 0..shown.trains.size { shown.trains[i].is_a_chain(units) } by {
@@ -115,21 +108,22 @@ pub proof fn lists_each_trains_vessels(
         shown.trains[i].is_a_chain(units)
       }
     } by {
-      vessels_make_a_chain(
-        units,
-        recipe.steps,
-        scale,
-        found.unit_tags,
-        found.trains[i],
-        chain,
-        shown.trains[i],
-      )
+      vessels_make_a_chain(units, batch, found.unit_tags, found.trains[i], chain, shown.trains[i])
     }
   }
 }
 
+// Rule 9 of NOTES.md: it's a train of the full list that uses no avoided unit and keeps every pin.
+spec fn can_be_run(units: [Unit], batch: Batch, tags: [Tag]) -> Bool {
+  keeps_the_rules(units, batch.steps, batch.scale, tags)
+    and every tag in tags { not batch.narrowing.avoided.has(tag) }
+    and every step in 0..tags.size {
+      if batch.narrowing.pins.get(step) is some(pinned) { tags[step] == pinned }
+    }
+}
+
 // Rules 1 to 3 of NOTES.md, for the unit that each step is given.
-spec fn can_be_run(units: [Unit], steps: [Step], scale: Scale, tags: [Tag]) -> Bool {
+spec fn keeps_the_rules(units: [Unit], steps: [Step], scale: Scale, tags: [Tag]) -> Bool {
   tags.size == steps.size
     and every i in 0..tags.size {
       any unit in units { unit.tag == tags[i] and fit.suits(unit, steps[i], scale) }
@@ -204,19 +198,12 @@ proof fn tags_rise(units: [Unit]) {
   if units.size > 1 { tags_rise(units[..units.size - 1]) }
 }
 
-proof fn rules_agree(
-  units: [Unit],
-  steps: [Step],
-  scale: Scale,
-  unit_tags: [Tag],
-  train: [Size],
-  tags: [Tag],
-) {
+proof fn rules_agree(units: [Unit], batch: Batch, unit_tags: [Tag], train: [Size], tags: [Tag]) {
   require are_sorted_by_tag(units)
   require are_tags_of(units, unit_tags)
   require are_tags_at(unit_tags, train, tags)
-  claim if search.is_train(units, steps, scale, train) { can_be_run(units, steps, scale, tags) }
-  claim if can_be_run(units, steps, scale, tags) { search.is_train(units, steps, scale, train) }
+  claim if search.is_train(units, batch, train) { can_be_run(units, batch, tags) }
+  claim if can_be_run(units, batch, tags) { search.is_train(units, batch, train) }
 
   prove every a in 0..units.size {
     every b in 0..units.size {
@@ -225,24 +212,17 @@ proof fn rules_agree(
   }
 }
 
-proof fn is_found(units: [Unit], steps: Steps, scale: Scale, found: Found, tags: [Tag]) {
-  require are_sorted_by_tag(units) and found.is_answer_to(units, steps, scale)
-  require can_be_run(units, steps, scale, tags)
+proof fn is_found(units: [Unit], batch: Batch, found: Found, tags: [Tag]) {
+  require are_sorted_by_tag(units) and found.is_answer_to(units, batch)
+  require can_be_run(units, batch, tags)
   claim any i in 0..found.trains.size { are_tags_at(found.unit_tags, found.trains[i], tags) }
 
   train = found.positions_of(tags)
-  rules_agree(units, steps, scale, found.unit_tags, train, tags)
+  rules_agree(units, batch, found.unit_tags, train, tags)
 }
 
-proof fn is_not_repeated(
-  units: [Unit],
-  steps: [Step],
-  scale: Scale,
-  found: Found,
-  earlier: Size,
-  i: Size,
-) {
-  require found.is_answer_to(units, steps, scale) and earlier < i < found.trains.size
+proof fn is_not_repeated(units: [Unit], batch: Batch, found: Found, earlier: Size, i: Size) {
+  require found.is_answer_to(units, batch) and earlier < i < found.trains.size
   claim found.trains[earlier] != found.trains[i]
 }
 
@@ -263,15 +243,14 @@ proof fn tags_tell_apart(
 
 proof fn vessels_make_a_chain(
   units: [Unit],
-  steps: [Step],
-  scale: Scale,
+  batch: Batch,
   unit_tags: [Tag],
   train: Train,
   chain: List<Size>,
   listed: ListedTrain,
 ) {
   require are_sorted_by_tag(units) and are_tags_of(units, unit_tags)
-  require search.is_train(units, steps, scale, train) and search.are_vessels_of(train, chain)
+  require search.is_train(units, batch, train) and search.are_vessels_of(train, chain)
   require are_tags_at(unit_tags, train, listed.step_units)
     and are_tags_at(unit_tags, chain, listed.units)
   claim listed.is_a_chain(units)

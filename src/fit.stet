@@ -1,5 +1,5 @@
 // Whether one unit can run one step of a scaled recipe.
-import ./plant { Step, StepVolume, Unit }
+import ./plant { Step, StepVolume, Steps, Tag, Unit }
 
 // A scale is exact, since a float would round 100 mL times 1.1 up to 111.
 pub type Factor = Decimal(6)
@@ -43,4 +43,28 @@ pub fn can_run(unit: Unit, step: Step, scale: Scale) -> Bool {
 
   unit.min_volume_ml <= scaled_volume_ml(step.volume_ml, scale) <= unit.max_volume_ml
     and step.capabilities.all(needed => unit.capabilities.has(needed))
+}
+
+// Which units the asker will have. The default takes any.
+pub data Narrowing {
+  avoided: Set<Tag> = Set(),
+  pins: Map<Int, Tag> = Map(),  // The unit that a step has to run in, by its position from 0.
+}
+
+// What trains are wanted for.
+pub data Batch { steps: Steps, scale: Scale, narrowing: Narrowing = Narrowing {} }
+
+pub spec fn Batch.may_use(self, unit: Unit, step: Int) -> Bool {
+  0 <= step < @steps.size
+    and suits(unit, @steps[step], @scale)
+    and not @narrowing.avoided.has(unit.tag)
+    and if @narrowing.pins.get(step) is some(pinned) { pinned == unit.tag }
+}
+
+pub fn Batch.is_candidate(self, unit: Unit, step: Size) -> Bool {
+  require step < @steps.size
+  claim result == @may_use(unit, step)
+
+  if @narrowing.pins.get(step) is some(pinned) and pinned != unit.tag { return false }
+  not @narrowing.avoided.has(unit.tag) and can_run(unit, @steps[step], @scale)
 }

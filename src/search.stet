@@ -1,8 +1,8 @@
 // Finds every train of units that can run a scaled recipe.
 part search_tries
 
-import ./fit { Scale }
-import ./plant { Step, Unit }
+import ./fit { Batch }
+import ./plant { Unit }
 
 // The unit that each step is given, as a position in the list of units.
 pub type Train = List<Size>
@@ -17,16 +17,18 @@ pub type TooLarge = too_many_trains | search_too_long
 
 // ## What a train is
 
-// Rules 1 to 3 of NOTES.md.
-pub spec fn is_train(units: [Unit], steps: [Step], scale: Scale, train: [Size]) -> Bool {
-  train.size == steps.size
-    and every i in 0..train.size {
-      train[i] < units.size and fit.suits(units[train[i]], steps[i], scale)
+// Rules 1 to 3 of NOTES.md, within the batch's narrowing.
+pub spec fn is_train(units: [Unit], batch: Batch, train: [Size]) -> Bool {
+  train.size == batch.steps.size and begins_a_train(units, batch, train)
+}
+
+// Whether the first steps break no rule in these units. There may be no way to go on from them.
+spec fn begins_a_train(units: [Unit], batch: Batch, path: [Size]) -> Bool {
+  every i in 0..path.size { path[i] < units.size and batch.may_use(units[path[i]], i) }
+    and every i in 1..path.size {
+      path[i] == path[i - 1] or units[path[i - 1]].connections.has(units[path[i]].tag)
     }
-    and every i in 1..train.size {
-      train[i] == train[i - 1] or units[train[i - 1]].connections.has(units[train[i]].tag)
-    }
-    and never_returns(train)
+    and never_returns(path)
 }
 
 // A unit that has run an earlier step can only run this one if the batch is still in it.
@@ -86,8 +88,8 @@ pub fn vessels(train: Train) -> List<Size> {
 }
 
 // Nobody who follows a train's list of vessels comes to a missing pipe.
-pub proof fn vessels_are_connected(units: [Unit], steps: [Step], scale: Scale, train: Train) {
-  require is_train(units, steps, scale, train)
+pub proof fn vessels_are_connected(units: [Unit], batch: Batch, train: Train) {
+  require is_train(units, batch, train)
   claim {
     chain = vessels(train)
     every i in 1..chain.size { units[chain[i - 1]].connections.has(units[chain[i]].tag) }
@@ -97,11 +99,11 @@ pub proof fn vessels_are_connected(units: [Unit], steps: [Step], scale: Scale, t
 // ## The search
 
 // It fails rather than leave any train out.
-pub fn find_trains(units: [Unit], steps: [Step], scale: Scale, limits: Limits) -> List<Train> {
+pub fn find_trains(units: [Unit], batch: Batch, limits: Limits) -> List<Train> {
   // Every train is listed exactly once, and nothing else is listed.
   claim if succeeds {
     every train: Train {
-      times_listed(result, train) == if is_train(units, steps, scale, train) { 1 } else { 0 }
+      times_listed(result, train) == if is_train(units, batch, train) { 1 } else { 0 }
     }
   }
 
@@ -110,13 +112,13 @@ pub fn find_trains(units: [Unit], steps: [Step], scale: Scale, limits: Limits) -
 
   // An answer is within the limit on trains, and a question is only refused for that if it's over.
   claim if succeeds { result.size <= limits.trains }
-  claim if fails :too_many_trains { has_more_trains_than(limits.trains, units, steps, scale) }
+  claim if fails :too_many_trains { has_more_trains_than(limits.trains, units, batch) }
 
   // It only gives up where a plain search would be over the limit on tries too.
-  claim if fails :search_too_long { plain_tries(units, steps, scale) > limits.tries }
+  claim if fails :search_too_long { plain_tries(units, batch) > limits.tries }
 
   moves = List.filled_by(units.size, from => moves_from(units, from))
-  usable = usable_units(units, steps, scale, moves)
+  usable = usable_units(units, batch, moves)
   choices = Choices {
     starts: List.filled_by(units.size, unit => unit),
     needed_until: List.filled_by(units.size, unit => needed_until(usable, unit)),
@@ -126,25 +128,23 @@ pub fn find_trains(units: [Unit], steps: [Step], scale: Scale, limits: Limits) -
 
   // No train leaves a unit while it's needed, since it would have to go back.
   prove every train: Train {
-    if is_train(units, steps, scale, train) { choices.waits_while_needed(train) }
+    if is_train(units, batch, train) { choices.waits_while_needed(train) }
   } by {
-    if is_train(units, steps, scale, train) { a_train_waits_while_needed(choices, train) }
+    if is_train(units, batch, train) { a_train_waits_while_needed(choices, train) }
   }
 
   // What the search may walk to the end is just what the rules call a train.
   prove every train: Train {
-    choices.completes([], train) == is_train(units, steps, scale, train)
+    choices.completes([], train) == is_train(units, batch, train)
   }
 
   prove every start: [Size] {
-    if choices.allows(start) { is_worth_extending(units, steps, scale, start) }
+    if choices.allows(start) { is_worth_extending(units, batch, start) }
   } by {
-    if choices.allows(start) {
-      allows_no_more_than_plain(units, steps, scale, choices, start)
-    }
+    if choices.allows(start) { allows_no_more_than_plain(units, batch, choices, start) }
   }
 
-  proof tries_no_more_than_plain(units, steps, scale, choices, [], choices.starts)
+  proof tries_no_more_than_plain(units, batch, choices, [], choices.starts)
 
   var search = Search { is_visited: List.filled(units.size, false), left: limits }
   search.extend(choices)
@@ -167,10 +167,10 @@ pub spec fn are_in_order(trains: [Train]) -> Bool {
 }
 
 // Whether more than `count` different trains can run the recipe.
-pub spec fn has_more_trains_than(count: Int, units: [Unit], steps: [Step], scale: Scale) -> Bool {
+pub spec fn has_more_trains_than(count: Int, units: [Unit], batch: Batch) -> Bool {
   any trains: List<Train> {
     trains.size > count and every train: Train {
-      times_listed(trains, train) <= if is_train(units, steps, scale, train) { 1 } else { 0 }
+      times_listed(trains, train) <= if is_train(units, batch, train) { 1 } else { 0 }
     }
   }
 }
@@ -244,42 +244,37 @@ fn moves_from(units: [Unit], from: Size) -> List<Size> {
 // Works back from the last step, and keeps a unit only if it can run its step and leads on to one
 // that was kept for the next. So the search only meets a dead end where it would have to go back to
 // a unit that it has left.
-fn usable_units(
-  units: [Unit],
-  steps: [Step],
-  scale: Scale,
-  moves: [List<Size>],
-) -> List<List<Bool>> {
+fn usable_units(units: [Unit], batch: Batch, moves: [List<Size>]) -> List<List<Bool>> {
   proved require moves.size == units.size and every row in moves { are_rising(row, units.size) }
-  claim result.size == steps.size and every row in result { row.size == units.size }
+  claim result.size == batch.steps.size and every row in result { row.size == units.size }
 
-  // Only units that suit their step are kept, and none is left out that a train needs.
-  claim every step in 0..steps.size {
+  // Only units that their step may use are kept, and none is left out that a train needs.
+  claim every step in 0..batch.steps.size {
     every unit in 0..units.size {
-      if result[step][unit] { fit.suits(units[unit], steps[step], scale) }
+      if result[step][unit] { batch.may_use(units[unit], step) }
     }
   }
 
   claim every train: Train {
-    if follows_moves(units, steps, scale, moves, train) {
-      every step in 0..steps.size { result[step][train[step]] }
+    if follows_moves(units, batch, moves, train) {
+      every step in 0..batch.steps.size { result[step][train[step]] }
     }
   }
 
-  var usable = List.filled(steps.size, List<Bool>())
-  for step in reverse 0..steps.size {
-    invariant usable.size == steps.size
-      and every done in step..steps.size { usable[done].size == units.size }
+  var usable = List.filled(batch.steps.size, List<Bool>())
+  for step in reverse 0..batch.steps.size {
+    invariant usable.size == batch.steps.size
+      and every done in step..batch.steps.size { usable[done].size == units.size }
 
     invariant every train: Train {
-      if follows_moves(units, steps, scale, moves, train) {
-        every done in step..steps.size { usable[done][train[done]] }
+      if follows_moves(units, batch, moves, train) {
+        every done in step..batch.steps.size { usable[done][train[done]] }
       }
     }
 
     usable[step] = List.filled_by(units.size, unit => {
-      (step + 1 == steps.size or moves[unit].any(next => usable[step + 1][next]))
-        and fit.can_run(units[unit], steps[step], scale)
+      (step + 1 == batch.steps.size or moves[unit].any(next => usable[step + 1][next]))
+        and batch.is_candidate(units[unit], step)
     })
   }
 
@@ -330,18 +325,10 @@ proof fn stays_between(train: [Size], step: Size, later: Size) {
   if later > step { stays_between(train, step, later - 1) }
 }
 
-spec fn follows_moves(
-  units: [Unit],
-  steps: [Step],
-  scale: Scale,
-  moves: [List<Size>],
-  train: [Size],
-) -> Bool {
-  train.size == steps.size
+spec fn follows_moves(units: [Unit], batch: Batch, moves: [List<Size>], train: [Size]) -> Bool {
+  train.size == batch.steps.size
     and moves.size == units.size
-    and every i in 0..train.size {
-      train[i] < units.size and fit.suits(units[train[i]], steps[i], scale)
-    }
+    and every i in 0..train.size { train[i] < units.size and batch.may_use(units[train[i]], i) }
     and every i in 1..train.size { moves[train[i - 1]].has(train[i]) }
 }
 

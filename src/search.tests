@@ -1,4 +1,5 @@
-import ./plant { Capabilities, Capability, Tag }
+import ./fit { Narrowing, Scale }
+import ./plant { Capabilities, Capability, Step, Tag }
 
 const generous = Limits { trains: 10_000, tries: 1_000_000 }
 
@@ -6,13 +7,14 @@ fn vessel(tag: Tag, capabilities: Capabilities, connections: List<Tag>) -> Unit 
   Unit { tag, capabilities, min_volume_ml: 1, max_volume_ml: 100, connections }
 }
 
-fn needing(needs: [Capability]) -> List<Step> {
-  needs.map(need => Step { name: "A step", capabilities: [need], volume_ml: 10 })
+fn needing(needs: [Capability], narrowing: Narrowing = Narrowing {}) -> Batch {
+  steps = needs.map(need => Step { name: "A step", capabilities: [need], volume_ml: 10 })
+  Batch { steps, scale: 1, narrowing }
 }
 
 // Each train as its steps' tags, as in "AAB".
-fn spelled(units: [Unit], needs: [Capability]) -> List<Text> {
-  find_trains(units, needing(needs), 1, generous)
+fn spelled(units: [Unit], needs: [Capability], narrowing: Narrowing = Narrowing {}) -> List<Text> {
+  find_trains(units, needing(needs, narrowing), generous)
     .map(train => train.map(at => Text(units[at].tag)).join(""))
 }
 
@@ -52,21 +54,21 @@ test "a train's vessels are in the batch's order, and not the plant's" {
 }
 
 test "an answer may reach the limit on trains, and one more is refused" {
-  (units, steps) = (manifold(3), needing(["heat", "heat"]))
-  expect find_trains(units, steps, 1, Limits { ..generous, trains: 9 }).size == 9
-  expect find_trains(units, steps, 1, Limits { ..generous, trains: 8 }) fails :too_many_trains
+  (units, batch) = (manifold(3), needing(["heat", "heat"]))
+  expect find_trains(units, batch, Limits { ..generous, trains: 9 }).size == 9
+  expect find_trains(units, batch, Limits { ..generous, trains: 8 }) fails :too_many_trains
 }
 
 test "a search may use its last try, and is given up if it needs one more" {
   // It tries three units for the first step, and three after each of those.
-  (units, steps) = (manifold(3), needing(["heat", "heat"]))
-  expect find_trains(units, steps, 1, Limits { ..generous, tries: 12 }).size == 9
-  expect find_trains(units, steps, 1, Limits { ..generous, tries: 11 }) fails :search_too_long
+  (units, batch) = (manifold(3), needing(["heat", "heat"]))
+  expect find_trains(units, batch, Limits { ..generous, tries: 12 }).size == 9
+  expect find_trains(units, batch, Limits { ..generous, tries: 11 }) fails :search_too_long
 }
 
 test "a step that no unit can run is noticed without walking the plant" {
-  steps = needing(List.filled(20, "heat")) + needing(["chill"])
-  expect find_trains(manifold(30), steps, 1, Limits { ..generous, tries: 30 }).is_empty()
+  batch = needing(List.filled(20, "heat") + ["chill"])
+  expect find_trains(manifold(30), batch, Limits { ..generous, tries: 30 }).is_empty()
 }
 
 test "a search that only meets dead ends is given up, and isn't taken for one with no trains" {
@@ -74,8 +76,8 @@ test "a search that only meets dead ends is given up, and isn't taken for one wi
   for edit unit in units[..2] { unit.capabilities = ["charge"] }
 
   // It would take three units that can charge.
-  steps = needing(["charge"] + List.filled(20, "heat") + ["charge", "heat", "charge"])
-  expect find_trains(units, steps, 1, generous) fails :search_too_long
+  batch = needing(["charge"] + List.filled(20, "heat") + ["charge", "heat", "charge"])
+  expect find_trains(units, batch, generous) fails :search_too_long
 }
 
 test "a batch stays in a unit until the last step that needs it, and may then move on" {
@@ -89,10 +91,28 @@ test "a batch stays in a unit until the last step that needs it, and may then mo
     == ["AAR", "ABR", "ARR", "BAR", "BBR", "BRR", "RRR"]
 }
 
+test "a narrowing leaves out avoided units, and holds a pinned step to its unit" {
+  units = [
+    vessel("A", ["heat"], ["B"]),
+    vessel("B", ["heat"], ["A", "C"]),
+    vessel("C", ["dry"], ["B"]),
+  ]
+  expect spelled(units, ["heat", "heat"], Narrowing { avoided: Set.of(["A"]) }) == ["BB"]
+  expect spelled(units, ["heat", "heat"], Narrowing { pins: Map.of_pairs([(1, "A")]) })
+    == ["AA", "BA"]
+  expect spelled(units, ["heat", "heat"], Narrowing { pins: Map.of_pairs([(1, "C")]) }).is_empty()
+}
+
+test "the limit on trains counts only those that a narrowing leaves" {
+  batch = needing(["heat", "heat"], Narrowing { avoided: Set.of(["U0"]) })
+  expect find_trains(manifold(3), batch, Limits { ..generous, trains: 4 }).size == 4
+}
+
 // ## Against a model
 // It's written from SPEC.md's words, and tries every way to give each step a unit.
 
 type Small = Int where 0 <= it <= 3
+type UnitIndex = Int where 0 <= it < 5
 type Tenths = Int where 1 <= it <= 15
 
 data ModelUnit { heats: Bool, stirs: Bool, least: Small, spare: Small, pipes: [Bool; 5] }
@@ -146,6 +166,8 @@ test "the search finds just what trying everything does" (
   units: ModelUnits,
   steps: ModelSteps,
   tenths: Tenths,
+  is_avoided: [Bool; 5],
+  pins: [UnitIndex?; 4],
 ) {
   tags: List<Tag> = ["A", "B", "C", "D", "E"]
   var real_units = List<Unit>()
@@ -171,5 +193,22 @@ test "the search finds just what trying everything does" (
   })
 
   scale = Scale.of(fit.Factor.units(tenths * 100_000)) else panic("that's a scale")
-  expect find_trains(real_units, real_steps, scale, generous) == model_trains(units, steps, tenths)
+  var batch = Batch { steps: real_steps, scale }
+  var trains = model_trains(units, steps, tenths)
+  expect find_trains(real_units, batch, generous) == trains
+
+  // It's compared again as each unit is avoided and each step is pinned, since few trains last.
+  for unit, tag in tags {
+    if not is_avoided[unit] { continue }
+    batch.narrowing.avoided.add(tag)
+    trains.retain(train => not train.has(unit))
+    expect find_trains(real_units, batch, generous) == trains
+  }
+
+  for step in 0..steps.size {
+    unit = pins[step] else continue
+    batch.narrowing.pins[step] = tags[unit]
+    trains.retain(train => train[step] == unit)
+    expect find_trains(real_units, batch, generous) == trains
+  }
 }

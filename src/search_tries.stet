@@ -6,40 +6,30 @@ part of search
 // How many times a plain search would consider a unit for a step. It tries each unit for the first
 // step, and each that the batch can get to for the next, until its path has broken a rule or has
 // left a unit that it still needs.
-pub spec fn plain_tries(units: [Unit], steps: [Step], scale: Scale) -> Int {
-  plain_tries_after(units, steps, scale, [], range_list(0, units.size))
+pub spec fn plain_tries(units: [Unit], batch: Batch) -> Int {
+  plain_tries_after(units, batch, [], range_list(0, units.size))
 }
 
-spec fn plain_tries_after(
-  units: [Unit],
-  steps: [Step],
-  scale: Scale,
-  path: [Size],
-  candidates: [Size],
-) -> Int {
-  decreases (max(steps.size - path.size, 0), candidates.size)
+spec fn plain_tries_after(units: [Unit], batch: Batch, path: [Size], candidates: [Size]) -> Int {
+  decreases (max(batch.steps.size - path.size, 0), candidates.size)
   claim result >= candidates.size
 
   unit = candidates.last() else return 0
-  so_far = plain_tries_after(units, steps, scale, path, candidates[..candidates.size - 1]) + 1
+  so_far = plain_tries_after(units, batch, path, candidates[..candidates.size - 1]) + 1
   longer = path + [unit]
-  if longer.size >= steps.size or not is_worth_extending(units, steps, scale, longer) {
+  if longer.size >= batch.steps.size or not is_worth_extending(units, batch, longer) {
     return so_far
   }
 
-  so_far + plain_tries_after(units, steps, scale, longer, reachable(units, unit))
+  so_far + plain_tries_after(units, batch, longer, reachable(units, unit))
 }
 
-spec fn is_worth_extending(units: [Unit], steps: [Step], scale: Scale, path: [Size]) -> Bool {
-  path.size <= steps.size
-    and is_train(units, steps[..path.size], scale, path)
-    and every i in 1..path.size {
-      path[i] == path[i - 1] or every later in i..steps.size {
-        any other in 0..units.size {
-          other != path[i - 1] and fit.suits(units[other], steps[later], scale)
-        }
-      }
+spec fn is_worth_extending(units: [Unit], batch: Batch, path: [Size]) -> Bool {
+  path.size <= batch.steps.size and begins_a_train(units, batch, path) and every i in 1..path.size {
+    path[i] == path[i - 1] or every later in i..batch.steps.size {
+      any other in 0..units.size { other != path[i - 1] and batch.may_use(units[other], later) }
     }
+  }
 }
 
 // Where a batch that's in `from` can be for its next step.
@@ -82,50 +72,42 @@ proof fn each_candidate_takes_a_try(choices: Choices, path: [Size], candidates: 
   }
 }
 
-proof fn allows_no_more_than_plain(
-  units: [Unit],
-  steps: [Step],
-  scale: Scale,
-  choices: Choices,
-  path: [Size],
-) {
+proof fn allows_no_more_than_plain(units: [Unit], batch: Batch, choices: Choices, path: [Size]) {
   require choices.allows(path) and choices.is_well_formed()
-  require choices.usable.size == steps.size and choices.starts.size == units.size
-  require is_train(units, steps[..path.size], scale, path)
-  require every step in 0..steps.size {
+  require choices.usable.size == batch.steps.size and choices.starts.size == units.size
+  require begins_a_train(units, batch, path)
+  require every step in 0..batch.steps.size {
     every unit in 0..units.size {
-      if choices.usable[step][unit] { fit.suits(units[unit], steps[step], scale) }
+      if choices.usable[step][unit] { batch.may_use(units[unit], step) }
     }
   }
 
   require every unit, until in choices.needed_until {
-    every later in until..steps.size { has_another(choices.usable[later], unit) }
+    every later in until..batch.steps.size { has_another(choices.usable[later], unit) }
   }
 
-  claim is_worth_extending(units, steps, scale, path)
+  claim is_worth_extending(units, batch, path)
 }
 
 proof fn tries_no_more_than_plain(
   units: [Unit],
-  steps: [Step],
-  scale: Scale,
+  batch: Batch,
   choices: Choices,
   path: [Size],
   candidates: [Size],
 ) {
-  require choices.usable.size == steps.size and choices.moves.size == units.size
+  require choices.usable.size == batch.steps.size and choices.moves.size == units.size
   require every from in 0..units.size { choices.moves[from] == reachable(units, from) }
   require every start: [Size] {
-    if choices.allows(start) { is_worth_extending(units, steps, scale, start) }
+    if choices.allows(start) { is_worth_extending(units, batch, start) }
   }
 
-  decreases (max(steps.size - path.size, 0), candidates.size)
-  claim choices.tries_among(path, candidates)
-    <= plain_tries_after(units, steps, scale, path, candidates)
+  decreases (max(batch.steps.size - path.size, 0), candidates.size)
+  claim choices.tries_among(path, candidates) <= plain_tries_after(units, batch, path, candidates)
 
   unit = candidates.last() else return
-  tries_no_more_than_plain(units, steps, scale, choices, path, candidates[..candidates.size - 1])
-  if path.size + 1 < steps.size {
-    tries_no_more_than_plain(units, steps, scale, choices, path + [unit], reachable(units, unit))
+  tries_no_more_than_plain(units, batch, choices, path, candidates[..candidates.size - 1])
+  if path.size + 1 < batch.steps.size {
+    tries_no_more_than_plain(units, batch, choices, path + [unit], reachable(units, unit))
   }
 }

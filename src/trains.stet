@@ -9,7 +9,7 @@ import server/sheets
 import server/verbs { Verbs }
 import ./access { Bearer, Plant, Viewer }
 import ./answers { Answer, Found, Listing }
-import ./fit { Scale }
+import ./fit { Batch, Scale }
 import ./plant { Recipe, Tag }
 import ./recipes
 import ./search { TooLarge }
@@ -35,7 +35,7 @@ Question is cached.Question<Plant> {
   ends_at_changes = false  // Only `drop_answers` ends them early.
 
   fn answer(self, plant: Plant, edit tx: Tx) -> Answer {
-    answers.work_out(units.load_all(edit tx, plant), @recipe.steps, @scale)
+    answers.work_out(units.load_all(edit tx, plant), Batch { steps: @recipe.steps, scale: @scale })
   }
 }
 
