@@ -457,9 +457,12 @@ fn ask(scale: Str = "1", recipe: Str = "resin") -> Reply {
 data SeenTrain is Json { step_units: List<Text> }
 
 // Each train as its steps' units, as in "R1 R1 F1".
+fn trains_in(reply: Reply) -> List<Text> {
+  json.decode<List<SeenTrain>>(reply.json_at("trains")).map(train => train.step_units.join(" "))
+}
+
 fn trains_at(scale: Str = "1", recipe: Str = "resin") -> List<Text> {
-  json.decode<List<SeenTrain>>(ask(scale, recipe).json_at("trains"))
-    .map(train => train.step_units.join(" "))
+  trains_in(ask(scale, recipe))
 }
 
 test "the trains that can run a recipe depend on its scale" {
@@ -610,6 +613,93 @@ test "a month with a number is marked however it's written, and other tags are l
   })
 }
 
+// ## Narrowing
+
+// Five units, on which resin has 21 trains over 15 chains.
+fn set_up_resin_plant() {
+  expect put_unit("T-1", unit_body(["mix"], 0, 1000)).status() == 201
+  expect put_unit("R-1", unit_body(["mix", "heat"], 0, 4000, ["T-1"])).status() == 201
+  expect put_unit("R-2", unit_body(["mix", "heat"], 0, 2000, ["T-1", "R-1"])).status() == 201
+  expect put_unit("F-1", unit_body(["filter"], 0, 1500, ["R-1", "R-2"])).status() == 201
+  expect put_unit("F-2", unit_body(["filter"], 0, 3500, ["R-2"])).status() == 201
+  steps: List<StepBody> = [
+    StepBody { ..step("mix", 500), name: "Charge" },
+    StepBody { ..step("mix", 800), name: "Stir" },
+    StepBody { ..step("heat", 1000), name: "React" },
+    StepBody { ..step("filter", 900), name: "Filter" },
+  ]
+
+  expect put_recipe("resin", steps).status() == 201
+}
+
+fn resin(target: Str) -> Reply { admin().get("/recipes/resin/{target}") }
+
+const train_routes: [Str] = ["trains", "trains.csv"]
+
+test "a list leaves out avoided units and keeps pins, and an empty value narrows nothing" {
+  with_server(() => {
+    set_up_resin_plant()
+    for avoid in ["avoid=R-2", "avoid=R-2%2CR-2", "%61void=R-2"] {
+      expect trains_in(resin("trains?scale=1&{avoid}"))
+        == ["R-1 R-1 R-1 F-1", "T-1 R-1 R-1 F-1", "T-1 T-1 R-1 F-1"]
+    }
+
+    expect trains_in(resin("trains?scale=1&pin=4:F-2,2:R-1"))
+      == ["R-1 R-1 R-2 F-2", "T-1 R-1 R-2 F-2"]
+    expect trains_in(resin("trains?scale=1&pin=3:T-1")).is_empty()
+    expect trains_in(resin("trains?scale=1&avoid=&pin=")).size == 21
+    expect csv.rows(resin("trains.csv?scale=1&avoid=R-2&pin=2:T-1").body, ',')[1..]
+      == [["1", "T-1", "T-1", "R-1", "F-1"]]
+  })
+}
+
+fn expect_refused(target: Str, field: Str) {
+  reply = resin(target)
+  expect (target, reply.status(), reply.text_at("field")) == (target, 400, field)
+}
+
+test "a narrowing that makes no sense is refused, and so is an unknown parameter" {
+  with_server(() => {
+    set_up_resin_plant()
+    for route in train_routes {
+      for avoid in [
+        "R-9", "r-1", "R-1,,F-1", "R-1,", ",", "R-1,+F-1", "%00", "%FF", "R-1&avoid=F-1",
+        "&avoid=F-1",
+      ] {
+        expect_refused("{route}?scale=1&avoid={avoid}", "avoid")
+      }
+
+      for pin in [
+        "0:R-1", "5:R-1", "R-1", "2:R-9", "2:R-1,2:R-1", "2:R-1,02:R-2", "3:R-1&avoid=R-1", "2",
+        "2:", ":R-1", "-1:R-1", "%2B2:R-1", "2:R-1:R-2", "2:R-1,", "99999999999999999999:R-1",
+        "2:R-1&pin=3:R-1",
+      ] {
+        expect_refused("{route}?scale=1&pin={pin}", "pin")
+      }
+
+      for name in ["aviod", "Avoid", "avoid[]"] {
+        for value in ["=R-1", "=", ""] { expect_refused("{route}?scale=1&{name}{value}", name) }
+      }
+    }
+
+    for route in ["trains", "trains.csv"] { expect_refused("{route}?scale=1&limit=5", "limit") }
+  })
+}
+
+test "a narrowing is refused once its unit or its step has gone, though its answer was kept" {
+  route = each(train_routes)
+  with_server(() => {
+    set_up_resin_plant()
+    expect resin("{route}?scale=1&avoid=F-2").status() == 200
+    expect admin().delete("/units/F-2").status() == 204
+    expect_refused("{route}?scale=1&avoid=F-2", "avoid")
+
+    expect resin("{route}?scale=1&pin=4:F-1").status() == 200
+    expect put_recipe("resin", [step("mix")]).status() == 204
+    expect_refused("{route}?scale=1&pin=4:F-1", "pin")
+  })
+}
+
 // ## Kept answers
 
 // The server doesn't know of this, so its answers only change if it searches again.
@@ -639,6 +729,22 @@ test "an answer is kept for its recipe and scale, until that recipe is edited" {
 
     wait(61m)
     expect trains_at("1", "wax").is_empty()
+  })
+}
+
+test "a narrowed list is kept for its narrowing, however that's spelled, until a unit changes" {
+  with_server(() => {
+    set_up_resin_plant()
+    asked = "trains?scale=1&avoid=R-2,F-2&pin=1:T-1,3:R-1"
+    expect trains_in(resin(asked)).size == 2
+
+    remove_pipes_secretly()
+    expect trains_in(resin("trains?pin=3:R-1,1:T-1&avoid=F-2,R-2,F-2&scale=1")).size == 2
+    expect trains_in(resin("trains?scale=1&avoid=R-2&pin=1:T-1,3:R-1")).is_empty()
+    expect trains_in(resin("trains?scale=1&avoid=R-2,F-2&pin=1:T-1,2:R-1")).is_empty()
+
+    expect put_unit("X-1", unit_body([])).status() == 201
+    expect trains_in(resin(asked)).is_empty()
   })
 }
 
@@ -744,6 +850,9 @@ type Action =
   | delete_recipe(RecipeIndex)
   | restart
 
+type DrawnAvoid = List<UnitIndex> where it.size <= 2
+type DrawnPins = List<(Small, UnitIndex)> where it.size <= 2
+
 type Actions = List<Action> where it.size <= 8
 
 fn drawn_capabilities(has: [Bool; 2]) -> List<Text> {
@@ -800,6 +909,8 @@ test "every reply agrees with a plain model, over drawn edits and questions" (
   first_units: [DrawnUnit; 4],
   first_steps: DrawnSteps,
   scales: [DrawnScale; 2],
+  avoid: DrawnAvoid,
+  pins: DrawnPins,
   actions: Actions,
 ) {
   set_time_limit(5m)
@@ -811,6 +922,12 @@ test "every reply agrees with a plain model, over drawn edits and questions" (
       reads.append([:trains(question), :sheet(question)])
     }
   }
+
+  whole = Question { recipe: drawn_recipes[0], millionths: scales[0].millionths }
+  avoiding = Question { ..whole, avoid: avoid.map(at => drawn_tags[at]) }
+  pinning = Question { ..whole, pins: pins.map(((step, at)) => (step + 1, drawn_tags[at])) }
+  both = Question { ..avoiding, pins: pinning.pins }
+  reads.append([:trains(avoiding), :trains(pinning), :trains(both), :sheet(both)])
 
   with_server(() => {
     var modeled = model.Plant {}

@@ -25,10 +25,25 @@ pub type Edit =
   | put_recipe(Text, RecipeBody)
   | delete_recipe(Text)
 
-pub data Question { recipe: Text, millionths: Int }
+pub data Question {
+  recipe: Text,
+  millionths: Int,
+  avoid: List<Text> = [],
+  pins: List<(Int, Text)> = [],  // Steps count from 1.
+}
 
 pub fn Question.scale(self) -> Text {
   "{@millionths / 1_000_000}.{(@millionths % 1_000_000).zero_pad(6)}"
+}
+
+fn Question.query(self) -> Text {
+  var query = "scale={@scale()}"
+  if not @avoid.is_empty() { query.add("&avoid={@avoid.join(",")}") }
+  if not @pins.is_empty() {
+    query.add("&pin={@pins.map(((step, tag)) => "{step}:{tag}").join(",")}")
+  }
+
+  query
 }
 
 // A reply's status, and its body if that's 200. A sheet is given as its cells, in JSON.
@@ -95,7 +110,26 @@ fn Plant.trains(self, steps: [StepBody], question: Question) -> List<List<Text>>
     ways = ways.flat_map(way => fitting.map(tag => way + [tag]))
   }
 
-  ways.filter(way => @is_a_route(vessels(way))).sorted()
+  ways.filter(way => @is_a_route(vessels(way)) and question.keeps(way)).sorted()
+}
+
+fn Question.keeps(self, way: [Text]) -> Bool {
+  not way.any(tag => @avoid.has(tag)) and @pins.all(((step, tag)) => way[step - 1] == tag)
+}
+
+// What's wrong with the question itself is refused before its recipe is looked for.
+fn Plant.status_of(self, question: Question) -> Int {
+  for (step, tag) in question.pins {
+    if question.avoid.has(tag) or question.pins.count(pin => pin.0 == step) > 1 { return 400 }
+  }
+
+  recipe = @recipes.get(question.recipe) else return 404
+  if not question.avoid.all(tag => @units.has(tag)) { return 400 }
+  if not question.pins.all(((step, tag)) => 1 <= step <= recipe.steps.size and @units.has(tag)) {
+    return 400
+  }
+
+  200
 }
 
 fn Plant.is_a_route(self, chain: [Text]) -> Bool {
@@ -116,12 +150,16 @@ pub fn Read.path(self) -> Text {
     :units => "/units"
     :unit(tag) => "/units/{tag}"
     :recipe(tag) => "/recipes/{tag}"
-    :trains(question) => "/recipes/{question.recipe}/trains?scale={question.scale()}"
-    :sheet(question) => "/recipes/{question.recipe}/trains.csv?scale={question.scale()}"
+    :trains(question) => "/recipes/{question.recipe}/trains?{question.query()}"
+    :sheet(question) => "/recipes/{question.recipe}/trains.csv?{question.query()}"
   }
 }
 
 pub fn Plant.show(self, what: Read) -> Shown {
+  if what is :trains(question) | :sheet(question) and @status_of(question) != 200 {
+    return Shown { status: @status_of(question) }
+  }
+
   body = match what {
     :units => some(@units_json())
     :unit(tag) => @unit_json(tag)

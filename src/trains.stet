@@ -9,7 +9,8 @@ import server/sheets
 import server/verbs { Verbs }
 import ./access { Bearer, Plant, Viewer }
 import ./answers { Answer, Found, Listing }
-import ./fit { Batch, Scale }
+import ./fit { Batch, Narrowing, Scale }
+import ./parameters
 import ./plant { Recipe, Tag }
 import ./recipes
 import ./search { TooLarge }
@@ -27,7 +28,7 @@ pub fn add_routes(edit router: http.Router<Bearer>) {
 
 // The question holds the whole recipe, and not just its tag. So once a recipe is edited, nobody can
 // ask what its old answers answered, and other recipes keep theirs.
-data Question is Json { recipe: Recipe, scale: Scale }
+data Question is Json { recipe: Recipe, scale: Scale, narrowing: Narrowing }
 
 Question is cached.Question<Plant> {
   name = "trains"
@@ -35,7 +36,8 @@ Question is cached.Question<Plant> {
   ends_at_changes = false  // Only `drop_answers` ends them early.
 
   fn answer(self, plant: Plant, edit tx: Tx) -> Answer {
-    answers.work_out(units.load_all(edit tx, plant), Batch { steps: @recipe.steps, scale: @scale })
+    batch = Batch { steps: @recipe.steps, scale: @scale, narrowing: @narrowing }
+    answers.work_out(units.load_all(edit tx, plant), batch)
   }
 }
 
@@ -58,8 +60,8 @@ pub fn drop_answers(edit tx: Tx, plant: Plant) {
   cached.forget<Question, Plant>(edit tx, plant)
 }
 
-fn trains_for(edit tx: Tx, plant: Plant, recipe: Recipe, scale: Scale) -> Found {
-  match cached.get(edit tx, plant, Question { recipe, scale }) {
+fn trains_for(edit tx: Tx, plant: Plant, question: Question) -> Found {
+  match cached.get(edit tx, plant, question) {
     :found(found) => found
     :refused(reason) => fail refusal(reason)
   }
@@ -73,14 +75,33 @@ fn refusal(reason: TooLarge) -> error.Error {
   }
 }
 
+// ## Reading a question
+
+data Asked is http.Query { scale: Scale, avoid: Text = "", pin: Text = "" }
+
+const list_parameters: [Str] = ["scale", "avoid", "pin"]
+
+fn Asked.question(self, edit tx: Tx, plant: Plant, tag: Tag) -> Question {
+  narrowing = parameters.narrowing(@avoid, @pin)
+  recipe = recipes.load(edit tx, plant, tag)
+  existing = units.existing(edit tx, plant, narrowing.avoided.keys() + narrowing.pins.values())
+  parameters.refuse_missing(narrowing, recipe.steps.size, existing)
+  Question { recipe, scale: @scale, narrowing }
+}
+
 // ## As JSON
 
-data Scaled is http.Query { scale: Scale }
-
-fn list_trains(viewer: Viewer, edit tx: Tx, tag: Tag, asked: Scaled) -> Listing {
-  recipe = recipes.load(edit tx, viewer.plant, tag)
-  found = trains_for(edit tx, viewer.plant, recipe, asked.scale)
-  answers.listing(recipe, asked.scale, found)
+fn list_trains(
+  viewer: Viewer,
+  edit tx: Tx,
+  tag: Tag,
+  asked: Asked,
+  request: http.Request,
+) -> Listing {
+  parameters.refuse_all_but(list_parameters, request)
+  question = asked.question(edit tx, viewer.plant, tag)
+  found = trains_for(edit tx, viewer.plant, question)
+  answers.listing(question.recipe, asked.scale, found)
 }
 
 pub proof fn a_listing_reads_back(listing: Listing) {
@@ -90,14 +111,21 @@ pub proof fn a_listing_reads_back(listing: Listing) {
 // ## As CSV
 
 // The sheet has a row for each train, and a column for each step.
-fn export_trains(viewer: Viewer, edit tx: Tx, tag: Tag, asked: Scaled) -> http.Response {
-  recipe = recipes.load(edit tx, viewer.plant, tag)
-  found = trains_for(edit tx, viewer.plant, recipe, asked.scale)
+fn export_trains(
+  viewer: Viewer,
+  edit tx: Tx,
+  tag: Tag,
+  asked: Asked,
+  request: http.Request,
+) -> http.Response {
+  parameters.refuse_all_but(list_parameters, request)
+  question = asked.question(edit tx, viewer.plant, tag)
+  found = trains_for(edit tx, viewer.plant, question)
 
-  step_columns = List.filled(recipe.steps.size, tag_format(found))
+  step_columns = List.filled(question.recipe.steps.size, tag_format(found))
   var sheet = csv.Writer.for_people(',', [csv.ColumnFormat.words] + step_columns)
   sheet.write_cell("Train")
-  for index, step in answers.scaled_steps(recipe, asked.scale) {
+  for index, step in answers.scaled_steps(question.recipe, asked.scale) {
     sheet.write_cell("Step {index + 1}: {step.name} ({step.volume_ml} mL)")
   }
 

@@ -34,6 +34,12 @@ pub fn load_all(edit tx: Tx, plant: Plant) -> List<Unit> {
   tx.all<Unit>("select * from {unit_rows(plant)} order by tag")
 }
 
+// Returns those of `tags` that name a unit.
+pub fn existing(edit tx: Tx, plant: Plant, tags: [Tag]) -> Set<Tag> {
+  if tags.is_empty() { return Set() }
+  Set.of(tx.all<Tag>("select tag from {access.units(plant)} where tag = any({tags}::text[])"))
+}
+
 fn list_units(viewer: Viewer, edit tx: Tx, paging: owned.Wanted<100>) -> Page<Unit> {
   tx.page<Unit>(unit_rows(viewer.plant), "tag", paging.page())
 }

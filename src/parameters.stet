@@ -1,0 +1,64 @@
+// Reads the query parameters that narrow a list of trains. Each refusal is a 400 that names one.
+import error
+import url
+import server/http
+import ./fit { Narrowing }
+import ./plant { Tag }
+
+fn refusal(parameter: Str, reason: error.Sentence) -> error.Error {
+  error.with_field(error.bad_request(reason), parameter)
+}
+
+// The library would ignore the others, and then a misspelt `avoid` would book a busy unit.
+pub fn refuse_all_but(known: [Str], request: http.Request) {
+  (_, query) = request.target().cut('?')
+  for parameter in url.parse_query(query else return) {
+    if not known.has(parameter.name) { fail refusal(parameter.name, "isn't a parameter here") }
+  }
+}
+
+// Reads values such as "R-1,F-2" and "2:R-1,4:F-1". However one narrowing is spelled, its entries
+// come out in the same order, so that it has one kept answer.
+pub fn narrowing(avoid: Str, pin: Str) -> Narrowing {
+  avoided = Set.of(items(avoid).map(parse_avoided).sorted())
+  var pins = Map<Int, Tag>()
+  for (step, tag) in items(pin).map(parse_pin).sorted() {
+    if pins.has(step) { fail refusal("pin", "names a step twice") }
+    if avoided.has(tag) { fail refusal("pin", "names an avoided unit") }
+    pins[step] = tag
+  }
+
+  Narrowing { avoided, pins }
+}
+
+fn items(value: Str) -> List<Str> {
+  if value.is_empty() { [] } else { value.split(',').list() }
+}
+
+fn parse_avoided(item: Str) -> Tag {
+  Tag.of(item) else fail refusal("avoid", "must be units' tags, as in R-1,F-2")
+}
+
+// A user counts steps from 1, and a Narrowing from 0.
+fn parse_pin(item: Str) -> (Int, Tag) {
+  (before, after) = item.cut(':')
+  if before.bytes.parse_digits(10) is some(number)
+      and after is some(unit)
+      and Tag.of(unit) is some(tag) {
+    return (number - 1, tag)
+  }
+
+  fail refusal("pin", "must be steps with their units' tags, as in 2:R-1,4:F-1")
+}
+
+// `existing` has those of the narrowing's units that the plant has.
+pub fn refuse_missing(narrowed: Narrowing, step_count: Size, existing: Set<Tag>) {
+  if not existing.has_all(narrowed.avoided) {
+    fail refusal("avoid", "names a unit that doesn't exist")
+  }
+
+  for step, tag in narrowed.pins {
+    if not (0 <= step < step_count) { fail refusal("pin", "names a step that the recipe lacks") }
+    if not existing.has(tag) { fail refusal("pin", "names a unit that doesn't exist") }
+  }
+}
