@@ -117,26 +117,7 @@ pub fn find_trains(units: [Unit], batch: Batch, limits: Limits) -> List<Train> {
   // It only gives up where a plain search would be over the limit on tries too.
   claim if fails :search_too_long { plain_tries(units, batch) > limits.tries }
 
-  moves = List.filled_by(units.size, from => moves_from(units, from))
-  usable = usable_units(units, batch, moves)
-  choices = Choices {
-    starts: List.filled_by(units.size, unit => unit),
-    needed_until: List.filled_by(units.size, unit => needed_until(usable, unit)),
-    usable,
-    moves,
-  }
-
-  // No train leaves a unit while it's needed, since it would have to go back.
-  prove every train: Train {
-    if is_train(units, batch, train) { choices.waits_while_needed(train) }
-  } by {
-    if is_train(units, batch, train) { a_train_waits_while_needed(choices, train) }
-  }
-
-  // What the search may walk to the end is just what the rules call a train.
-  prove every train: Train {
-    choices.completes([], train) == is_train(units, batch, train)
-  }
+  choices = Choices(units, batch)
 
   prove every start: [Size] {
     if choices.allows(start) { is_worth_extending(units, batch, start) }
@@ -182,11 +163,34 @@ spec fn are_rising(positions: [Size], count: Int) -> Bool {
   }
 }
 
-type Choices {
+pub data Choices {
   starts: List<Size>,
   moves: List<List<Size>>,   // For each unit, where a batch that's in it can be for the next step.
   usable: List<List<Bool>>,  // For each step, whether each unit is worth trying.
   needed_until: List<Size>,  // For each unit, the first step that a batch can leave it for.
+}
+
+pub fn Choices.new(units: [Unit], batch: Batch) -> Choices {
+  // What a search may walk to the end is just what the rules call a train.
+  claim every train: Train { result.completes([], train) == is_train(units, batch, train) }
+
+  moves = List.filled_by(units.size, from => moves_from(units, from))
+  usable = usable_units(units, batch, moves)
+  choices = Choices {
+    starts: List.filled_by(units.size, unit => unit),
+    needed_until: List.filled_by(units.size, unit => needed_until(usable, unit)),
+    usable,
+    moves,
+  }
+
+  // No train leaves a unit while it's needed, since it would have to go back.
+  prove every train: Train {
+    if is_train(units, batch, train) { choices.waits_while_needed(train) }
+  } by {
+    if is_train(units, batch, train) { a_train_waits_while_needed(choices, train) }
+  }
+
+  choices
 }
 
 spec fn Choices.is_well_formed(self) -> Bool {

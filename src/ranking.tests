@@ -1,0 +1,130 @@
+import random
+import ./plant { Capability, Millilitres, Step, Tag }
+
+const generous = Limits {
+  work: 10_000_000,
+  full_list: search.Limits { trains: 100_000, tries: 10_000_000 },
+}
+
+const no_full_list = Limits { ..generous, full_list: search.Limits { trains: 0, tries: 0 } }
+
+fn tag_at(at: Size) -> Tag { Tag.of("U{at.zero_pad(3)}") else panic("that's a tag") }
+
+// Each letter is a capability.
+fn capabilities_in(letters: Str) -> List<Capability> {
+  letters.char_list().map(letter => Capability.of("{letter}") else panic("that's a capability"))
+}
+
+// Each unit has a pipe to every other, and is given as its capabilities and its capacity.
+fn manifold(units: [(Text, Millilitres)]) -> List<Unit> {
+  tags = List.filled_by(units.size, tag_at)
+  List.filled_by(units.size, at => Unit {
+    tag: tags[at],
+    capabilities: capabilities_in(units[at].0),
+    min_volume_ml: 0,
+    max_volume_ml: units[at].1,
+    connections: tags.filter(other => other != tags[at]),
+  })
+}
+
+// Twenty units for each of the capabilities a to e.
+fn five_stages(capacity_ml: fn(Int) -> Millilitres) -> List<Unit> {
+  manifold(List.filled_by(100, at => (Text("abcde"[at / 20..at / 20 + 1]), capacity_ml(at % 20))))
+}
+
+fn needing(letters: Str) -> Batch {
+  steps = capabilities_in(letters)
+    .map(need => Step { name: "A step", capabilities: [need], volume_ml: 1 })
+  Batch { steps, scale: 1 }
+}
+
+test "one vessel fewer beats any capacity, and tags only break a tie" {
+  units = manifold([("b", 2), ("a", 1), ("b", 1), ("ab", 1_000_000_000), ("b", 1)])
+  expect best_trains(units, needing("ab"), 5, no_full_list)
+    == [[3, 3], [1, 2], [1, 4], [1, 0], [1, 3]]
+}
+
+test "millions of chains that tie in all but their tags aren't walked" {
+  // This is the work of about 400 chains. Longer ones are tried too, until there are 101 leaders.
+  best = best_trains(five_stages(_ => 1000), needing("aabbccddee"), 101, Limits {
+    ..no_full_list,
+    work: 200_000,
+  })
+
+  expect best.size == 101
+  for i, train in best {
+    expect search.vessels(train) == [0, 20, 40, 60 + i / 20, 80 + i % 20]
+  }
+}
+
+test "a search that gives up falls back on the full list, and is only refused if that is" {
+  (units, batch) = (manifold([("a", 2), ("a", 1)]), needing("aa"))
+  exactly = search.Limits { trains: 4, tries: 6 }
+  expect best_trains(units, batch, 3, Limits { work: 0, full_list: exactly })
+    == [[1, 1], [0, 0], [0, 1]]
+  for full_list in [search.Limits { ..exactly, trains: 3 }, search.Limits { ..exactly, tries: 5 }] {
+    expect best_trains(units, batch, 3, Limits { work: 0, full_list }) fails :search_too_long
+  }
+}
+
+// ## Against the full list
+// It's ranked by the words of NOTES.md.
+
+fn transfers_of(train: Train) -> List<Int> {
+  List.filled_by(train.size - 1, i => i + 1).filter(step => train[step] != train[step - 1])
+}
+
+fn model_best(units: [Unit], batch: Batch) -> List<Train> {
+  var latest = Map<Chain, Train>()
+  for train in search.find_trains(units, batch, generous.full_list) {
+    var chain = copy train
+    chain.dedup()
+    if transfers_of(train) >= transfers_of(latest.get(chain) else train) { latest[chain] = train }
+  }
+
+  latest.keys()
+    .sorted_by(
+      chain => (
+        chain.size,
+        chain.sum(at => units[at].max_volume_ml),
+        chain.map(at => units[at].tag),
+      )
+    )
+    .map(chain => latest[chain])
+}
+
+// Generated values lean toward the plain and the tiny, so these are drawn evenly from a seed.
+fn drawn_plant(edit rng: random.Rng) -> List<Unit> {
+  kinds: List<Text> = ["a", "b", "c", "a", "b", "ab", "bc", "ac", "abc"]
+  var units =
+    manifold(List.filled_by(1 + rng.below(8), _ => (kinds[rng.below(9)], 1 + rng.below(4))))
+  for _ in 0..rng.below(20) {
+    (a, b) = (rng.below(units.size), rng.below(units.size))
+    units[a].connections.retain(tag => tag != tag_at(b))
+    units[b].connections.retain(tag => tag != tag_at(a))
+  }
+
+  units
+}
+
+test "the best trains are those at the top of the ranked full list, whenever the search gives up" (
+  seed: u64,
+) {
+  var rng = random.new(seed)
+  for _ in 0..20 {
+    units = drawn_plant(edit rng)
+    var batch =
+      needing(List.filled_by(1 + rng.below(7), _ => ["a", "b", "c"][rng.below(3)]).join(""))
+    if rng.below(4) == 0 { batch.narrowing.avoided.add(tag_at(rng.below(units.size))) }
+    if rng.below(4) == 0 {
+      batch.narrowing.pins[rng.below(batch.steps.size)] = tag_at(rng.below(units.size))
+    }
+
+    ranked = model_best(units, batch)
+    for count in [1, 2 + rng.below(10), 101] {
+      expect best_trains(units, batch, count, no_full_list) == ranked.first_items(count)
+      expect best_trains(units, batch, count, Limits { ..generous, work: rng.below(300) })
+        == ranked.first_items(count)
+    }
+  }
+}
