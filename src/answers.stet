@@ -1,15 +1,20 @@
 // Works out the answer to a question from plain values, and puts it as a user sees it.
-part answers_by_tag
+part answers_by_tag, answers_shortlist
 
 import json { Json }
 import ./fit { Batch, Scale }
 import ./plant { Name, Recipe, Step, Tag, Unit }
+import ./ranking
 import ./search { TooLarge, Train }
 
 // ## Working out an answer
 
 const max_steps_in_answer = 500_000  // Its trains times the recipe's steps.
 const max_tries = 100_000_000
+
+fn search_limits(batch: Batch) -> search.Limits {
+  search.Limits { trains: max_steps_in_answer / batch.steps.size, tries: max_tries }
+}
 
 // A train's numbers are positions in `unit_tags`.
 pub data Found { unit_tags: List<Tag>, trains: List<Train> }
@@ -30,7 +35,7 @@ spec fn Found.is_answer_to(self, units: [Unit], batch: Batch) -> Bool {
 }
 
 // A refusal is kept too, since it takes the longest to reach.
-pub type Answer = found(Found) | refused(TooLarge)
+pub type Answer = found(Found) | shortlisted(Shortlisted) | refused(TooLarge)
 pub Answer is Json
 
 pub fn work_out(units: [Unit], batch: Batch) -> Answer {
@@ -43,13 +48,13 @@ pub fn work_out(units: [Unit], batch: Batch) -> Answer {
   // The numbers are those of NOTES.md, so that a slip in a constant can't go unnoticed.
   claim match result {
     :found(found) => found.trains.size * batch.steps.size <= 500_000
+    :shortlisted(_) => false
     :refused(:too_many_trains) =>
       search.has_more_trains_than(500_000 / batch.steps.size, units, batch)
     :refused(:search_too_long) => search.plain_tries(units, batch) > 100_000_000
   }
 
-  limits = search.Limits { trains: max_steps_in_answer / batch.steps.size, tries: max_tries }
-  trains = search.find_trains(units, batch, limits) catch e { return :refused(e) }
+  trains = search.find_trains(units, batch, search_limits(batch)) catch e { return :refused(e) }
   :found(Found { unit_tags: units.map(unit => unit.tag), trains })
 }
 

@@ -634,7 +634,7 @@ fn set_up_resin_plant() {
 
 fn resin(target: Str) -> Reply { admin().get("/recipes/resin/{target}") }
 
-const train_routes: [Str] = ["trains", "trains.csv"]
+const train_routes: [Str] = ["trains", "trains.csv", "shortlist"]
 
 test "a list leaves out avoided units and keeps pins, and an empty value narrows nothing" {
   with_server(() => {
@@ -697,6 +697,104 @@ test "a narrowing is refused once its unit or its step has gone, though its answ
     expect resin("{route}?scale=1&pin=4:F-1").status() == 200
     expect put_recipe("resin", [step("mix")]).status() == 204
     expect_refused("{route}?scale=1&pin=4:F-1", "pin")
+  })
+}
+
+// ## The shortlist
+
+data RankedTrain is Json { step_units: List<Text>, capacity_ml: Int }
+data RankedStep is Json { candidates: List<Text> }
+data Ranked is Json { steps: List<RankedStep>, trains: List<RankedTrain>, more: Bool }
+
+fn shortlist(query: Str) -> Ranked { json.decode<Ranked>(resin("shortlist?{query}").body) }
+
+// Each train as in "R-2 R-2 R-2 F-1 (3500)".
+fn Ranked.spelled(self) -> List<Text> {
+  @trains.map(train => "{train.step_units.join(" ")} ({train.capacity_ml})")
+}
+
+fn Ranked.candidates(self) -> List<Text> { @steps.map(each => each.candidates.join(" ")) }
+
+test "a shortlist has the best chains, and says whether there are more" {
+  with_server(() => {
+    set_up_resin_plant()
+    reply = add_account("sam", "scheduler").get("/recipes/resin/shortlist?scale=1&limit=4")
+    best = json.decode<Ranked>(reply.body)
+    expect best.more
+      and best.spelled() == [
+        "R-2 R-2 R-2 F-1 (3500)",
+        "R-1 R-1 R-1 F-1 (5500)",
+        "R-2 R-2 R-2 F-2 (5500)",
+        "T-1 T-1 R-2 F-1 (4500)",
+      ]
+
+    expect best.candidates() == ["R-1 R-2 T-1", "R-1 R-2 T-1", "R-1 R-2", "F-1 F-2"]
+    expect shortlist("scale=1").spelled()[9..] == ["R-1 T-1 R-2 F-1 (8500)"]
+    expect shortlist("scale=1&limit=14").more and not shortlist("scale=1&limit=15").more
+    expect shortlist("scale=1&limit=100").trains.size == 15
+    for limit in ["0", "101", "-1", "1.5", "x", ""] {
+      expect_refused("shortlist?scale=1&limit={limit}", "limit")
+    }
+  })
+}
+
+test "a shortlist is narrowed, and an empty one shows each step's candidates" {
+  with_server(() => {
+    set_up_resin_plant()
+    avoiding = shortlist("scale=1&avoid=R-2,R-2")
+    expect avoiding.spelled() == ["R-1 R-1 R-1 F-1 (5500)", "T-1 T-1 R-1 F-1 (6500)"]
+    expect not avoiding.more
+
+    pinned = shortlist("scale=1&avoid=F-1&pin=1:T-1,2:R-2")
+    expect pinned.spelled() == ["T-1 R-2 R-2 F-2 (6500)"]
+    expect pinned.candidates() == ["T-1", "R-2", "R-1 R-2", "F-2"]
+
+    unsuited = shortlist("scale=1&pin=3:T-1")
+    expect unsuited.trains.is_empty() and not unsuited.more
+    expect unsuited.candidates() == ["R-1 R-2 T-1", "R-1 R-2 T-1", "", "F-1 F-2"]
+
+    unpiped = shortlist("scale=3")
+    expect unpiped.trains.is_empty() and unpiped.candidates() == ["R-1 R-2", "R-1", "R-1", "F-2"]
+  })
+}
+
+test "a shortlist is kept for its limit, until a unit changes" {
+  with_server(() => {
+    set_up_resin_plant()
+    expect shortlist("scale=1&limit=1").spelled() == ["R-2 R-2 R-2 F-1 (3500)"]
+    smaller = unit_body(["mix", "heat"], 0, 1200, ["T-1", "R-2", "F-1"])
+    expect put_unit("R-1", smaller).status() == 204
+    expect shortlist("scale=1&limit=1").spelled() == ["R-1 R-1 R-1 F-1 (2700)"]
+
+    remove_pipes_secretly()
+    expect shortlist("scale=1&limit=1").spelled() == ["R-1 R-1 R-1 F-1 (2700)"]
+    expect shortlist("scale=1&limit=2").trains.is_empty()
+    expect shortlist("scale=1&limit=1&avoid=F-2").trains.is_empty()
+    expect trains_at().is_empty()
+  })
+}
+
+test "a plant with too many trains to list still gets its shortlist" {
+  inserts: List<Sql> = [
+    """
+      insert into unit
+      select 1, upper(letter) || lpad(n::text, 2, '0'), array[letter], 0, (21 - n) * 1000
+      from unnest(array['a', 'b', 'c', 'd', 'e']) letter, generate_series(1, 20) n
+      """,
+    "insert into pipe select 1, low.tag, high.tag from unit low, unit high where low.tag < high.tag",
+  ]
+
+  with_rows(inserts, () => {
+    steps = ["a", "b", "c", "d", "e"].flat_map(letter => List.filled(5, step(letter)))
+    expect put_recipe("resin", steps).status() == 201
+    expect ask().text_at("code") == "too_many_trains"
+
+    reply = resin("shortlist?scale=1&limit=3")
+    expect reply.json_at("trains.0.units") == `["A20","B20","C20","D20","E20"]`
+    expect reply.json_at("trains.1.units") == `["A19","B20","C20","D20","E20"]`
+    expect reply.json_at("trains.2.units") == `["A20","B19","C20","D20","E20"]`
+    best = json.decode<Ranked>(reply.body)
+    expect best.more and best.trains.map(train => train.capacity_ml) == [5000, 6000, 6000]
   })
 }
 
@@ -928,6 +1026,9 @@ test "every reply agrees with a plain model, over drawn edits and questions" (
   pinning = Question { ..whole, pins: pins.map(((step, at)) => (step + 1, drawn_tags[at])) }
   both = Question { ..avoiding, pins: pinning.pins }
   reads.append([:trains(avoiding), :trains(pinning), :trains(both), :sheet(both)])
+  for question in [whole, avoiding, pinning, both] {
+    reads.append([:shortlist(question, 2), :shortlist(question, 100)])
+  }
 
   with_server(() => {
     var modeled = model.Plant {}
@@ -1089,7 +1190,7 @@ test "nobody sees a unit without its pipes, or with another version's" {
       :delete_unit("R1"),
       :put_unit("R1", vessel(["heating"], ["F1", "F2"])),
     ],
-    [:unit("R1"), :units, :trains(resin_as_written)],
+    [:unit("R1"), :units, :trains(resin_as_written), :shortlist(resin_as_written, 5)],
   )
 }
 
@@ -1120,7 +1221,7 @@ fn set_up_people(name: Str) -> Customer {
   reactor = unit_body(["heating", "cooling"], pipes: others)
   expect engineer.put("/units/{name}", reactor).status() == 201
   expect engineer.put("/recipes/{name}", recipe_body([step("heating")], name)).status() == 201
-  for list in ["trains", "trains.csv"] {
+  for list in train_routes {
     expect scheduler.get("/recipes/{name}/{list}?scale=1").status() == 200
   }
 
@@ -1150,6 +1251,7 @@ test "a stranger sees nothing" {
         "/recipes/resin",
         "/recipes/resin/trains?scale=1",
         "/recipes/resin/trains.csv?scale=1",
+        "/recipes/resin/shortlist?scale=1",
       ] {
         expect admin().get(path).status() == 200 and stranger.get(path).status() == 401
       }

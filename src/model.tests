@@ -96,17 +96,15 @@ fn vessels(step_units: [Text]) -> List<Text> {
   chain
 }
 
+fn fits(unit: UnitBody, step: StepBody, question: Question) -> Bool {
+  unit.min_volume_ml <= scaled_ml(step, question) <= unit.max_volume_ml
+    and step.capabilities.all(needed => unit.capabilities.has(needed))
+}
+
 fn Plant.trains(self, steps: [StepBody], question: Question) -> List<List<Text>> {
   var ways: List<List<Text>> = [[]]
   for step in steps {
-    var fitting = List<Text>()
-    for tag, unit in @units {
-      if unit.min_volume_ml <= scaled_ml(step, question) <= unit.max_volume_ml
-          and step.capabilities.all(needed => unit.capabilities.has(needed)) {
-        fitting.push(tag)
-      }
-    }
-
+    fitting = @units.keys().filter(tag => fits(@units[tag], step, question))
     ways = ways.flat_map(way => fitting.map(tag => way + [tag]))
   }
 
@@ -140,10 +138,44 @@ fn Plant.is_a_route(self, chain: [Text]) -> Bool {
   Set.of(chain).size == chain.size
 }
 
+// ## Its shortlist
+
+fn transfers(way: [Text]) -> List<Int> {
+  List.filled_by(way.size - 1, i => i + 1).filter(step => way[step] != way[step - 1])
+}
+
+fn Plant.capacity_ml(self, way: [Text]) -> Int {
+  vessels(way).sum(tag => @units[tag].max_volume_ml)
+}
+
+// A train for every chain, best first.
+fn Plant.ranked_trains(self, steps: [StepBody], question: Question) -> List<List<Text>> {
+  var latest = Map<List<Text>, List<Text>>()
+  for way in @trains(steps, question).sorted_by(way => transfers(way)) {
+    latest[vessels(way)] = way
+  }
+
+  latest.values().sorted_by(way => (vessels(way).size, @capacity_ml(way), vessels(way)))
+}
+
+fn Plant.candidates(self, number: Int, step: StepBody, question: Question) -> List<Text> {
+  @units.keys().sorted().filter(tag => {
+    fits(@units[tag], step, question)
+      and not question.avoid.has(tag)
+      and question.pins.all(pin => pin.0 != number or pin.1 == tag)
+  })
+}
+
 // ## Its replies
 
 // Something to GET.
-pub type Read = units | unit(Text) | recipe(Text) | trains(Question) | sheet(Question)
+pub type Read =
+  | units
+  | unit(Text)
+  | recipe(Text)
+  | trains(Question)
+  | sheet(Question)
+  | shortlist(Question, Int)
 
 pub fn Read.path(self) -> Text {
   match self {
@@ -152,11 +184,14 @@ pub fn Read.path(self) -> Text {
     :recipe(tag) => "/recipes/{tag}"
     :trains(question) => "/recipes/{question.recipe}/trains?{question.query()}"
     :sheet(question) => "/recipes/{question.recipe}/trains.csv?{question.query()}"
+    :shortlist(question, limit) =>
+      "/recipes/{question.recipe}/shortlist?{question.query()}&limit={limit}"
   }
 }
 
 pub fn Plant.show(self, what: Read) -> Shown {
-  if what is :trains(question) | :sheet(question) and @status_of(question) != 200 {
+  if what is :trains(question) | :sheet(question) | :shortlist(question, _)
+      and @status_of(question) != 200 {
     return Shown { status: @status_of(question) }
   }
 
@@ -166,6 +201,7 @@ pub fn Plant.show(self, what: Read) -> Shown {
     :recipe(tag) => @recipe_json(tag)
     :trains(question) => @trains_json(question)
     :sheet(question) => @sheet_cells(question)
+    :shortlist(question, limit) => @shortlist_json(question, limit)
   }
 
   Shown { status: 200, body: body else return Shown { status: 404 } }
@@ -207,6 +243,33 @@ fn Plant.trains_json(self, question: Question) -> Text? {
     .put("scale", json.decode<json.RawJson>(question.scale()))
     .put("steps", steps)
     .put("trains", trains)
+    .finish()
+}
+
+data ShortlistStep is Json { name: Text, volume_ml: Int, candidates: List<Text> }
+data ShortlistTrain is Json { units: List<Text>, step_units: List<Text>, capacity_ml: Int }
+
+fn Plant.shortlist_json(self, question: Question, limit: Int) -> Text? {
+  recipe = try @recipes.get(question.recipe)
+  steps = List.filled_by(recipe.steps.size, i => ShortlistStep {
+    name: recipe.steps[i].name,
+    volume_ml: scaled_ml(recipe.steps[i], question),
+    candidates: @candidates(i + 1, recipe.steps[i], question),
+  })
+
+  ranked = @ranked_trains(recipe.steps, question)
+  trains = ranked.first_items(limit).map(way => ShortlistTrain {
+    units: vessels(way),
+    step_units: way,
+    capacity_ml: @capacity_ml(way),
+  })
+
+  json.object()
+    .put("recipe", question.recipe)
+    .put("scale", json.decode<json.RawJson>(question.scale()))
+    .put("steps", steps)
+    .put("trains", trains)
+    .put("more", ranked.size > limit)
     .finish()
 }
 

@@ -107,8 +107,12 @@ fn Walk.extend(edit self, choices: Choices, estimate: Estimate, reach: Reach) {
 
   options.sort()
   for (least_cost, unit) in options {
-    if @leaders.shut_out(least_cost, @chain + [unit]) { break }
     @chain.push(unit)
+    if @leaders.shut_out(least_cost, @chain) {
+      _ = @chain.pop()
+      break
+    }
+
     @is_visited[unit] = true
 
     // allow(deep-input): it goes one level deeper for each vessel, and each runs a step.

@@ -8,7 +8,7 @@ import server/http
 import server/sheets
 import server/verbs { Verbs }
 import ./access { Bearer, Plant, Viewer }
-import ./answers { Answer, Found, Listing }
+import ./answers { Answer, Found, Limit, Listing, Shortlist, Shortlisted }
 import ./fit { Batch, Narrowing, Scale }
 import ./parameters
 import ./plant { Recipe, Tag }
@@ -21,6 +21,7 @@ pub fn add_routes(edit router: http.Router<Bearer>) {
   router.with(http.Options { cpu: 5s }, group => {
     group.query("GET /recipes/:tag/trains", list_trains)
     group.query("GET /recipes/:tag/trains.csv", export_trains)
+    group.query("GET /recipes/:tag/shortlist", show_shortlist)
   })
 }
 
@@ -28,7 +29,15 @@ pub fn add_routes(edit router: http.Router<Bearer>) {
 
 // The question holds the whole recipe, and not just its tag. So once a recipe is edited, nobody can
 // ask what its old answers answered, and other recipes keep theirs.
-data Question is Json { recipe: Recipe, scale: Scale, narrowing: Narrowing }
+//
+// Shortlists share the full lists' cache, so that a copy of the server that's too old to know of
+// them still drops them.
+data Question is Json {
+  recipe: Recipe,
+  scale: Scale,
+  narrowing: Narrowing,
+  limit: Limit? = none,  // It's none for the full list.
+}
 
 Question is cached.Question<Plant> {
   name = "trains"
@@ -37,7 +46,9 @@ Question is cached.Question<Plant> {
 
   fn answer(self, plant: Plant, edit tx: Tx) -> Answer {
     batch = Batch { steps: @recipe.steps, scale: @scale, narrowing: @narrowing }
-    answers.work_out(units.load_all(edit tx, plant), batch)
+    all_units = units.load_all(edit tx, plant)
+    limit = @limit else return answers.work_out(all_units, batch)
+    answers.work_out_shortlist(all_units, batch, limit)
   }
 }
 
@@ -63,6 +74,15 @@ pub fn drop_answers(edit tx: Tx, plant: Plant) {
 fn trains_for(edit tx: Tx, plant: Plant, question: Question) -> Found {
   match cached.get(edit tx, plant, question) {
     :found(found) => found
+    :shortlisted(_) => panic("a question with no limit gets the full list")
+    :refused(reason) => fail refusal(reason)
+  }
+}
+
+fn shortlist_for(edit tx: Tx, plant: Plant, question: Question, limit: Limit) -> Shortlisted {
+  match cached.get(edit tx, plant, Question { ..question, limit }) {
+    :found(_) => panic("a question with a limit gets a shortlist")
+    :shortlisted(best) => best
     :refused(reason) => fail refusal(reason)
   }
 }
@@ -78,8 +98,10 @@ fn refusal(reason: TooLarge) -> error.Error {
 // ## Reading a question
 
 data Asked is http.Query { scale: Scale, avoid: Text = "", pin: Text = "" }
+data Limited is http.Query { limit: Limit = 10 }
 
 const list_parameters: [Str] = ["scale", "avoid", "pin"]
+const shortlist_parameters: [Str] = ["scale", "avoid", "pin", "limit"]
 
 fn Asked.question(self, edit tx: Tx, plant: Plant, tag: Tag) -> Question {
   narrowing = parameters.narrowing(@avoid, @pin)
@@ -106,6 +128,20 @@ fn list_trains(
 
 pub proof fn a_listing_reads_back(listing: Listing) {
   claim json.try_decode<Listing>(json.encode(listing)) == listing
+}
+
+fn show_shortlist(
+  viewer: Viewer,
+  edit tx: Tx,
+  tag: Tag,
+  asked: Asked,
+  limited: Limited,
+  request: http.Request,
+) -> Shortlist {
+  parameters.refuse_all_but(shortlist_parameters, request)
+  question = asked.question(edit tx, viewer.plant, tag)
+  best = shortlist_for(edit tx, viewer.plant, question, limited.limit)
+  answers.shortlist(question.recipe, asked.scale, best)
 }
 
 // ## As CSV
