@@ -634,7 +634,7 @@ fn set_up_resin_plant() {
 
 fn resin(target: Str) -> Reply { admin().get("/recipes/resin/{target}") }
 
-const train_routes: [Str] = ["trains", "trains.csv", "shortlist"]
+const train_routes: [Str] = ["trains", "trains.csv", "shortlist", "shortlist.csv"]
 
 test "a list leaves out avoided units and keeps pins, and an empty value narrows nothing" {
   with_server(() => {
@@ -734,6 +734,7 @@ test "a shortlist has the best chains, and says whether there are more" {
     expect shortlist("scale=1&limit=100").trains.size == 15
     for limit in ["0", "101", "-1", "1.5", "x", ""] {
       expect_refused("shortlist?scale=1&limit={limit}", "limit")
+      expect_refused("shortlist.csv?scale=1&limit={limit}", "limit")
     }
   })
 }
@@ -755,6 +756,35 @@ test "a shortlist is narrowed, and an empty one shows each step's candidates" {
 
     unpiped = shortlist("scale=3")
     expect unpiped.trains.is_empty() and unpiped.candidates() == ["R-1 R-2", "R-1", "R-1", "F-2"]
+  })
+}
+
+test "a shortlist's sheet has each train's vessels and capacity" {
+  with_server(() => {
+    set_up_resin_plant()
+    reply = resin("shortlist.csv?scale=2&limit=2")
+    expect reply.header("content-disposition").contains("resin-x2-shortlist.csv")
+    expect csv.rows(reply.body, ',').map(row => row.join(",")) == [
+      "Train,Vessels,Capacity (mL),Step 1: Charge (1000 mL),Step 2: Stir (1600 mL),Step 3: React (2000 mL),Step 4: Filter (1800 mL)",
+      "1,2,5500,R-2,R-2,R-2,F-2",
+      "2,3,6500,T-1,R-2,R-2,F-2",
+    ]
+
+    expect csv.rows(resin("shortlist.csv?scale=100").body, ',').size == 1
+  })
+}
+
+test "a shortlist's sheet marks tags as the full list's does, and never its figures" {
+  inserts: List<Sql> = [
+    "insert into unit select 1, 'SEP-' || n, array['c' || n], 0, 1e9 from generate_series(1, 100) n",
+    "insert into pipe select 1, low.tag, high.tag from unit low, unit high where low.tag < high.tag",
+  ]
+
+  with_rows(inserts, () => {
+    expect put_recipe("resin", List.filled_by(100, i => step("c{i + 1}"))).status() == 201
+    rows = csv.rows(resin("shortlist.csv?scale=1").body, ',')
+    expect rows[0][..4] == ["Train", "Vessels", "Capacity (mL)", "'Step 1: c1 (500 mL)"]
+    expect rows[1][..4] == ["1", "100", "100000000000", "'SEP-1"]
   })
 }
 
@@ -1027,7 +1057,11 @@ test "every reply agrees with a plain model, over drawn edits and questions" (
   both = Question { ..avoiding, pins: pinning.pins }
   reads.append([:trains(avoiding), :trains(pinning), :trains(both), :sheet(both)])
   for question in [whole, avoiding, pinning, both] {
-    reads.append([:shortlist(question, 2), :shortlist(question, 100)])
+    reads.append([
+      :shortlist(question, 2),
+      :shortlist(question, 100),
+      :shortlist_sheet(question, 2),
+    ])
   }
 
   with_server(() => {
@@ -1252,6 +1286,7 @@ test "a stranger sees nothing" {
         "/recipes/resin/trains?scale=1",
         "/recipes/resin/trains.csv?scale=1",
         "/recipes/resin/shortlist?scale=1",
+        "/recipes/resin/shortlist.csv?scale=1",
       ] {
         expect admin().get(path).status() == 200 and stranger.get(path).status() == 401
       }

@@ -175,7 +175,8 @@ pub type Read =
   | recipe(Text)
   | trains(Question)
   | sheet(Question)
-  | shortlist(Question, Int)
+  | shortlist(Question, Int)  // The number is its limit.
+  | shortlist_sheet(Question, Int)
 
 pub fn Read.path(self) -> Text {
   match self {
@@ -186,11 +187,16 @@ pub fn Read.path(self) -> Text {
     :sheet(question) => "/recipes/{question.recipe}/trains.csv?{question.query()}"
     :shortlist(question, limit) =>
       "/recipes/{question.recipe}/shortlist?{question.query()}&limit={limit}"
+    :shortlist_sheet(question, limit) =>
+      "/recipes/{question.recipe}/shortlist.csv?{question.query()}&limit={limit}"
   }
 }
 
 pub fn Plant.show(self, what: Read) -> Shown {
-  if what is :trains(question) | :sheet(question) | :shortlist(question, _)
+  if what is :trains(question)
+        | :sheet(question)
+        | :shortlist(question, _)
+        | :shortlist_sheet(question, _)
       and @status_of(question) != 200 {
     return Shown { status: @status_of(question) }
   }
@@ -202,6 +208,7 @@ pub fn Plant.show(self, what: Read) -> Shown {
     :trains(question) => @trains_json(question)
     :sheet(question) => @sheet_cells(question)
     :shortlist(question, limit) => @shortlist_json(question, limit)
+    :shortlist_sheet(question, limit) => @shortlist_cells(question, limit)
   }
 
   Shown { status: 200, body: body else return Shown { status: 404 } }
@@ -273,15 +280,30 @@ fn Plant.shortlist_json(self, question: Question, limit: Int) -> Text? {
     .finish()
 }
 
-// This is only for tags that need no ' before them.
+fn step_headings(steps: [StepBody], question: Question) -> List<Text> {
+  List.filled_by(
+    steps.size,
+    i => "Step {i + 1}: {steps[i].name} ({scaled_ml(steps[i], question)} mL)",
+  )
+}
+
+// These two are only for tags that need no ' before them.
 fn Plant.sheet_cells(self, question: Question) -> Text? {
   recipe = try @recipes.get(question.recipe)
-  var rows: List<List<Text>> = [["Train"]]
-  for i, step in recipe.steps {
-    rows[0].push("Step {i + 1}: {step.name} ({scaled_ml(step, question)} mL)")
-  }
-
+  var rows: List<List<Text>> = [["Train"] + step_headings(recipe.steps, question)]
   for i, way in @trains(recipe.steps, question) { rows.push(["{i + 1}"] + way) }
+
+  json.encode(rows)
+}
+
+fn Plant.shortlist_cells(self, question: Question, limit: Int) -> Text? {
+  recipe = try @recipes.get(question.recipe)
+  var rows: List<List<Text>> = [
+    ["Train", "Vessels", "Capacity (mL)"] + step_headings(recipe.steps, question),
+  ]
+  for i, way in @ranked_trains(recipe.steps, question).first_items(limit) {
+    rows.push(["{i + 1}", "{vessels(way).size}", "{@capacity_ml(way)}"] + way)
+  }
 
   json.encode(rows)
 }

@@ -22,6 +22,7 @@ pub fn add_routes(edit router: http.Router<Bearer>) {
     group.query("GET /recipes/:tag/trains", list_trains)
     group.query("GET /recipes/:tag/trains.csv", export_trains)
     group.query("GET /recipes/:tag/shortlist", show_shortlist)
+    group.query("GET /recipes/:tag/shortlist.csv", export_shortlist)
   })
 }
 
@@ -146,7 +147,6 @@ fn show_shortlist(
 
 // ## As CSV
 
-// The sheet has a row for each train, and a column for each step.
 fn export_trains(
   viewer: Viewer,
   edit tx: Tx,
@@ -157,23 +157,56 @@ fn export_trains(
   parameters.refuse_all_but(list_parameters, request)
   question = asked.question(edit tx, viewer.plant, tag)
   found = trains_for(edit tx, viewer.plant, question)
+  download(question, "trains", found, [])
+}
 
+fn export_shortlist(
+  viewer: Viewer,
+  edit tx: Tx,
+  tag: Tag,
+  asked: Asked,
+  limited: Limited,
+  request: http.Request,
+) -> http.Response {
+  parameters.refuse_all_but(shortlist_parameters, request)
+  question = asked.question(edit tx, viewer.plant, tag)
+  best = shortlist_for(edit tx, viewer.plant, question, limited.limit)
+  download(question, "shortlist", best.found, [
+    Figures {
+      heading: "Vessels",
+      values: best.found.trains.map(train => search.vessels(train).size),
+    },
+    Figures { heading: "Capacity (mL)", values: best.capacities_ml },
+  ])
+}
+
+// A column that has a number for each train.
+data Figures { heading: Text, values: List<Int> }
+
+// The sheet has a row for each train. Its columns are the figures, and then one for each step.
+fn download(question: Question, kind: Str, found: Found, figures: [Figures]) -> http.Response {
+  figure_columns = List.filled(figures.size, csv.ColumnFormat.general)
   step_columns = List.filled(question.recipe.steps.size, tag_format(found))
-  var sheet = csv.Writer.for_people(',', [csv.ColumnFormat.words] + step_columns)
+  var sheet = csv.Writer.for_people(',', [csv.ColumnFormat.words] + figure_columns + step_columns)
   sheet.write_cell("Train")
-  for index, step in answers.scaled_steps(question.recipe, asked.scale) {
+  for column in figures { sheet.write_cell(column.heading) }
+
+  for index, step in answers.scaled_steps(question.recipe, question.scale) {
     sheet.write_cell("Step {index + 1}: {step.name} ({step.volume_ml} mL)")
   }
 
   sheet.end_row()
   for index, train in found.trains {
     sheet.write_cell("{index + 1}")
+    for column in figures { sheet.write_cell("{column.values[index]}") }
+
     for unit in found.tags_of(train) { sheet.write_cell(unit) }
 
     sheet.end_row()
   }
 
-  sheets.download("{tag}-x{asked.scale.text().without_trailing_zeros()}-trains.csv", sheet)
+  scale = question.scale.text()
+  sheets.download("{question.recipe.tag}-x{scale.without_trailing_zeros()}-{kind}.csv", sheet)
 }
 
 // :words doesn't mark a tag that would be shown as a date. :codes does, but it also marks ordinary
