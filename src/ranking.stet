@@ -21,14 +21,18 @@ pub fn best_trains(units: [Unit], batch: Batch, count: Size, limits: Limits) -> 
 
   choices = Choices(units, batch)
   prices = units.map(unit => vessel_price + unit.max_volume_ml)
-  estimate = Estimate(choices, prices)
+  estimates = Estimates {
+    plain: Estimate.plain(choices, prices),
+    tolled: Estimate.with_tolls(choices, prices),
+  }
+
   var walk = Walk {
     is_visited: List.filled(units.size, false),
     leaders: Leaders { room: count },
     work_left: limits.work,
   }
 
-  walk.extend(choices, estimate, chains.empty_reach(choices.usable)) catch _ {
+  walk.extend(choices, estimates, chains.empty_reach(choices.usable)) catch _ {
     // The two searches find different plants hard, and the shortlist has to answer wherever the
     // full list does.
     trains = search.find_trains(units, batch, limits.full_list) catch _ {
@@ -37,7 +41,7 @@ pub fn best_trains(units: [Unit], batch: Batch, count: Size, limits: Limits) -> 
 
     for train in trains {
       chain = search.vessels(train)
-      walk.leaders.offer(estimate.spent_on(chain), chain)
+      walk.leaders.offer(estimates.plain.spent_on(chain), chain)
     }
   }
 
@@ -69,6 +73,9 @@ fn Leaders.offer(edit self, cost: Int, chain: Chain) {
 
 // ## The search
 
+// Either may be the closer one, for a given chain.
+data Estimates { plain: Estimate, tolled: Estimate }
+
 type Walk {
   chain: Chain = [],
   is_visited: List<Bool>,  // For each unit, whether it's in the chain.
@@ -80,9 +87,9 @@ type Walk {
 const work_per_candidate = 4
 
 // Offers each chain that begins with this one and could still be a leader.
-fn Walk.extend(edit self, choices: Choices, estimate: Estimate, reach: Reach) {
+fn Walk.extend(edit self, choices: Choices, estimates: Estimates, reach: Reach) {
   steps = choices.usable.size
-  spent = estimate.spent_on(@chain)
+  (spent, spent_with_tolls) = (estimates.plain.spent_on(@chain), estimates.tolled.spent_on(@chain))
   if reach[steps] { @leaders.offer(spent, @chain) }
 
   current = @chain.last()
@@ -101,8 +108,9 @@ fn Walk.extend(edit self, choices: Choices, estimate: Estimate, reach: Reach) {
   var options = List<(Int, Size)>()
   for unit in candidates {
     if @is_visited[unit] { continue }
-    left = estimate.left_from(unit, transfers) else continue
-    options.push((spent + left, unit))
+    left = estimates.plain.left_from(unit, transfers) else continue
+    left_with_tolls = estimates.tolled.left_from(unit, transfers) else continue
+    options.push((max(spent + left, spent_with_tolls + left_with_tolls), unit))
   }
 
   options.sort()
@@ -116,7 +124,7 @@ fn Walk.extend(edit self, choices: Choices, estimate: Estimate, reach: Reach) {
     @is_visited[unit] = true
 
     // allow(deep-input): it goes one level deeper for each vessel, and each runs a step.
-    @extend(choices, estimate, chains.extended_reach(choices.usable, reach, unit))
+    @extend(choices, estimates, chains.extended_reach(choices.usable, reach, unit))
     @is_visited[unit] = false
     _ = @chain.pop()
   }

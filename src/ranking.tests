@@ -57,6 +57,18 @@ test "millions of chains that tie in all but their tags aren't walked" {
   }
 }
 
+test "a recipe that keeps coming back to the same kinds of unit isn't walked either" {
+  units = five_stages(n => (20 - n) * 1000)
+  best =
+    best_trains(units, needing("abcde".repeat(5)), 101, Limits { ..no_full_list, work: 10_000_000 })
+
+  // The five smallest of each kind can come in any order.
+  expect best.size == 101 and best[0] == List.filled_by(25, step => step % 5 * 20 + 15 + step / 5)
+  for train in best {
+    expect train.sum(at => Int(units[at].max_volume_ml)) == 75_000
+  }
+}
+
 test "a search that gives up falls back on the full list, and is only refused if that is" {
   (units, batch) = (manifold([("a", 2), ("a", 1)]), needing("aa"))
   exactly = search.Limits { trains: 4, tries: 6 }
