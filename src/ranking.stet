@@ -32,7 +32,7 @@ pub fn best_trains(units: [Unit], batch: Batch, count: Size, limits: Limits) -> 
     work_left: limits.work,
   }
 
-  walk.extend(choices, estimates, chains.empty_reach(choices.usable)) catch _ {
+  walk.run(choices, estimates) catch _ {
     // The two searches find different plants hard, and the shortlist has to answer wherever the
     // full list does.
     trains = search.find_trains(units, batch, limits.full_list) catch _ {
@@ -81,12 +81,25 @@ type Walk {
   is_visited: List<Bool>,  // For each unit, whether it's in the chain.
   leaders: Leaders,
   work_left: Size,
+  ceiling: Int = 2 * vessel_price,  // A chain that costs this much is put off until a later pass.
+  has_put_off: Bool = false,
+}
+
+// Each pass allows one more vessel. Otherwise the search would spend its time on long chains, since
+// nothing is shut out until there are enough leaders.
+fn Walk.run(edit self, choices: Choices, estimates: Estimates) {
+  loop {
+    @has_put_off = false
+    @extend(choices, estimates, chains.empty_reach(choices.usable))
+    if not @has_put_off or @leaders.shut_out(@ceiling, []) { return }
+    @ceiling += vessel_price
+  }
 }
 
 // What it takes to weigh and sort one candidate, besides a try for each step that it may begin at.
 const work_per_candidate = 4
 
-// Offers each chain that begins with this one and could still be a leader.
+// Offers each chain that begins with this one and could still be a leader, up to the ceiling.
 fn Walk.extend(edit self, choices: Choices, estimates: Estimates, reach: Reach) {
   steps = choices.usable.size
   (spent, spent_with_tolls) = (estimates.plain.spent_on(@chain), estimates.tolled.spent_on(@chain))
@@ -115,6 +128,11 @@ fn Walk.extend(edit self, choices: Choices, estimates: Estimates, reach: Reach) 
 
   options.sort()
   for (least_cost, unit) in options {
+    if least_cost >= @ceiling {
+      @has_put_off = true
+      break
+    }
+
     @chain.push(unit)
     if @leaders.shut_out(least_cost, @chain) {
       _ = @chain.pop()

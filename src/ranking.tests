@@ -45,16 +45,23 @@ test "one vessel fewer beats any capacity, and tags only break a tie" {
 }
 
 test "millions of chains that tie in all but their tags aren't walked" {
-  // This is the work of about 400 chains. Longer ones are tried too, until there are 101 leaders.
   best = best_trains(five_stages(_ => 1000), needing("aabbccddee"), 101, Limits {
     ..no_full_list,
-    work: 200_000,
+    work: 100_000,
   })
 
   expect best.size == 101
   for i, train in best {
     expect search.vessels(train) == [0, 20, 40, 60 + i / 20, 80 + i % 20]
   }
+}
+
+test "long chains aren't walked while there are enough short ones" {
+  units = manifold(List.filled_by(150, at => (Text("a"), Millilitres(150 - at))))
+  best =
+    best_trains(units, needing("a".repeat(100)), 101, Limits { ..no_full_list, work: 2_000_000 })
+  expect best.size == 101
+  for i, train in best { expect search.vessels(train) == [149 - i] }
 }
 
 test "a recipe that keeps coming back to the same kinds of unit isn't walked either" {
