@@ -47,8 +47,8 @@ fn main() {
     fail config.invalid("ADMIN_TOKEN", "it's under 16 bytes, so it could be guessed")
   }
 
-  // The largest recipe is about 300 KB of JSON.
-  http_config = http.Config { max_body: 1 << 20 }
+  // The largest recipe is about 300 KB of JSON, and the largest narrowing about 40 KB of a URL.
+  http_config = http.Config { max_body: 1 << 20, max_header_bytes: 1 << 16 }
 
   // Check the settings first, since a migration can't be undone.
   http_config.validate(host)

@@ -1106,8 +1106,12 @@ fn was_answered(reply: Reply) -> Bool { reply.end is :status(status) and status 
 
 // Each run puts the requests in another order, or loses a reply, or kills the server.
 fn expect_no_answer_outlives(change: Edit) {
-  kept = Read.trains(Question { recipe: "resin", millionths: 1_000_000 })
-  new = Read.trains(Question { recipe: "resin", millionths: 1_500_000 })
+  expect_none_outlives(change, question => :trains(question))
+}
+
+fn expect_none_outlives(change: Edit, read_for: fn(Question) -> Read) {
+  kept = read_for(Question { recipe: "resin", millionths: 1_000_000 })
+  new = read_for(Question { recipe: "resin", millionths: 1_500_000 })
   stored: Read = match change {
     :put_unit(tag, _) | :delete_unit(tag) => :unit(tag)
     :put_recipe(tag, _) | :delete_recipe(tag) => :recipe(tag)
@@ -1166,6 +1170,14 @@ test "no answer outlives editing its recipe, whatever fails" {
   set_time_limit(5m)
   steps = [step("filtration"), step("heating", 600)]
   expect_no_answer_outlives(:put_recipe("resin", RecipeBody { name: "Wax", steps }))
+}
+
+test "no narrowed shortlist outlives a change to a unit's capacity, whatever fails" {
+  set_time_limit(5m)
+  expect_none_outlives(
+    :put_unit("R2", vessel(["heating"], ["F1"], max_volume_ml: 900)),
+    question => :shortlist(Question { ..question, avoid: ["F2"], pins: [(2, "F1")] }, 1),
+  )
 }
 
 // ## Reads that overlap a change

@@ -21,6 +21,10 @@ pub fn add_routes(edit router: http.Router<Bearer>) {
   router.with(http.Options { cpu: 5s }, group => {
     group.query("GET /recipes/:tag/trains", list_trains)
     group.query("GET /recipes/:tag/trains.csv", export_trains)
+  })
+
+  // A shortlist may take two searches.
+  router.with(http.Options { cpu: 10s }, group => {
     group.query("GET /recipes/:tag/shortlist", show_shortlist)
     group.query("GET /recipes/:tag/shortlist.csv", export_shortlist)
   })

@@ -30,7 +30,7 @@ def expect(status, port, method, path, body=None):
     got, reply = call(port, method, path, body)
     assert got == status, (method, path, got, reply[:200])
     if method == "GET":
-        print(f"{time.monotonic() - began:6.3f} s {len(reply):9} bytes {got} {path}")
+        print(f"{time.monotonic() - began:6.3f} s {len(reply):9} bytes {got} {path[:80]}")
     return reply
 
 
@@ -71,8 +71,12 @@ def trains(port, name):
     return json.loads(expect(200, port, "GET", f"/recipes/{name}/trains?scale=1"))["trains"]
 
 
-def refusal(port, name):
-    return json.loads(expect(422, port, "GET", f"/recipes/{name}/trains?scale=1"))["code"]
+def shortlist(port, name):
+    return json.loads(expect(200, port, "GET", f"/recipes/{name}/shortlist?scale=1&limit=100"))
+
+
+def refusal(port, name, route="trains"):
+    return json.loads(expect(422, port, "GET", f"/recipes/{name}/{route}?scale=1"))["code"]
 
 
 CAPABILITIES = [f"{n:02}".rjust(40, "c") for n in range(32)]
@@ -107,6 +111,24 @@ def check():
     expect(201, FIRST, "PUT", "/recipes/anywhere", recipe([1] * 100))
     assert refusal(SECOND, "anywhere") == "too_many_trains"
 
+    # Its shortlist is the largest, since every unit is a candidate for every step.
+    for port in FIRST, FIRST, SECOND:
+        best = shortlist(port, "anywhere")
+        assert [train["units"] for train in best["trains"]] == [[tag(n)] for n in range(100)]
+        assert best["more"] and [len(step["candidates"]) for step in best["steps"]] == [1000] * 100
+    sheet = expect(200, SECOND, "GET", "/recipes/anywhere/shortlist.csv?scale=1&limit=100")
+    assert sheet.count(b"\n") == 1 + 100
+
+    # The largest narrowing avoids every unit but one, and pins every step to that.
+    avoid = "%2C".join(tag(n) for n in range(999))
+    pin = "%2C".join(f"{step}%3A{tag(999)}" for step in range(1, 101))
+    for route in "trains", "shortlist":
+        query = f"scale=1&avoid={avoid}&pin={pin}"
+        narrowed = json.loads(expect(200, SECOND, "GET", f"/recipes/anywhere/{route}?{query}"))
+        assert [train["units"] for train in narrowed["trains"]] == [[tag(999)]]
+        sheet = expect(200, SECOND, "GET", f"/recipes/anywhere/{route}.csv?{query}")
+        assert sheet.count(b"\n") == 1 + 1
+
     # This starts and ends in the largest unit, so every way out of it is a dead end.
     expect(201, FIRST, "PUT", "/recipes/loop", recipe([1000] + [1] * 98 + [1000]))
     assert [train["units"] for train in trains(SECOND, "loop")] == [[tag(999)]]
@@ -115,6 +137,7 @@ def check():
     expect(204, FIRST, "DELETE", f"/units/{tag(999)}")
     assert len(trains(SECOND, "wide")) == 49**3 - 49 * 48
     assert trains(SECOND, "loop") == []
+    assert len(shortlist(SECOND, "anywhere")["steps"][0]["candidates"]) == 999
     expect(204, FIRST, "PUT", "/recipes/wide", recipe([998]))
     assert len(trains(SECOND, "wide")) == 2
     expect(204, FIRST, "DELETE", "/recipes/long")
@@ -126,6 +149,7 @@ def check():
     expect(201, FIRST, "PUT", "/recipes/stuck", recipe([2000] + [1] * 96 + [2000, 1, 2000]))
     for _ in range(2):
         assert refusal(SECOND, "stuck") == "search_too_long"
+        assert refusal(SECOND, "stuck", "shortlist") == "search_too_long"
     expect(204, FIRST, "DELETE", f"/units/{tag(998)}")
     assert trains(SECOND, "stuck") == []
 
@@ -169,6 +193,29 @@ def check_limit_on_answers():
     assert json.loads(refused)["code"] == "too_many_trains"
 
 
+def check_millions_of_chains():
+    for n in range(1000):
+        call(FIRST, "DELETE", f"/units/{tag(n)}")
+
+    # Twenty units of each of five kinds, each with a pipe to every other.
+    tags = []
+    for letter in "abcde":
+        for n in range(1, 21):
+            body = {"capabilities": [letter], "min_volume_ml": 0, "max_volume_ml": (21 - n) * 1000}
+            new = f"{letter.upper()}{n:02}"
+            expect(201, FIRST, "PUT", f"/units/{new}", {**body, "connections": tags})
+            tags.append(new)
+
+    for name, needs, capacity in ("staged", sorted("abcde" * 5), 5000), ("cycled", "abcde" * 5, 75_000):
+        put_staged_recipe(name, needs)
+        assert refusal(SECOND, name) == "too_many_trains"
+        began = time.monotonic()
+        best = shortlist(SECOND, name)
+        assert time.monotonic() - began < 1
+        assert best["more"] and len(best["trains"]) == 100
+        assert best["trains"][0]["capacity_ml"] == capacity
+
+
 servers = [
     subprocess.Popen(
         [os.environ["PROGRAM"]],
@@ -182,6 +229,7 @@ try:
     wait_until_up(SECOND)
     check()
     check_limit_on_answers()
+    check_millions_of_chains()
 finally:
     for server in servers:
         server.terminate()
