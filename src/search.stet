@@ -32,7 +32,7 @@ spec fn begins_a_train(units: [Unit], batch: Batch, path: [Size]) -> Bool {
 }
 
 // A unit that has run an earlier step can only run this one if the batch is still in it.
-spec fn never_returns(train: [Size]) -> Bool {
+pub spec fn never_returns(train: [Size]) -> Bool {
   every i in 1..train.size {
     every earlier in 0..i {
       if train[earlier] == train[i] { train[i - 1] == train[i] }
@@ -61,8 +61,18 @@ pub spec fn are_vessels_of(train: [Size], chain: [Size]) -> Bool {
     }
 }
 
+// The units of a train or of its first steps, with each stay in one counted once.
+pub spec fn chain_of(path: [Size]) -> [Size] {
+  claim result.size <= path.size and result.last() == path.last()
+
+  unit = path.last() else return []
+  earlier = chain_of(path[..path.size - 1])
+  if earlier.last() == unit { earlier } else { earlier + [unit] }
+}
+
 pub fn vessels(train: Train) -> List<Size> {
   claim are_vessels_of(train, result)
+  claim result == chain_of(train)
 
   var chain = List<Size>()
   for step, unit in train {
@@ -78,6 +88,7 @@ pub fn vessels(train: Train) -> List<Size> {
       }
     }
 
+    invariant chain == chain_of(train[..step])
     invariant if step > 0 { chain.last() == train[step - 1] } else { chain.is_empty() }
     invariant every i in 1..chain.size { is_transfer(train, chain[i - 1], chain[i]) }
 

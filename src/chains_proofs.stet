@@ -1,0 +1,67 @@
+// The lemmas about chains. None of this runs.
+part of chains
+
+// ## Reach
+
+pub proof fn a_paths_chain_can_run_it(usable: [List<Bool>], path: [Size]) {
+  require fits(usable, path)
+  claim can_run(usable, chain_of(path), path.size)
+
+  if path.size > 0 { a_paths_chain_can_run_it(usable, path[..path.size - 1]) }
+}
+
+pub proof fn chain_begins_with(path: [Size], done: Size) {
+  require done <= path.size
+  claim chain_of(path[..done]).is_prefix_of(chain_of(path))
+
+  if done < path.size { chain_begins_with(path[..path.size - 1], done) }
+}
+
+// ## The latest train
+
+spec fn latest_path(usable: [List<Bool>], chain: [Size], done: Int) -> [Size] {
+  decreases max(done, 0)
+
+  if done <= 0 { return [] }
+  unit = chain.last() else return []
+  earlier = chain[..chain.size - 1]
+  latest_path(usable, if can_run(usable, earlier, done - 1) { earlier } else { chain }, done - 1)
+    + [unit]
+}
+
+proof fn latest_path_runs(usable: [List<Bool>], chain: [Size], done: Size) {
+  require has_no_repeats(chain) and can_run(usable, chain, done)
+  decreases done
+  claim latest_path(usable, chain, done).size == done
+  claim fits(usable, latest_path(usable, chain, done))
+  claim chain_of(latest_path(usable, chain, done)) == chain
+
+  if done == 0 { return }
+  earlier = chain[..chain.size - 1]
+  before = if can_run(usable, earlier, done - 1) { earlier } else { chain }
+  latest_path_runs(usable, before, done - 1)
+  prove latest_path(usable, chain, done)[..done - 1] == latest_path(usable, before, done - 1)
+}
+
+proof fn latest_path_is_latest(usable: [List<Bool>], chain: [Size], other: [Size]) {
+  require has_no_repeats(chain) and can_run(usable, chain, other.size)
+  require fits(usable, other) and chain.is_prefix_of(chain_of(other))
+  decreases other.size
+  claim transfers_no_sooner(latest_path(usable, chain, other.size), other)
+
+  done = other.size
+  latest_path_runs(usable, chain, done)
+  if done == 0 { return }
+  earlier = chain[..chain.size - 1]
+  before = if can_run(usable, earlier, done - 1) { earlier } else { chain }
+  shorter = other[..done - 1]
+  a_paths_chain_can_run_it(usable, shorter)
+  prove before.is_prefix_of(chain_of(shorter))
+  latest_path_is_latest(usable, before, shorter)
+  path = latest_path(usable, chain, done)
+  prove path[..done - 1] == latest_path(usable, before, done - 1)
+  prove every fewer in 0..done {
+    path[..fewer] == latest_path(usable, before, done - 1)[..fewer]
+      and other[..fewer] == shorter[..fewer]
+  }
+}
