@@ -2,7 +2,7 @@
 // can run without listing them. In `usable`, each step has a row that says which units it may use.
 part chains_proofs
 
-import ./search { Train, chain_of }
+import ./search { Choices, Train, chain_of }
 
 pub type Chain = List<Size>
 
@@ -41,6 +41,13 @@ pub spec fn has_no_repeats(chain: [Size]) -> Bool {
   every i in 0..chain.size {
     every earlier in 0..i { chain[earlier] != chain[i] }
   }
+}
+
+// Whether the pipes let a batch go along it.
+pub spec fn is_a_route(choices: Choices, chain: [Size]) -> Bool {
+  every unit in chain { unit < choices.moves.size }
+    and every i in 1..chain.size { choices.moves[chain[i - 1]].has(chain[i]) }
+    and has_no_repeats(chain)
 }
 
 pub fn empty_reach(usable: [List<Bool>]) -> Reach {

@@ -65,3 +65,21 @@ proof fn latest_path_is_latest(usable: [List<Bool>], chain: [Size], other: [Size
       and other[..fewer] == shorter[..fewer]
   }
 }
+
+// ## Routes
+
+pub spec fn is_a_path(choices: Choices, path: [Size]) -> Bool {
+  every unit in path { unit < choices.moves.size }
+    and every i in 1..path.size {
+      path[i] == path[i - 1] or choices.moves[path[i - 1]].has(path[i])
+    }
+    and search.never_returns(path)
+}
+
+pub proof fn is_a_path_just_if_a_route(choices: Choices, path: [Size]) {
+  claim every unit: Size { chain_of(path).has(unit) == path.has(unit) }
+  claim if is_a_path(choices, path) { is_a_route(choices, chain_of(path)) }
+  claim if is_a_route(choices, chain_of(path)) { is_a_path(choices, path) }
+
+  if path.size > 0 { is_a_path_just_if_a_route(choices, path[..path.size - 1]) }
+}

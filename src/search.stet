@@ -168,7 +168,7 @@ pub spec fn has_more_trains_than(count: Int, units: [Unit], batch: Batch) -> Boo
 }
 
 // Whether these are positions among `count` units, in rising order.
-spec fn are_rising(positions: [Size], count: Int) -> Bool {
+pub spec fn are_rising(positions: [Size], count: Int) -> Bool {
   every i in 0..positions.size {
     positions[i] < count and every earlier in 0..i { positions[earlier] < positions[i] }
   }
@@ -204,7 +204,7 @@ pub fn Choices.new(units: [Unit], batch: Batch) -> Choices {
   choices
 }
 
-spec fn Choices.is_well_formed(self) -> Bool {
+pub spec fn Choices.is_well_formed(self) -> Bool {
   @starts.size == @moves.size
     and @starts.size == @needed_until.size
     and every unit in 0..@starts.size {
@@ -214,7 +214,7 @@ spec fn Choices.is_well_formed(self) -> Bool {
 }
 
 // Whether the search may take this path, which needn't be a whole train yet.
-spec fn Choices.allows(self, path: [Size]) -> Bool {
+pub spec fn Choices.allows(self, path: [Size]) -> Bool {
   path.size <= @usable.size
     and every i in 0..path.size { path[i] < @moves.size and @usable[i].get(path[i]) == true }
     and every i in 1..path.size { @moves[path[i - 1]].has(path[i]) }
@@ -222,14 +222,14 @@ spec fn Choices.allows(self, path: [Size]) -> Bool {
     and never_returns(path)
 }
 
-spec fn Choices.waits_while_needed(self, path: [Size]) -> Bool {
+pub spec fn Choices.waits_while_needed(self, path: [Size]) -> Bool {
   every i in 1..path.size {
     path[i] == path[i - 1] or (@needed_until.get(path[i - 1]) is some(until) and until <= i)
   }
 }
 
 // Whether the search may carry on from `path` to all of `train`.
-spec fn Choices.completes(self, path: [Size], train: [Size]) -> Bool {
+pub spec fn Choices.completes(self, path: [Size], train: [Size]) -> Bool {
   train.size == @usable.size
     and @allows(train)
     and path.size <= train.size
