@@ -6,13 +6,16 @@ import ./search { Choices, Train, chain_of }
 
 // It never says more than a chain costs. It may say less, since it lets a batch go back to a unit.
 pub type Estimate {
-  prices: List<Int>,  // For each unit, with any toll on it.
-  rebate: Int,        // All of the tolls.
+  pub readonly prices: List<Int>,  // For each unit, with any toll on it.
+  rebate: Int,                     // All of the tolls.
 
   // For each step and unit, the least that the vessels from that one on can cost, if it runs that
   // step. It's none if they can't finish the recipe.
   least: List<List<Int?>>,
 }
+
+// Unlike an Int, this has no limit, so `every cost: Cost` covers any total.
+pub spec data Cost { amount: Int }
 
 pub spec fn total(prices: [Int], chain: [Size]) -> Int {
   chain.sum(unit => prices.get(unit) else 0)
@@ -50,6 +53,7 @@ pub spec fn Estimate.is_never_over(self, choices: Choices, prices: [Int]) -> Boo
 pub fn Estimate.plain(choices: Choices, prices: [Int]) -> Estimate {
   proved require choices.is_well_formed() and prices.size == choices.starts.size
   claim result.is_never_over(choices, prices)
+  claim result.prices == prices
   claim every chain: [Size] { result.paid(chain) == total(prices, chain) }
 
   estimate = Estimate.from_prices(choices, copy prices, 0)
@@ -160,8 +164,8 @@ pub fn Estimate.spent_on(self, chain: Chain) -> Int {
 // The least that's left to pay, if `unit` is the next vessel and takes the batch at one of `steps`.
 pub fn Estimate.left_from(self, unit: Size, steps: [Size]) -> Int? {
   claim every step in steps {
-    every cost: Int {
-      if @asks_at_most(cost, step, unit) { result is some(left) and left <= cost }
+    every cost: Cost {
+      if @asks_at_most(cost.amount, step, unit) { result is some(left) and left <= cost.amount }
     }
   }
 

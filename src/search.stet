@@ -185,6 +185,15 @@ pub fn Choices.new(units: [Unit], batch: Batch) -> Choices {
   // What a search may walk to the end is just what the rules call a train.
   claim every train: Train { result.completes([], train) == is_train(units, batch, train) }
 
+  // A path needn't be checked for leaving a unit too soon, once it has run every step.
+  claim every train: Train {
+    if result.can_follow(train) { is_train(units, batch, train) }
+  }
+
+  claim result.is_well_formed()
+    and result.usable.size == batch.steps.size
+    and result.starts.size == units.size
+
   moves = List.filled_by(units.size, from => moves_from(units, from))
   usable = usable_units(units, batch, moves)
   choices = Choices {
@@ -226,6 +235,15 @@ pub spec fn Choices.waits_while_needed(self, path: [Size]) -> Bool {
   every i in 1..path.size {
     path[i] == path[i - 1] or (@needed_until.get(path[i - 1]) is some(until) and until <= i)
   }
+}
+
+pub spec fn Choices.can_follow(self, train: [Size]) -> Bool {
+  train.size == @usable.size
+    and every i in 0..train.size { train[i] < @moves.size and @usable[i].get(train[i]) == true }
+    and every i in 1..train.size {
+      train[i] == train[i - 1] or @moves[train[i - 1]].has(train[i])
+    }
+    and never_returns(train)
 }
 
 // Whether the search may carry on from `path` to all of `train`.
