@@ -1,11 +1,12 @@
 // Works out the answer to a question from plain values, and puts it as a user sees it.
-part answers_by_tag, answers_shortlist
+part answers_by_tag, answers_shortlist, answers_shortlist_by_tag
 
 import json { Json }
+import ./chains
 import ./fit { Batch, Scale }
 import ./plant { Name, Recipe, Step, Tag, Unit }
 import ./ranking
-import ./search { TooLarge, Train }
+import ./search { TooLarge, Train, chain_of }
 
 // ## Working out an answer
 

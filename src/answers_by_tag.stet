@@ -177,9 +177,11 @@ spec fn are_tags_at(unit_tags: [Tag], positions: [Size], tags: [Tag]) -> Bool {
 }
 
 spec fn Found.is_listed_as(self, train: Train, listed: ListedTrain) -> Bool {
-  are_tags_at(@unit_tags, train, listed.step_units) and any chain: List<Size> {
-    search.are_vessels_of(train, chain) and are_tags_at(@unit_tags, chain, listed.units)
-  }
+  are_tags_at(@unit_tags, train, listed.step_units)
+    and are_tags_at(@unit_tags, chain_of(train), listed.units)
+    and any chain: List<Size> {
+      search.are_vessels_of(train, chain) and are_tags_at(@unit_tags, chain, listed.units)
+    }
 }
 
 spec fn Found.positions_of(self, tags: [Tag]) -> [Size] {

@@ -14,26 +14,64 @@ pub data Shortlisted {
   more: Bool,
 }
 
+spec fn Shortlisted.is_answer_to(self, units: [Unit], batch: Batch, limit: Limit) -> Bool {
+  trains = @found.trains
+  are_tags_of(units, @found.unit_tags)
+    and ranking.are_the_best(units, batch, limit, trains)
+    and @capacities_ml.size == trains.size
+    and every i in 0..trains.size {
+      @capacities_ml[i] == ranking.capacity_of(units, chain_of(trains[i]))
+    }
+    and @more == any other: Train { is_left_out(units, batch, trains, other) }
+    and @candidates.size == batch.steps.size
+    and every step in 0..batch.steps.size { are_candidates(units, batch, step, @candidates[step]) }
+}
+
+spec fn is_left_out(units: [Unit], batch: Batch, trains: [Train], other: [Size]) -> Bool {
+  search.is_train(units, batch, other)
+    and every i in 0..trains.size { chain_of(trains[i]) != chain_of(other) }
+}
+
+spec fn are_candidates(units: [Unit], batch: Batch, step: Int, positions: [Size]) -> Bool {
+  search.are_rising(positions, units.size)
+    and every at in 0..units.size { positions.has(at) == batch.may_use(units[at], step) }
+}
+
 pub fn work_out_shortlist(units: [Unit], batch: Batch, limit: Limit) -> Answer {
   require every i in 1..units.size { units[i - 1].tag < units[i].tag }
+
+  claim terminates
+  claim match result {
+    :found(_) => false
+    :shortlisted(best) => best.is_answer_to(units, batch, limit)
+    :refused(reason) => reason is :search_too_long and work_out(units, batch) is :refused(_)
+  }
 
   // One chain past the limit shows whether there are more.
   limits = ranking.Limits { work: max_ranking_work, full_list: search_limits(batch) }
   var trains = ranking.best_trains(units, batch, limit + 1, limits) catch e { return :refused(e) }
   more = trains.size > limit
+  spec with_next = trains
   trains.truncate(limit)
+  proof the_next_shows_there_are_more(units, batch, limit, with_next, trains)
 
   :shortlisted(Shortlisted {
-    capacities_ml: trains.map(
-      train => search.vessels(train).sum(at => Int(units[at].max_volume_ml))
-    ),
+    capacities_ml: trains.map(train => capacity_ml(units, train)),
     found: Found { unit_tags: units.map(unit => unit.tag), trains },
     candidates: List.filled_by(batch.steps.size, step => candidates_for(units, batch, step)),
     more,
   })
 }
 
+fn capacity_ml(units: [Unit], train: Train) -> Int {
+  claim result == ranking.capacity_of(units, chain_of(train))
+
+  search.vessels(train).sum(at => Int(units[at].max_volume_ml))
+}
+
 fn candidates_for(units: [Unit], batch: Batch, step: Size) -> List<Size> {
+  claim are_candidates(units, batch, step, result)
+
   var candidates = List<Size>()
   for at, unit in units {
     if batch.is_candidate(unit, step) { candidates.push(at) }
@@ -58,6 +96,20 @@ pub data Shortlist {
 pub Shortlist is Json
 
 pub fn shortlist(recipe: Recipe, scale: Scale, best: Shortlisted) -> Shortlist {
+  claim result.recipe == recipe.tag and result.scale == scale and result.more == best.more
+  claim result.steps.size == recipe.steps.size and every i, step in recipe.steps {
+    result.steps[i].name == step.name
+      and result.steps[i].volume_ml == fit.exact_volume(step.volume_ml, scale).ceil_div(1_000_000)
+      and best.candidates.get(i) is some(positions)
+      and are_tags_at(best.found.unit_tags, positions, result.steps[i].candidates)
+  }
+
+  claim result.trains.size == best.found.trains.size and every i, train in best.found.trains {
+    are_tags_at(best.found.unit_tags, train, result.trains[i].step_units)
+      and are_tags_at(best.found.unit_tags, chain_of(train), result.trains[i].units)
+      and best.capacities_ml.get(i) == result.trains[i].capacity_ml
+  }
+
   plain = listing(recipe, scale, best.found)
   steps = List.filled_by(plain.steps.size, i => ShortlistStep {
     name: plain.steps[i].name,

@@ -63,6 +63,7 @@ pub spec fn are_the_best(units: [Unit], batch: Batch, count: Int, best: [Train])
 // that might not be the best.
 pub fn best_trains(units: [Unit], batch: Batch, count: Size, limits: Limits) -> List<Train> {
   require count >= 1
+  claim terminates
   claim if succeeds { are_the_best(units, batch, count, result) }
 
   // It only gives up where the full list would be refused too, and never for too many trains.

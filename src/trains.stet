@@ -149,6 +149,10 @@ fn show_shortlist(
   answers.shortlist(question.recipe, asked.scale, best)
 }
 
+pub proof fn a_shortlist_reads_back(shortlist: Shortlist) {
+  claim json.try_decode<Shortlist>(json.encode(shortlist)) == shortlist
+}
+
 // ## As CSV
 
 fn export_trains(
