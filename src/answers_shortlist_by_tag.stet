@@ -212,7 +212,6 @@ proof fn chains_agree(units: [Unit], unit_tags: [Tag], path: [Size], tags: [Tag]
     and are_tags_at(unit_tags, path, tags)
   claim are_tags_at(unit_tags, chain_of(path), vessel_tags(tags))
 
-  tags_rise(units)
   if path.size > 0 {
     chains_agree(units, unit_tags, path[..path.size - 1], tags[..tags.size - 1])
   }
@@ -242,10 +241,10 @@ proof fn ranks_agree(
   require are_tags_at(unit_tags, a, a_tags) and are_tags_at(unit_tags, b, b_tags)
   claim if ranking.ranks_above(units, a, b) { outranks(units, a_tags, b_tags) }
 
+  // Sizes agree plainly, which leaves the capacities and the order of the tags.
   capacities_agree(units, unit_tags, a, a_tags)
   capacities_agree(units, unit_tags, b, b_tags)
   tags_tell_apart(units, unit_tags, a, b, a_tags, b_tags)
-  prove if a.size == b.size and a < b { search.comes_before(a, b) }
 }
 
 // The positions of a train's tags are a train too, with the same chain.
@@ -379,8 +378,6 @@ proof fn is_left_out_by_tag(
       vessel_tags(tags),
     )
   }
-
-  prove shown.leaves_out(units, batch, tags)
 }
 
 proof fn candidates_agree(
@@ -394,6 +391,4 @@ proof fn candidates_agree(
   require are_sorted_by_tag(units) and are_tags_of(units, unit_tags)
   require are_candidates(units, batch, step, positions) and are_tags_at(unit_tags, positions, tags)
   claim are_candidate_tags(units, batch, step, tags)
-
-  tags_rise(units)
 }

@@ -103,13 +103,11 @@ pub fn latest_train(usable: [List<Bool>], chain: Chain) -> Train {
     invariant reaches.size == at + 1
       and every i in 0..=at { is_reach_of(usable, chain[..i], reaches[i]) }
 
-    prove chain[..at] + [unit] == chain[..at + 1]
     reaches.push(extended_reach(usable, reaches[at], unit))
   }
 
   var train = List.filled(usable.size, Size(0)), vessels = chain.size
   for step in reverse 0..usable.size {
-    invariant train.size == usable.size and 0 <= vessels <= chain.size
     invariant latest_path(usable, chain[..vessels], step) + train[step..]
       == latest_path(usable, chain, usable.size)
 

@@ -40,7 +40,6 @@ proof fn latest_path_runs(usable: [List<Bool>], chain: [Size], done: Size) {
   earlier = chain[..chain.size - 1]
   before = if can_run(usable, earlier, done - 1) { earlier } else { chain }
   latest_path_runs(usable, before, done - 1)
-  prove latest_path(usable, chain, done)[..done - 1] == latest_path(usable, before, done - 1)
 }
 
 proof fn latest_path_is_latest(usable: [List<Bool>], chain: [Size], other: [Size]) {
@@ -56,14 +55,7 @@ proof fn latest_path_is_latest(usable: [List<Bool>], chain: [Size], other: [Size
   before = if can_run(usable, earlier, done - 1) { earlier } else { chain }
   shorter = other[..done - 1]
   a_paths_chain_can_run_it(usable, shorter)
-  prove before.is_prefix_of(chain_of(shorter))
   latest_path_is_latest(usable, before, shorter)
-  path = latest_path(usable, chain, done)
-  prove path[..done - 1] == latest_path(usable, before, done - 1)
-  prove every fewer in 0..done {
-    path[..fewer] == latest_path(usable, before, done - 1)[..fewer]
-      and other[..fewer] == shorter[..fewer]
-  }
 }
 
 // ## Routes

@@ -99,7 +99,6 @@ fn Estimate.from_prices(choices: Choices, take prices: List<Int>, rebate: Int) -
   steps = choices.usable.size
   var least = List.filled(steps, List<Int?>())
   for step in reverse 0..steps {
-    invariant least.size == steps
     invariant every train: Train {
       if choices.completes([], train) {
         every done in step..steps {
@@ -108,18 +107,8 @@ fn Estimate.from_prices(choices: Choices, take prices: List<Int>, rebate: Int) -
       }
     }
 
-    row = List.filled_by(prices.size, unit => least_from(choices, prices[unit], least, step, unit))
-    prove every train: Train {
-      if choices.completes([], train) {
-        row.get(train[step]) is some(some(left)) and left <= rest_of(prices, train, step)
-      }
-    } by {
-      prove choices.usable[step][train[step]]
-      prove step + 1 == steps
-        or is_at_most(least, step + 1, train[step + 1], rest_of(prices, train, step + 1))
-    }
-
-    least[step] = row
+    least[step] =
+      List.filled_by(prices.size, unit => least_from(choices, prices[unit], least, step, unit))
   }
 
   Estimate { prices, rebate, least }

@@ -16,12 +16,7 @@ proof fn rest_completes_the_total(prices: [Int], train: [Size], step: Size) {
   claim total(prices, chain_of(train[..step + 1])) + rest_of(prices, train, step)
     == total(prices, chain_of(train)) + (prices.get(train[step]) else 0)
 
-  if step + 1 < train.size {
-    rest_completes_the_total(prices, train, step + 1)
-    prove train[..step + 2][..step + 1] == train[..step + 1]
-  } else {
-    prove train[..step + 1] == train
-  }
+  if step + 1 < train.size { rest_completes_the_total(prices, train, step + 1) }
 }
 
 proof fn rest_at_a_transfer(prices: [Int], train: [Size], step: Size) {
@@ -30,7 +25,6 @@ proof fn rest_at_a_transfer(prices: [Int], train: [Size], step: Size) {
     == total(prices, chain_of(train)) - total(prices, chain_of(train[..step]))
 
   rest_completes_the_total(prices, train, step)
-  prove train[..step + 1][..step] == train[..step]
 }
 
 proof fn is_never_over_if(estimate: Estimate, choices: Choices, prices: [Int]) {

@@ -144,7 +144,6 @@ fn Guide.options(self, chain: Chain, is_visited: [Bool], transfers: [Size]) -> L
   var options = List<(Int, Size)>()
   candidates = @candidates(chain)
   for at, unit in candidates {
-    invariant every option in options { can_come_next(@choices, chain, option.1) }
     invariant every done in candidates[..at] {
       every cost: Cost {
         if not chain.has(done) and @may_cost(cost.amount, chain, done, transfers) {
@@ -205,12 +204,7 @@ fn Leaders.offer_all(edit self, guide: Guide, trains: [Train]) {
   claim @are_sound(guide) and @room == old @room
   claim every train in trains { @account_for(guide.cost(chain_of(train)), chain_of(train)) }
 
-  for at, train in trains {
-    invariant @are_sound(guide) and @room == old @room
-    invariant every done in trains[..at] {
-      @account_for(guide.cost(chain_of(done)), chain_of(done))
-    }
-
+  for train in trains {
     proof a_trains_chain_is_runnable(guide.choices, train)
     chain = search.vessels(train)
     @offer(guide.plain.spent_on(chain), chain)
@@ -238,7 +232,6 @@ fn Walk.run(edit self, guide: Guide) {
 
   loop {
     decreases @work_left
-    invariant @leaders.are_sound(guide) and @leaders.room == old @leaders.room
     invariant @chain.is_empty() and marks_just(@is_visited, guide.choices, [])
 
     @has_put_off = false
@@ -302,22 +295,11 @@ fn Walk.extend(edit self, guide: Guide, reach: Reach) {
     invariant @leaders.are_sound(guide)
       and @leaders.room == old @leaders.room
       and @ceiling == old @ceiling
-    invariant @keeps_up_with(old self)
     invariant every train: Train {
       if guide.leads_to(old @chain, train) {
         @has_dealt_with(guide.cost(chain_of(train)), chain_of(train))
           or guide.is_among(options, at, old @chain, train)
       }
-    }
-
-    prove every train: Train {
-      if guide.leads_to(old @chain, train) and guide.is_among(options, at, old @chain, train) {
-        least_cost <= guide.cost(chain_of(train))
-          and (guide.leads_to(old @chain + [unit], train)
-            or guide.is_among(options, at + 1, old @chain, train))
-      }
-    } by {
-      takes_this_option_or_a_later(guide, options, at, @chain, train)
     }
 
     if least_cost >= @ceiling {

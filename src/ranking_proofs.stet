@@ -111,10 +111,7 @@ proof fn enters_the_next_vessel(path: [Size], vessels: Size) {
   }
 
   earlier = path[..path.size - 1]
-  if chain_of(earlier).size > vessels {
-    enters_the_next_vessel(earlier, vessels)
-    prove earlier[..step_after(earlier, vessels)] == path[..step_after(earlier, vessels)]
-  }
+  if chain_of(earlier).size > vessels { enters_the_next_vessel(earlier, vessels) }
 }
 
 proof fn goes_on_by_a_transfer(
@@ -136,20 +133,7 @@ proof fn goes_on_by_a_transfer(
   a_trains_chain_is_runnable(guide.choices, train)
   enters_the_next_vessel(train, chain.size)
   step = step_after(train, chain.size)
-  prove chain_of(train[..step]) == chain
   chains.a_paths_chain_can_run_it(guide.choices.usable, train[..step])
-  prove may_leave_at(guide.choices, chain, step)
-  prove transfers.has(step)
-  prove guide.plain.asks_at_most(
-    guide.cost(chain_of(train)) - guide.plain.paid(chain),
-    step,
-    train[step],
-  )
-  prove guide.tolled.asks_at_most(
-    guide.cost(chain_of(train)) - guide.tolled.paid(chain),
-    step,
-    train[step],
-  )
 }
 
 proof fn ends_or_goes_on(
@@ -175,21 +159,6 @@ proof fn ends_or_goes_on(
   } else {
     a_trains_chain_is_runnable(guide.choices, train)
   }
-}
-
-proof fn takes_this_option_or_a_later(
-  guide: Guide,
-  options: [(Int, Size)],
-  at: Size,
-  start: [Size],
-  train: [Size],
-) {
-  require are_sorted(options)
-    and start.is_prefix_of(chain_of(train))
-    and guide.is_among(options, at, start, train)
-  claim at < options.size and options[at].0 <= guide.cost(chain_of(train))
-  claim (start + [options[at].1]).is_prefix_of(chain_of(train))
-    or guide.is_among(options, at + 1, start, train)
 }
 
 // ## The leaders
@@ -262,9 +231,6 @@ proof fn the_rest_are_shut_out(
   require are_sorted(options)
   require start.is_prefix_of(chain_of(train)) and guide.is_among(options, at, start, train)
   claim leaders.are_all_ahead_of(guide.cost(chain_of(train)), chain_of(train))
-
-  chain = chain_of(train)
-  prove if options[at].1 <= chain[start.size] { not (chain < start + [options[at].1]) }
 }
 
 // ## From costs to ranks
@@ -318,7 +284,6 @@ proof fn the_latest_stands_for_it(
   claim stands_for_its_chain(units, batch, train)
 
   chains.is_a_path_just_if_a_route(guide.choices, train)
-  prove guide.choices.can_follow(train)
 }
 
 proof fn leaders_are_the_best(
@@ -343,8 +308,6 @@ proof fn leaders_are_the_best(
     every earlier in 0..i {
       ranks_above(units, chain_of(best[earlier]), chain_of(best[i]))
     }
-  } by {
-    cheaper_ranks_above(units, guide, leaders.best[earlier].chain, leaders.best[i].chain)
   }
 
   prove every other: Train {
