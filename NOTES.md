@@ -35,7 +35,8 @@ None.
 - The shortlist ranks chains by fewest vessels, then least capacity (the sum of their `max_volume_ml`), then their tags' bytes, first vessel first. Its `limit` is 1 to 100, and 10 by default, and `more` is true just when a further chain exists.
 - Of the narrowed trains that share a chain, the shortlist has the one whose first transfer comes latest, then its second, and so on.
 - A step's `candidates` are the units that have its capabilities, hold its scaled volume, aren't avoided and fit its own pin, whatever their pipes, in order of tag.
-- An ordinary plant with millions of equally short chains gets its shortlist within a second.
+- An ordinary plant with millions of equally short chains gets its shortlist within a second. A well-connected plant can still get `search_too_long` if steps that are apart compete for the same few units, as when three each need a filter and only two aren't avoided.
+- A parameter that's given twice gets 400, and so does an empty `limit`. A request's URL and headers may have 64 KiB, which is room to avoid or pin every unit.
 - An answer or a refusal is kept for up to an hour, for one scale, narrowing and limit, and one exact content of a recipe. A change to any unit drops them all. A change to a recipe leaves other recipes' answers alone.
 - A change to units or pipes that's made straight in the database drops nothing. Save any unit through the service afterward.
-- In a sheet, a tag that a spreadsheet would run as a formula or change, such as -A1, 007, 1E5, 3-4, true or SEP-1, has a ' before it. A plain whole number of up to 11 digits is written as it is. If a sheet lists a tag that has an English month and a number, such as SEP-1, its steps' headings and its other tags that have a digit get a ' too.
+- In a sheet, a tag that a spreadsheet would run as a formula or change, such as -A1, 007, 1E5, 3-4, true or SEP-1, has a ' before it. A plain whole number of up to 11 digits is written as it is. If a sheet lists a tag that has an English month and a number, such as SEP-1, its steps' headings and its other tags that have a digit get a ' too. A shortlist's vessels and capacity never do.

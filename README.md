@@ -1,6 +1,6 @@
 # Recipe to equipment trains
 
-An HTTP service on Postgres that stores a batch plant's units and master recipes, and lists every train of units that can run a recipe at a given scale, as JSON or CSV. Answers are kept until a unit or their recipe changes. Any number of copies can share one database.
+An HTTP service on Postgres that stores a batch plant's units and master recipes, and lists every train of units that can run a recipe at a given scale, as JSON or CSV. It can leave out busy units, pin steps to units, and shortlist the best few trains. Answers are kept until a unit or their recipe changes. Any number of copies can share one database.
 
 ## Running it
 `stet release` builds it into out/. It needs Postgres 14 or later, and makes its own tables.
@@ -27,6 +27,19 @@ The answer has each step's scaled volume. Each train has its vessels in order, a
      "steps":[{"name":"Charge","volume_ml":200000},{"name":"React","volume_ml":250003},{"name":"Filter","volume_ml":237500}],
      "trains":[{"units":["R-101","F-201"],"step_units":["R-101","R-101","F-201"]}]}
 
+If there are too many to list, ask for the shortlist. It has one train for each chain of vessels, with the fewest vessels first, and then the least capacity.
+
+    api '/recipes/resin/shortlist?scale=2.5&pin=1:R-101&limit=5'
+
+    {"recipe":"resin","scale":2.500000,
+     "steps":[{"name":"Charge","volume_ml":200000,"candidates":["R-101"]},
+       {"name":"React","volume_ml":250003,"candidates":["R-101"]},
+       {"name":"Filter","volume_ml":237500,"candidates":["F-201"]}],
+     "trains":[{"units":["R-101","F-201"],"step_units":["R-101","R-101","F-201"],"capacity_ml":900000}],
+     "more":false}
+
+A step's `candidates` are the units that could run it, whatever their pipes, so an empty shortlist shows any step that has none. `more` says whether there's a further chain.
+
 ## Routes
 Each takes a bearer token. An engineer may do all that a scheduler may, and the admin may do everything.
 
@@ -34,6 +47,8 @@ Each takes a bearer token. An engineer may do all that a scheduler may, and the 
 |-|-|-|
 | `GET /recipes/:tag/trains?scale=2.5` | scheduler | Lists every train |
 | `GET /recipes/:tag/trains.csv?scale=2.5` | scheduler | The same, with a row for each train and a column for each step |
+| `GET /recipes/:tag/shortlist?scale=2.5` | scheduler | Lists the best `limit` chains, from 1 to 100 (10) |
+| `GET /recipes/:tag/shortlist.csv?scale=2.5` | scheduler | The same trains as a sheet, with each one's number of vessels and capacity |
 | `GET /units`, `GET /recipes` | scheduler | Lists `items` by tag, up to `limit` (100) at a time. Pass a page's `next` as `after` |
 | `GET /units/:tag`, `GET /recipes/:tag` | scheduler | Shows one |
 | `PUT /units/:tag`, `PUT /recipes/:tag` | engineer | Adds one (201), or replaces it whole (204). A unit's `connections` replace all of its pipes |
@@ -41,30 +56,43 @@ Each takes a bearer token. An engineer may do all that a scheduler may, and the 
 | `POST /accounts` | admin | Takes a `name` and a `role` (`scheduler`, `engineer` or `admin`), and returns an `id` |
 | `POST /accounts/:id/token` | admin | Returns a new `token`, which ends that account's last one. Account 1 is refused, since its token is ADMIN_TOKEN |
 
+The first four also take these, and refuse any parameter that they don't know:
+- `avoid=R-1,F-2` leaves out every train that uses one of these units.
+- `pin=2:R-1,4:F-1` keeps only trains whose step 2, counted from 1, runs in R-1, and step 4 in F-1.
+
 `GET /healthz` needs no token. A refusal is JSON with an `error`, and may have a `code` or a `field`. NOTES.md has the limits, and how SPEC.md was read.
 
 ## What's proved, and what's only tested
 ### Proved
-For any units, recipe and scale, of the list that's worked out from them:
+For any units, recipe, scale and narrowing, of the full list that's worked out from them:
 - Each step is shown with its exact scaled volume, rounded up to a whole millilitre. Rounding never hides an overflow, or a shortfall of as much as a millilitre.
 - In every train, each step's tag names a unit that has all of its capabilities and holds its scaled volume. The batch only moves to a unit that's among its unit's connections, and never goes back to one that it has left.
-- Every such train is listed, exactly once, in order of its steps' tags.
+- Every such train that uses no avoided unit and keeps every pin is listed, exactly once, in order of its steps' tags, and no other is.
 - A train's `units` has each of its vessels once, in the order that the batch goes through them, and each is connected to the next.
 - The search ends. No answer's trains times steps is over 500,000, and a question only gets `too_many_trains` if its own really would be.
-- A question only gets `search_too_long` if a plain search, which turns back as soon as it has broken a rule or left the only unit that suits a later step, would take over 100,000,000 tries. The search refuses nothing else.
+- A question only gets `search_too_long` if a plain search, which turns back as soon as it has broken a rule or left the only unit that a later step may use, would take over 100,000,000 tries. The search refuses nothing else.
+
+Of the shortlist, for any limit:
+- Each train is one of the narrowed list's, and is shown with its own chain and capacity. No other narrowed train with that chain makes any of its transfers later.
+- There are at most `limit`, in order of vessels, capacity and tags, and no chain is there twice.
+- A chain is only left out if there are `limit` that rank above it, and `more` is true just when one was left out.
+- Each step has its exact scaled volume. Its `candidates` are just the units that suit it and that the narrowing allows, in order of tag.
+- The search ends. It never gets `too_many_trains`, and only gets `search_too_long` if the full list, narrowed alike, is refused too.
 
 Around that:
-- A list and a kept answer each read back from their JSON unchanged, and questions that differ in their scale or in any part of their recipe have different JSON to be kept under.
+- A list, a shortlist and a kept answer each read back from their JSON unchanged, and questions that differ in their scale, narrowing or limit, or in any part of their recipe have different JSON to be kept under.
 - Code only gets units or pipes to write from one function, which always tells the cache to drop its answers.
 - That function and the one for recipes need a caller whose account was found to be an engineer's or the admin's. Writing accounts needs an admin's. That's proved of the code that admits such callers. Only src/access.stet can make one, and nothing but review stops it from gaining another way to.
 
-The proofs start from units and a recipe that have been loaded, and end at the list and its JSON. They know nothing of what a SQL statement does, of how the cache keeps and drops entries, or of which account a token belongs to. Nor do they rule out a request that panics or runs out of time or memory, which gets a 5xx and no list.
+The proofs start from units and a recipe that have been loaded and a narrowing that has been read, and end at the list and its JSON. They know nothing of what a SQL statement does, of how the cache keeps and drops entries, or of which account a token belongs to. Nor do they rule out a request that panics or runs out of time or memory, which gets a 5xx and no list.
 
 ### Only tested
-- Saving and loading units, pipes and recipes, that a pipe works both ways, that a route passes on the right recipe, scale and answer, the JSON's field names, and the sheet. Replies are compared with a plain model over drawn edits, questions and restarts, on plants of up to five units.
-- That answers are kept, and that none is out of date after a change. Deleting a unit, replacing one, adding a pipe and editing a recipe are each simulated during a search, with a sample of the possible crashes, lost replies and orders. A script also checks it across two real copies of the server.
+- Saving and loading units, pipes and recipes, that a pipe works both ways, that a route passes on the right recipe, scale, narrowing, limit and answer, the JSON's field names, and the sheets. Replies are compared with a plain model over drawn edits, questions and restarts, on plants of up to five units.
+- Reading `avoid`, `pin` and `limit`, and refusing bad or unknown parameters.
+- That answers are kept, and that none is out of date after a change. Deleting a unit, replacing one, adding a pipe and editing a recipe are each simulated during a search, with a sample of the possible crashes, lost replies and orders. So is replacing a unit during a narrowed shortlist's search. A script also checks it across two real copies of the server.
 - That nobody sees half of an edit, with readers running while units and recipes are replaced and deleted.
 - That the search skips dead ends that a plain one would walk, so that it answers more than is proved above. Also that it stops at its limit on tries, which is tested at the edge of a small limit.
+- That the shortlist is answered where the full list has too many trains, and within a second on 100 units with millions of equally short chains.
 - The limits on units and pipes, the time that the largest answers take, and retries under an `idempotency-key`.
 - Signing in, and who may call each route. That an account has one token, and that nothing is saved with it once it's replaced, with each write route raced against the replacement.
 - Which tags a sheet marks with a ', though no spreadsheet is run on it.
