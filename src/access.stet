@@ -148,6 +148,14 @@ Pipes is tables.OfTenant {
   tenant_column = "plant_id"
 }
 
+pub type Outages {}
+
+Outages is tables.OfTenant {
+  Tenant = PlantKind
+  name = "outage"
+  tenant_column = "plant_id"
+}
+
 pub type Recipes {}
 
 Recipes is tables.OfTenant {
@@ -164,7 +172,7 @@ RecipeSteps is tables.OfTenant {
   tenant_column = "plant_id"
 }
 
-// src/main.stet lets three functions make tables writable, so each claims to leave the others'
+// src/main.stet lets four functions make tables writable, so each claims to leave the others'
 // alone.
 spec fn leaves_accounts_alone() -> Bool { tables.OfTenant.writable<Accounts> never called }
 
@@ -172,8 +180,10 @@ spec fn leaves_equipment_alone() -> Bool {
   tables.OfTenant.writable<Units> never called and tables.OfTenant.writable<Pipes> never called
 }
 
+spec fn leaves_outages_alone() -> Bool { tables.OfTenant.writable<Outages> never called }
+
 pub fn accounts(admin: Admin) -> sql.Writable<Accounts> {
-  claim leaves_equipment_alone()
+  claim leaves_equipment_alone() and leaves_outages_alone()
 
   Accounts.writable(admin.plant)
 }
@@ -187,7 +197,7 @@ pub fn equipment_to_edit(
   edit tx: Tx,
   editor: Editor,
 ) -> (sql.Writable<Units>, sql.Writable<Pipes>) {
-  claim leaves_accounts_alone()
+  claim leaves_accounts_alone() and leaves_outages_alone()
   claim if succeeds {
     any trains.drop_answers(_, plant) returned _ { plant == editor.plant }
   }
@@ -196,13 +206,21 @@ pub fn equipment_to_edit(
   (Units.writable(editor.plant), Pipes.writable(editor.plant))
 }
 
+pub fn outages(plant: Plant) -> sql.Rows<Outages> { Outages.readable(plant) }
+
+pub fn outages_to_edit(editor: Editor) -> sql.Writable<Outages> {
+  claim leaves_accounts_alone() and leaves_equipment_alone()
+
+  Outages.writable(editor.plant)
+}
+
 pub fn recipes(plant: Plant) -> sql.Rows<Recipes> { Recipes.readable(plant) }
 
 pub fn recipe_steps(plant: Plant) -> sql.Rows<RecipeSteps> { RecipeSteps.readable(plant) }
 
 // A recipe and its steps can only be written as a group.
 pub fn recipe_to_edit(editor: Editor, tag: Str) -> db_group.Key {
-  claim leaves_accounts_alone() and leaves_equipment_alone()
+  claim leaves_accounts_alone() and leaves_equipment_alone() and leaves_outages_alone()
 
   db_group.owned_tables(Recipes.writable(editor.plant))
     .with_table(RecipeSteps.writable(editor.plant))

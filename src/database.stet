@@ -87,5 +87,19 @@ pub Migrations is db.Schema {
           add constraint has_one_token check (id <> 1 or token_hash is null)
         """,
     ).ignorable(),
+    // This isn't ignorable, since an older build would put units that are out of service in trains.
+    db.step(
+      "create_outage",
+      """
+        create table outage (
+          plant_id bigint not null,
+          unit_tag text collate "C" not null,
+          starts_at timestamptz not null,
+          ends_at timestamptz not null,
+          primary key (plant_id, unit_tag),
+          foreign key (plant_id, unit_tag) references unit on delete cascade,
+          constraint ends_after_it_starts check (starts_at < ends_at))
+        """,
+    ),
   ]
 }

@@ -14,6 +14,7 @@ import server/tables
 import ./access { Bearer }
 import ./accounts
 import ./database
+import ./outages
 import ./recipes
 import ./trains
 import ./units
@@ -23,6 +24,7 @@ import ./units
 claim never uses tables.OfTenant.writable except [
   access.accounts,
   access.equipment_to_edit,
+  access.outages_to_edit,
   access.recipe_to_edit,
 ]
 
@@ -32,6 +34,7 @@ claim never uses owned.Whole.for_staff
 fn add_routes(edit router: http.Router<Bearer>) {
   accounts.add_routes(edit router)
   units.add_routes(edit router)
+  outages.add_routes(edit router)
   recipes.add_routes(edit router)
   trains.add_routes(edit router)
   router.health("/healthz", () => true)

@@ -143,6 +143,7 @@ fn everything_stored() -> List<List<Text?>> {
     select account::text from account
     union all select unit::text from unit
     union all select pipe::text from pipe
+    union all select outage::text from outage
     union all select recipe::text from recipe
     union all select recipe_step::text from recipe_step
     order by 1
@@ -154,6 +155,8 @@ test "once a token's replacement is confirmed, nothing more is saved with the ol
   (method, path, body) = each(
     ("PUT", "/units/R1", unit_body([])),
     ("DELETE", "/units/R1", ""),
+    ("PUT", "/units/R1/outage", long_outage),
+    ("DELETE", "/units/R2/outage", ""),
     ("PUT", "/recipes/resin", recipe_body([step("drying")])),
     ("DELETE", "/recipes/resin", ""),
     ("POST", "/accounts", `{"name":"eve","role":"admin"}`),
@@ -162,6 +165,7 @@ test "once a token's replacement is confirmed, nothing more is saved with the ol
 
   with_server(() => {
     set_up_plant()
+    expect put_outage("R2", long_outage).status() == 204
     thief = add_account("bo", "admin")
     ((token, when_confirmed), status) = simulate(
       only: [],
@@ -923,6 +927,162 @@ test "engineers who edit at once each see their own change" {
   })
 }
 
+// ## Outages
+
+fn outage_body(from: Str, until: Str) -> Text {
+  json.object().text("from", from).text("until", until).finish()
+}
+
+const long_outage: Text = outage_body("2020-01-01T00:00:00Z", "2099-01-01T00:00:00Z")
+
+fn put_outage(tag: Str, body: Str) -> Reply { admin().put("/units/{tag}/outage", body) }
+
+fn delete_outage(tag: Str) -> Reply { admin().delete("/units/{tag}/outage") }
+
+fn outage_of(tag: Str) -> Text { admin().get("/units/{tag}").json_at("outage") }
+
+fn has_outage(tag: Str) -> Bool {
+  reply = admin().get("/units/{tag}")
+  expect reply.status() == 200
+  reply.body.contains("outage")
+}
+
+test "an engineer sets an outage and removes it, and nothing else about any unit changes" {
+  with_server(() => {
+    set_up_resin_plant()
+    ann = add_account("ann", "engineer")
+    before = admin().get("/units").body
+    expect ann.put("/units/R-2/outage", long_outage).status() == 204
+    expect outage_of("R-2") == long_outage and connections("R-2") == `["F-1","F-2","R-1","T-1"]`
+    expect not has_outage("F-2") and connections("F-2") == `["R-2"]`
+    expect admin().get("/units").json_at("items.3.outage") == long_outage
+    expect admin().get("/units").body.replace(",\"outage\":{long_outage}", "") == before
+
+    for _ in 0..2 {
+      expect ann.delete("/units/R-2/outage").status() == 204
+      expect admin().get("/units").body == before
+    }
+  })
+}
+
+test "an outage replaces the last one, and is shown as it was sent, whenever it is" {
+  with_server(() => {
+    expect put_unit("R1", unit_body([])).status() == 201
+    for (from, until) in [
+      ("2098-01-01T00:00:00Z", "2099-01-01T00:00:00Z"),
+      ("2024-02-29T23:59:59Z", "2024-03-01T00:00:00Z"),
+      ("1582-10-10T01:02:03Z", "1969-12-31T23:59:59Z"),
+      ("0000-01-01T00:00:00Z", "9999-12-31T23:59:59Z"),
+      ("0000-02-29T00:00:00Z", "0001-01-01T00:00:00Z"),
+    ] {
+      expect put_outage("R1", outage_body(from, until)).status() == 204
+      expect outage_of("R1") == outage_body(from, until)
+    }
+  })
+}
+
+test "an outage outlasts replacing its unit, and is deleted with it" {
+  with_server(() => {
+    expect put_unit("R1", unit_body([])).status() == 201
+    expect put_outage("R1", long_outage).status() == 204
+    expect put_unit("R1", unit_body(["heating"])).status() == 204
+    expect outage_of("R1") == long_outage
+    expect put_unit("R1", unit_body([]).replace("}", ",\"outage\":{long_outage}\}")).status() == 400
+
+    expect admin().delete("/units/R1").status() == 204
+    expect put_unit("R1", unit_body([])).status() == 201
+    expect not has_outage("R1")
+  })
+}
+
+fn expect_outage_refused(body: Str, field: Str) {
+  reply = put_outage("R-1", body)
+  expect (body, reply.status(), reply.text_at("field")) == (body, 400, field)
+}
+
+test "an outage whose times make no sense is refused, and saves nothing" {
+  (from, until) = ("2020-01-01T00:00:00Z", "2099-01-01T00:00:00Z")
+  with_server(() => {
+    set_up_resin_plant()
+    before = everything_stored()
+    for bad in [
+      "2020-01-01",
+      "2020-02-30T00:00:00Z",
+      "2020-01-01T00:00:00+01:00",
+      "tomorrow",
+      "",
+      "2030-01-01T00:00:00+00:00",
+      "2030-01-01T00:00:00.000Z",
+      "2030-01-01t00:00:00z",
+      "2030-01-01 00:00:00Z",
+      "2030-01-01T00:00:00",
+      "2030-01-01T00:00Z",
+      "2030-1-1T00:00:00Z",
+      "2030-01-01T24:00:00Z",
+      "2030-12-31T23:59:60Z",
+      "2030-02-29T00:00:00Z",
+      "12030-01-01T00:00:00Z",
+      " 2030-01-01T00:00:00Z",
+      "2030-01-01T00:00:00Z\n",
+    ] {
+      expect_outage_refused(outage_body(bad, until), "from")
+      expect_outage_refused(outage_body(from, bad), "until")
+    }
+
+    for early in [from, "2019-12-31T23:59:59Z"] {
+      expect_outage_refused(outage_body(from, early), "until")
+    }
+
+    expect_outage_refused(json.object().text("until", until).finish(), "from")
+    expect_outage_refused(json.object().text("from", from).finish(), "until")
+    for value in ["null", "1577836800"] {
+      expect_outage_refused(long_outage.replace(json.quote(from), value), "from")
+      expect_outage_refused(long_outage.replace(json.quote(until), value), "until")
+    }
+
+    expect everything_stored() == before
+  })
+}
+
+test "an outage needs a unit, and someone who may edit it" {
+  with_server(() => {
+    set_up_resin_plant()
+    sam = add_account("sam", "scheduler")
+    for (method, body) in [("PUT", long_outage), ("DELETE", "")] {
+      expect admin().call(method, "/units/R-9/outage", body).status() == 404
+      expect sam.call(method, "/units/R-1/outage", body).status() == 403
+      expect anonymous().call(method, "/units/R-1/outage", body).status() == 401
+    }
+  })
+}
+
+test "an outage that's set as its unit is deleted isn't left behind" {
+  with_server(() => {
+    expect put_unit("R1", unit_body([])).status() == 201
+    statuses = simulate(
+      only: [],
+      () => tasks.all(
+        () => put_outage("R1", long_outage).status(),
+        () => admin().delete("/units/R1").status(),
+      ),
+    )
+
+    expect statuses == (204, 204) or statuses == (404, 204)
+    expect put_unit("R1", unit_body([])).status() == 201
+    expect not has_outage("R1")
+  })
+}
+
+test "units from before outages have none, and can be given one" {
+  inserts: List<Sql> = ["insert into unit values (1, 'R1', '\{heating}', 0, 1)"]
+  test_db.run(main, database.Migrations.steps[..9], inserts: inserts, () => {
+    expect admin().get("/units/R1").body
+      == `{"tag":"R1","capabilities":["heating"],"min_volume_ml":0,"max_volume_ml":1,"connections":[]}`
+    expect put_outage("R1", long_outage).status() == 204
+    expect outage_of("R1") == long_outage
+  })
+}
+
 // ## Against a model
 
 fn send(change: Edit) -> Reply {
@@ -1266,6 +1426,7 @@ fn set_up_people(name: Str) -> Customer {
 
   reactor = unit_body(["heating", "cooling"], pipes: others)
   expect engineer.put("/units/{name}", reactor).status() == 201
+  expect engineer.put("/units/{name}-1/outage", long_outage).status() == 204
   expect engineer.put("/recipes/{name}", recipe_body([step("heating")], name)).status() == 201
   for list in train_routes {
     expect scheduler.get("/recipes/{name}/{list}?scale=1").status() == 200

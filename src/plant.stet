@@ -3,6 +3,7 @@
 
 import json { Json }
 import sql { Row }
+import time
 
 pub const max_units = 1_000
 pub const max_pipes = 50_000
@@ -36,6 +37,27 @@ pub data Unit {
 
 pub Unit is Json
 pub Unit is Row
+
+// A whole second, which is only ever written as 2027-03-01T06:00:00Z is.
+pub data UtcTime { moment: Moment }
+
+pub UtcTime is Shown {
+  fn text(self) -> Text { time.Timestamp.of(@moment).format_fixed(0) }
+}
+
+pub UtcTime is FromText {
+  misfit = "must be a real time in UTC, as in 2027-03-01T06:00:00Z"
+
+  // The library reads other spellings too, which wouldn't be shown as they were sent.
+  fn read(text: Str) -> UtcTime? {
+    parsed = UtcTime { moment: try time.parse(text) }
+    if parsed.text() == text { parsed } else { none }
+  }
+}
+
+// Its unit is out of service from `from` up to, but not including, `until`.
+pub data Outage { from: UtcTime, until: UtcTime }
+pub Outage is Json
 
 pub type Name = Text where 1 <= it.char_count() <= 100
 pub type StepVolume = Millilitres where it >= 1

@@ -1,5 +1,6 @@
 // The routes for the plant's units, and the pipes between them.
 import error
+import format
 import json { Json }
 import sql
 import server/db { Page, Tx }
@@ -8,7 +9,7 @@ import server/owned
 import server/row
 import server/verbs { Verbs }
 import ./access { Bearer, Editor, Pipes, Plant, Viewer }
-import ./plant { Capabilities, Millilitres, Tag, Unit, max_pipes, max_units }
+import ./plant { Capabilities, Millilitres, Outage, Tag, Unit, UtcTime, max_pipes, max_units }
 
 pub fn add_routes(edit router: http.Router<Bearer>) {
   router.query("GET /units", list_units)
@@ -40,12 +41,31 @@ pub fn existing(edit tx: Tx, plant: Plant, tags: [Tag]) -> Set<Tag> {
   Set.of(tx.all<Tag>("select tag from {access.units(plant)} where tag = any({tags}::text[])"))
 }
 
-fn list_units(viewer: Viewer, edit tx: Tx, paging: owned.Wanted<100>) -> Page<Unit> {
-  tx.page<Unit>(unit_rows(viewer.plant), "tag", paging.page())
+// A unit, with the times of any outage that it has.
+data ShownRow is sql.Row { unit: Unit, starts_at: Moment?, ends_at: Moment? }
+data ShownUnit is Json { unit: format.Flat<Unit>, outage: Outage? }
+
+fn shown_rows(plant: Plant) -> sql.Rows<ShownRow> {
+  """
+    select tag, capabilities, min_volume_ml, max_volume_ml, connections, starts_at, ends_at
+    from {unit_rows(plant)} left join {access.outages(plant)} on unit_tag = tag
+    """
 }
 
-fn show_unit(viewer: Viewer, edit tx: Tx, tag: Tag) -> Unit {
-  error.found(tx.one<Unit>("select * from {unit_rows(viewer.plant).where("tag = {tag}")}"))
+fn ShownRow.outage(self) -> Outage? {
+  Outage { from: UtcTime { moment: try @starts_at }, until: UtcTime { moment: try @ends_at } }
+}
+
+fn ShownRow.shown(self) -> ShownUnit { ShownUnit { unit: format.Flat(@unit), outage: @outage() } }
+
+fn list_units(viewer: Viewer, edit tx: Tx, paging: owned.Wanted<100>) -> Page<ShownUnit> {
+  page = tx.page<ShownRow>(shown_rows(viewer.plant), "tag", paging.page())
+  Page { items: page.items.map(ShownRow.shown), next: page.next }
+}
+
+fn show_unit(viewer: Viewer, edit tx: Tx, tag: Tag) -> ShownUnit {
+  found = tx.one<ShownRow>("select * from {shown_rows(viewer.plant).where("tag = {tag}")}")
+  error.found(found).shown()
 }
 
 data UnitBody is Json {
@@ -101,7 +121,7 @@ fn replace_pipes(edit tx: Tx, pipes: sql.Writable<Pipes>, tag: Tag, others: [Tag
   }))
 }
 
-// Its pipes go with it.
+// Its pipes and its outage go with it.
 fn delete_unit(editor: Editor, edit tx: Tx, tag: Tag) {
   (units, _) = access.equipment_to_edit(edit tx, editor)
   tx.must_change("delete from {units} where tag = {tag}")
