@@ -208,6 +208,7 @@ pub fn equipment_to_edit(
 
 pub fn outages(plant: Plant) -> sql.Rows<Outages> { Outages.readable(plant) }
 
+// This needn't drop any answer, since a question names the units that are out of service.
 pub fn outages_to_edit(editor: Editor) -> sql.Writable<Outages> {
   claim leaves_accounts_alone() and leaves_equipment_alone()
 

@@ -51,6 +51,12 @@ pub data Narrowing {
   pins: Map<Int, Tag> = Map(),  // The unit that a step has to run in, by its position from 0.
 }
 
+// The pins stay, so a step that's pinned to one of these units is left with none. The tags are
+// sorted so that equal narrowings have one kept answer.
+pub fn Narrowing.also_avoiding(self, tags: [Tag]) -> Narrowing {
+  Narrowing { avoided: Set.of((@avoided.keys() + tags).sorted()), pins: @pins }
+}
+
 // What trains are wanted for.
 pub data Batch { steps: Steps, scale: Scale, narrowing: Narrowing = Narrowing {} }
 

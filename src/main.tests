@@ -4,6 +4,7 @@ import json { Json }
 import keys { FakeKeys }
 import sql
 import tasks
+import time
 import server/access_test { Customer }
 import server/db { Schema }
 import server/scenarios { Reply, TestClient, anonymous, as_user, kill, start, wait }
@@ -1080,6 +1081,140 @@ test "units from before outages have none, and can be given one" {
       == `{"tag":"R1","capabilities":["heating"],"min_volume_ml":0,"max_volume_ml":1,"connections":[]}`
     expect put_outage("R1", long_outage).status() == 204
     expect outage_of("R1") == long_outage
+  })
+}
+
+// ## Units that are out of service
+
+const trains_without_r2: List<Text> = ["R-1 R-1 R-1 F-1", "T-1 R-1 R-1 F-1", "T-1 T-1 R-1 F-1"]
+
+test "a unit that's out of service is left out, as if everyone had avoided it" {
+  with_server(() => {
+    set_up_resin_plant()
+    avoiding = train_routes.map(route => resin("{route}?scale=1&avoid=R-2").body)
+    for i, route in train_routes { expect resin("{route}?scale=1").body != avoiding[i] }
+
+    expect put_outage("R-2", long_outage).status() == 204
+    sam = add_account("sam", "scheduler")
+    expect trains_in(sam.get("/recipes/resin/trains?scale=1")) == trains_without_r2
+    best = shortlist("scale=1")
+    expect best.spelled() == ["R-1 R-1 R-1 F-1 (5500)", "T-1 T-1 R-1 F-1 (6500)"] and not best.more
+    expect best.candidates() == ["R-1 T-1", "R-1 T-1", "R-1", "F-1 F-2"]
+    expect train_routes.map(route => resin("{route}?scale=1").body) == avoiding
+  })
+}
+
+test "a unit that's out of service may be pinned or avoided, but not both" {
+  with_server(() => {
+    set_up_resin_plant()
+    expect put_outage("R-2", long_outage).status() == 204
+    pinned = shortlist("scale=1&pin=3:R-2")
+    expect pinned.trains.is_empty() and not pinned.more
+    expect pinned.candidates() == ["R-1 T-1", "R-1 T-1", "", "F-1 F-2"]
+    expect trains_in(resin("trains?scale=1&pin=3:R-2")).is_empty()
+    expect trains_in(resin("trains?scale=1&avoid=R-2")) == trains_without_r2
+    expect csv.rows(resin("trains.csv?scale=1&avoid=T-1").body, ',')[1..]
+      == [["1", "R-1", "R-1", "R-1", "F-1"]]
+
+    for route in train_routes {
+      expect resin("{route}?scale=1&pin=3:R-2").status() == 200
+      expect_refused("{route}?scale=1&avoid=R-2&pin=3:R-2", "pin")
+    }
+  })
+}
+
+test "a unit that's replaced stays out of service, until its outage is removed" {
+  with_server(() => {
+    set_up_resin_plant()
+    expect put_outage("R-2", long_outage).status() == 204
+    smaller = unit_body(["mix", "heat"], 0, 1500, ["T-1", "R-1", "F-1", "F-2"])
+    expect put_unit("R-2", smaller).status() == 204
+    expect outage_of("R-2") == long_outage and trains_at() == trains_without_r2
+
+    for _ in 0..2 { expect delete_outage("R-2").status() == 204 }
+
+    expect trains_at().size == 21
+    expect shortlist("scale=1&limit=1").spelled() == ["R-2 R-2 R-2 F-1 (3000)"]
+  })
+}
+
+test "an outage that's over or still to come leaves its unit in service" {
+  with_server(() => {
+    set_up_resin_plant()
+    for (from, until) in [(2098, 2099), (2020, 2021)] {
+      outage = outage_body("{from}-01-01T00:00:00Z", "{until}-01-01T00:00:00Z")
+      expect put_outage("F-1", outage).status() == 204
+      expect admin().get("/units").json_at("items.0.outage") == outage
+      expect trains_at().size == 21
+    }
+
+    expect put_outage("F-1", long_outage).status() == 204
+    expect trains_at().size == 7 and trains_at().all(train => train.ends_with("F-2"))
+
+    expect admin().delete("/units/F-1").status() == 204
+    expect put_unit("F-1", unit_body(["filter"], 0, 1500, ["R-1", "R-2"])).status() == 201
+    expect not has_outage("F-1") and trains_at().size == 21
+  })
+}
+
+// A scene begins just after 09:00 on this day.
+fn today_at(time_of_day: Str) -> Text { "2027-03-01T{time_of_day}Z" }
+
+fn wait_until(time_of_day: Str) {
+  wait((time.parse(today_at(time_of_day)) else panic("it's a time")) - Clock.now())
+}
+
+test "an outage begins and ends on time, though answers are kept across both" {
+  route = each(train_routes)
+  with_server(() => {
+    set_up_resin_plant()
+    (whole, avoiding) = (resin("{route}?scale=1").body, resin("{route}?scale=1&avoid=R-2").body)
+    outage = outage_body(today_at("09:10:00"), today_at("09:20:00"))
+    expect put_outage("R-2", outage).status() == 204
+    for (time_of_day, is_out) in [
+      ("09:09:59", false),
+      ("09:10:00", true),
+      ("09:19:59", true),
+      ("09:20:00", false),
+    ] {
+      wait_until(time_of_day)
+      expect resin("{route}?scale=1").body == if is_out { avoiding } else { whole }
+    }
+  })
+}
+
+// A request takes some milliseconds to reach the database, so none can be timed this finely.
+test "an outage includes the very instant of its `from`, and not that of its `until`" {
+  with_server(() => {
+    under_way = test_db.rows("""
+      select name from (values
+        ('about to begin', now() + interval '1 microsecond', now() + interval '1 hour'),
+        ('beginning', now(), now() + interval '1 hour'),
+        ('about to end', now() - interval '1 hour', now() + interval '1 microsecond'),
+        ('ending', now() - interval '1 hour', now())) planned (name, starts_at, ends_at)
+      where {outages.is_under_way} order by starts_at desc
+      """)
+
+    expect under_way == [["beginning"], ["about to end"]]
+  })
+}
+
+test "answers are still kept while a unit is out of service, and when another's outage is planned" {
+  with_server(() => {
+    set_up_resin_plant()
+    expect put_outage("R-2", long_outage).status() == 204
+    expect trains_at() == trains_without_r2
+    expect trains_in(resin("trains?scale=1&avoid=T-1")).size == 1
+
+    remove_pipes_secretly()
+    tomorrow = outage_body("2027-03-02T00:00:00Z", "2027-03-03T00:00:00Z")
+    expect put_outage("R-1", tomorrow).status() == 204
+    wait(59m)
+    expect trains_at() == trains_without_r2
+    expect trains_in(resin("trains?scale=1&avoid=T-1,R-2")).size == 1
+
+    wait(2m)
+    expect trains_at().is_empty()
   })
 }
 

@@ -1,5 +1,6 @@
 // The routes that take a unit out of service for a time.
 import error
+import sql
 import server/db { Tx }
 import server/http
 import server/verbs { Verbs }
@@ -10,6 +11,13 @@ import ./units
 pub fn add_routes(edit router: http.Router<Bearer>) {
   router.change("PUT /units/:tag/outage", put_outage)
   router.change("DELETE /units/:tag/outage", delete_outage)
+}
+
+// This goes by the database's clock, so that every copy of the server agrees.
+pub const is_under_way: Sql = "starts_at <= now() and now() < ends_at"
+
+pub fn out_of_service(edit tx: Tx, plant: Plant) -> List<Tag> {
+  tx.all<Tag>("select unit_tag from {access.outages(plant)} where {is_under_way}")
 }
 
 fn refuse_missing_unit(edit tx: Tx, plant: Plant, tag: Tag) {

@@ -10,6 +10,7 @@ import server/verbs { Verbs }
 import ./access { Bearer, Plant, Viewer }
 import ./answers { Answer, Found, Limit, Listing, Shortlist, Shortlisted }
 import ./fit { Batch, Narrowing, Scale }
+import ./outages
 import ./parameters
 import ./plant { Recipe, Tag }
 import ./recipes
@@ -34,6 +35,9 @@ pub fn add_routes(edit router: http.Router<Bearer>) {
 
 // The question holds the whole recipe, and not just its tag. So once a recipe is edited, nobody can
 // ask what its old answers answered, and other recipes keep theirs.
+//
+// In the same way, its narrowing avoids the units that are out of service. Nothing is written when
+// an outage begins or ends, so nothing could drop an answer that read the outages itself.
 //
 // Shortlists share the full lists' cache, so that a copy of the server that's too old to know of
 // them still drops them.
@@ -113,7 +117,10 @@ fn Asked.question(self, edit tx: Tx, plant: Plant, tag: Tag) -> Question {
   recipe = recipes.load(edit tx, plant, tag)
   existing = units.existing(edit tx, plant, narrowing.avoided.keys() + narrowing.pins.values())
   parameters.refuse_missing(narrowing, recipe.steps.size, existing)
-  Question { recipe, scale: @scale, narrowing }
+
+  // These are added after the checks, since it's no error to pin one.
+  unavailable = outages.out_of_service(edit tx, plant)
+  Question { recipe, scale: @scale, narrowing: narrowing.also_avoiding(unavailable) }
 }
 
 // ## As JSON
