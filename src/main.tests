@@ -7,9 +7,9 @@ import tasks
 import time
 import server/access_test { Customer }
 import server/db { Schema }
-import server/scenarios { Reply, TestClient, anonymous, as_user, kill, start, wait }
+import server/scenarios { Reply, TestClient, anonymous, as_user, kill, move_clock, start, wait }
 import server/test_db
-import ./model { Edit, Question, Read, RecipeBody, Shown, StepBody, UnitBody }
+import ./model { Edit, OutageBody, Question, Read, RecipeBody, Shown, StepBody, UnitBody }
 
 with scenarios
 
@@ -1224,6 +1224,8 @@ fn send(change: Edit) -> Reply {
   match change {
     :put_unit(tag, unit) => put_unit(tag, json.encode(unit))
     :delete_unit(tag) => admin().delete("/units/{tag}")
+    :put_outage(tag, outage) => put_outage(tag, json.encode(outage))
+    :delete_outage(tag) => delete_outage(tag)
     :put_recipe(tag, recipe) => admin().put("/recipes/{tag}", json.encode(recipe))
     :delete_recipe(tag) => admin().delete("/recipes/{tag}")
   }
@@ -1272,6 +1274,9 @@ type Action =
   | put_recipe(RecipeIndex, Small, DrawnSteps)
   | delete_recipe(RecipeIndex)
   | restart
+  | put_outage(UnitIndex, Small, Small)  // Its first day and its last, which may come before that.
+  | delete_outage(UnitIndex)
+  | next_day
 
 type DrawnAvoid = List<UnitIndex> where it.size <= 2
 type DrawnPins = List<(Small, UnitIndex)> where it.size <= 2
@@ -1299,6 +1304,13 @@ fn DrawnUnit.body(self, modeled: model.Plant, at: UnitIndex) -> UnitBody {
   }
 }
 
+fn march_days(first: Int, last: Int) -> OutageBody {
+  OutageBody {
+    from: "2027-03-{first.zero_pad(2)}T00:00:00Z",
+    until: "2027-03-{(last + 1).zero_pad(2)}T00:00:00Z",
+  }
+}
+
 fn take_action(edit modeled: model.Plant, action: Action) {
   change: Edit = match action {
     :put_unit(at, unit) => :put_unit(drawn_tags[at], unit.body(modeled, at))
@@ -1321,6 +1333,12 @@ fn take_action(edit modeled: model.Plant, action: Action) {
     :restart => {
       kill()
       return start([])
+    }
+    :put_outage(at, first, last) => :put_outage(drawn_tags[at], march_days(first + 1, last + 1))
+    :delete_outage(at) => :delete_outage(drawn_tags[at])
+    :next_day => {
+      modeled.day += 1
+      return move_clock(24h)  // Unlike waiting, this lets no kept answer expire.
     }
   }
 
@@ -1408,7 +1426,7 @@ fn expect_none_outlives(change: Edit, read_for: fn(Question) -> Read) {
   kept = read_for(Question { recipe: "resin", millionths: 1_000_000 })
   new = read_for(Question { recipe: "resin", millionths: 1_500_000 })
   stored: Read = match change {
-    :put_unit(tag, _) | :delete_unit(tag) => :unit(tag)
+    :put_unit(tag, _) | :delete_unit(tag) | :put_outage(tag, _) | :delete_outage(tag) => :unit(tag)
     :put_recipe(tag, _) | :delete_recipe(tag) => :recipe(tag)
   }
 
@@ -1459,6 +1477,11 @@ test "no answer outlives replacing a unit, whatever fails" {
 test "no answer outlives adding a pipe to a unit that it didn't name, whatever fails" {
   set_time_limit(5m)
   expect_no_answer_outlives(:put_unit("F2", vessel(["filtration"], ["R2"])))
+}
+
+test "no answer outlives taking a unit out of service, whatever fails" {
+  set_time_limit(5m)
+  expect_no_answer_outlives(:put_outage("R1", march_days(1, 1)))
 }
 
 test "no answer outlives editing its recipe, whatever fails" {
@@ -1532,6 +1555,20 @@ test "nobody sees a unit without its pipes, or with another version's" {
       :put_unit("R1", vessel(["heating"], ["F1", "F2"])),
     ],
     [:unit("R1"), :units, :trains(resin_as_written), :shortlist(resin_as_written, 5)],
+  )
+}
+
+test "everyone sees a unit go out of service and come back, with its pipes" {
+  set_time_limit(5m)
+  expect_only_whole_edits(
+    [
+      :put_outage("R1", march_days(1, 1)),
+      :put_unit("R1", vessel(["heating"], ["F1", "F2"])),
+      :put_outage("R1", march_days(2, 3)),
+      :put_outage("R2", march_days(1, 2)),
+      :delete_outage("R2"),
+    ],
+    [:units, :trains(resin_as_written), :shortlist(resin_as_written, 5)],
   )
 }
 

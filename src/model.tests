@@ -13,6 +13,9 @@ pub data UnitBody {
 
 pub UnitBody is Json
 
+pub data OutageBody { from: Text, until: Text }
+pub OutageBody is Json
+
 pub data StepBody { name: Text, capabilities: List<Text>, volume_ml: Int }
 pub StepBody is Json
 
@@ -22,6 +25,8 @@ pub RecipeBody is Json
 pub type Edit =
   | put_unit(Text, UnitBody)
   | delete_unit(Text)
+  | put_outage(Text, OutageBody)
+  | delete_outage(Text)
   | put_recipe(Text, RecipeBody)
   | delete_recipe(Text)
 
@@ -55,6 +60,15 @@ pub data Plant {
   units: Map<Text, UnitBody> = Map(),  // Their own connections are ignored.
   pipes: Set<(Text, Text)> = Set(),    // Each is there in both directions.
   recipes: Map<Text, RecipeBody> = Map(),
+  outages: Map<Text, OutageBody> = Map(),
+  day: Int = 1,  // It's just after 09:00 on this day of March 2027.
+}
+
+// Times are compared as text, so this is only for those that are well formed.
+fn Plant.is_in_service(self, tag: Text) -> Bool {
+  outage = @outages.get(tag) else return true
+  now = "2027-03-{@day.zero_pad(2)}T09:00:00Z"
+  now < outage.from or outage.until <= now
 }
 
 // Returns the status that the edit should get.
@@ -69,7 +83,20 @@ pub fn Plant.apply(edit self, change: Edit) -> Int {
 
       if existed { 204 } else { 201 }
     }
-    :delete_unit(tag) => if @remove_unit(tag) { 204 } else { 404 }
+    :delete_unit(tag) => {
+      _ = @outages.swap_remove(tag)
+      if @remove_unit(tag) { 204 } else { 404 }
+    }
+    :put_outage(tag, outage) => {
+      if outage.until <= outage.from { return 400 }
+      if not @units.has(tag) { return 404 }
+      @outages[tag] = outage
+      204
+    }
+    :delete_outage(tag) => {
+      _ = @outages.swap_remove(tag)
+      if @units.has(tag) { 204 } else { 404 }
+    }
     :put_recipe(tag, recipe) => {
       existed = @recipes.has(tag)
       @recipes[tag] = recipe
@@ -104,7 +131,7 @@ fn fits(unit: UnitBody, step: StepBody, question: Question) -> Bool {
 fn Plant.trains(self, steps: [StepBody], question: Question) -> List<List<Text>> {
   var ways: List<List<Text>> = [[]]
   for step in steps {
-    fitting = @units.keys().filter(tag => fits(@units[tag], step, question))
+    fitting = @units.keys().filter(tag => fits(@units[tag], step, question) and @is_in_service(tag))
     ways = ways.flat_map(way => fitting.map(tag => way + [tag]))
   }
 
@@ -161,6 +188,7 @@ fn Plant.ranked_trains(self, steps: [StepBody], question: Question) -> List<List
 fn Plant.candidates(self, number: Int, step: StepBody, question: Question) -> List<Text> {
   @units.keys().sorted().filter(tag => {
     fits(@units[tag], step, question)
+      and @is_in_service(tag)
       and not question.avoid.has(tag)
       and question.pins.all(pin => pin.0 != number or pin.1 == tag)
   })
@@ -222,13 +250,14 @@ fn Plant.units_json(self) -> Text {
 
 fn Plant.unit_json(self, tag: Text) -> Text? {
   unit = try @units.get(tag)
-  json.object()
+  var shown = json.object()
     .put("tag", tag)
     .put("capabilities", unit.capabilities)
     .put("min_volume_ml", unit.min_volume_ml)
     .put("max_volume_ml", unit.max_volume_ml)
     .put("connections", @units.keys().filter(other => @pipes.has((tag, other))).sorted())
-    .finish()
+  if @outages.get(tag) is some(outage) { shown = shown.put("outage", outage) }
+  shown.finish()
 }
 
 fn Plant.recipe_json(self, tag: Text) -> Text? {
