@@ -113,6 +113,27 @@ pub proof fn lists_each_trains_vessels(
   }
 }
 
+// Rule 12 of NOTES.md: whatever was asked for, even by a pin, nobody is sent to one of these units.
+pub proof fn lists_no_unit_out_of_service(
+  units: [Unit],
+  recipe: Recipe,
+  asked: fit.Narrowing,
+  out_of_service: [Tag],
+  batch: Batch,
+  found: Found,
+  shown: Listing,
+) {
+  require are_sorted_by_tag(units) and batch.narrowing == asked.also_avoiding(out_of_service)
+  require work_out(units, batch) == :found(found)
+  require listing(recipe, batch.scale, found) == shown
+  claim every train in shown.trains {
+    every tag in out_of_service { not train.step_units.has(tag) and not train.units.has(tag) }
+  }
+
+  lists_just_the_trains(units, recipe, batch, found, shown)
+  lists_each_trains_vessels(units, recipe, batch, found, shown)
+}
+
 // Rule 9 of NOTES.md: it's a train of the full list that uses no avoided unit and keeps every pin.
 spec fn can_be_run(units: [Unit], batch: Batch, tags: [Tag]) -> Bool {
   keeps_the_rules(units, batch.steps, batch.scale, tags)

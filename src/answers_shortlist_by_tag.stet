@@ -132,6 +132,33 @@ pub proof fn shows_each_steps_candidates(
   }
 }
 
+// Rule 12 of NOTES.md: none of these units runs a step, or is offered for one.
+pub proof fn shortlists_no_unit_out_of_service(
+  units: [Unit],
+  recipe: Recipe,
+  asked: fit.Narrowing,
+  out_of_service: [Tag],
+  batch: Batch,
+  limit: Limit,
+  best: Shortlisted,
+  shown: Shortlist,
+) {
+  require are_sorted_by_tag(units) and recipe.steps == batch.steps
+  require batch.narrowing == asked.also_avoiding(out_of_service)
+  require work_out_shortlist(units, batch, limit) == :shortlisted(best)
+  require shortlist(recipe, batch.scale, best) == shown
+  claim every train in shown.trains {
+    every tag in out_of_service { not train.step_units.has(tag) }
+  }
+
+  claim every step in shown.steps {
+    every tag in out_of_service { not step.candidates.has(tag) }
+  }
+
+  shortlists_only_trains(units, recipe, batch, limit, best, shown)
+  shows_each_steps_candidates(units, recipe, batch, limit, best, shown)
+}
+
 // The chain of a train or of its first steps.
 spec fn vessel_tags(tags: [Tag]) -> [Tag] {
   tag = tags.last() else return []

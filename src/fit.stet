@@ -54,6 +54,12 @@ pub data Narrowing {
 // The pins stay, so a step that's pinned to one of these units is left with none. The tags are
 // sorted so that equal narrowings have one kept answer.
 pub fn Narrowing.also_avoiding(self, tags: [Tag]) -> Narrowing {
+  claim every tag: Tag {
+    result.avoided.has(tag) == (@avoided.has(tag) or tags.has(tag))
+  }
+
+  claim result.pins == @pins
+
   Narrowing { avoided: Set.of((@avoided.keys() + tags).sorted()), pins: @pins }
 }
 

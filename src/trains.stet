@@ -113,6 +113,12 @@ const list_parameters: [Str] = ["scale", "avoid", "pin"]
 const shortlist_parameters: [Str] = ["scale", "avoid", "pin", "limit"]
 
 fn Asked.question(self, edit tx: Tx, plant: Plant, tag: Tag) -> Question {
+  claim if succeeds {
+    any outages.out_of_service(_, owner) returned found {
+      owner == plant and every unit in found { result.narrowing.avoided.has(unit) }
+    }
+  }
+
   narrowing = parameters.narrowing(@avoid, @pin)
   recipe = recipes.load(edit tx, plant, tag)
   existing = units.existing(edit tx, plant, narrowing.avoided.keys() + narrowing.pins.values())
