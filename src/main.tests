@@ -1074,6 +1074,15 @@ test "an outage that's set as its unit is deleted isn't left behind" {
   })
 }
 
+test "the database itself refuses an outage of a missing unit, or one that takes no time" {
+  with_server(() => {
+    expect put_unit("R1", unit_body([])).status() == 201
+    expect not is_accepted("insert into outage values (1, 'R2', now(), now() + interval '1 s')")
+    expect is_accepted("insert into outage values (1, 'R1', now(), now() + interval '1 s')")
+    expect not is_accepted("update outage set ends_at = starts_at")
+  })
+}
+
 test "units from before outages have none, and can be given one" {
   inserts: List<Sql> = ["insert into unit values (1, 'R1', '\{heating}', 0, 1)"]
   test_db.run(main, database.Migrations.steps[..9], inserts: inserts, () => {
