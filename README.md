@@ -1,6 +1,6 @@
 # Recipe to equipment trains
 
-An HTTP service on Postgres that stores a batch plant's units and master recipes, and lists every train of units that can run a recipe at a given scale, as JSON or CSV. It can leave out busy units, pin steps to units, and shortlist the best few trains. Answers are kept until a unit or their recipe changes. Any number of copies can share one database.
+An HTTP service on Postgres that stores a batch plant's units and master recipes, and lists every train of units that can run a recipe at a given scale, as JSON or CSV. It can leave out busy units, pin steps to units, and shortlist the best few trains. An engineer can take a unit out of service for everyone. Answers are kept until a unit or their recipe changes. Any number of copies can share one database.
 
 ## Running it
 `stet release` builds it into out/. It needs Postgres 14 or later, and makes its own tables.
@@ -40,6 +40,12 @@ If there are too many to list, ask for the shortlist. It has one train for each 
 
 A step's `candidates` are the units that could run it, whatever their pipes, so an empty shortlist shows any step that has none. `more` says whether there's a further chain.
 
+When a unit is down for maintenance, give it an outage. From `from` up to, but not including, `until`, every answer is as if its caller had also avoided that unit. Pinning it gives no trains.
+
+    api /units/R-101/outage -X PUT --json '{"from": "2027-03-01T06:00:00Z", "until": "2027-03-04T18:00:00Z"}'
+
+A build from before outages ignores them, so upgrade every copy before anyone enters one.
+
 ## Routes
 Each takes a bearer token. An engineer may do all that a scheduler may, and the admin may do everything.
 
@@ -50,9 +56,11 @@ Each takes a bearer token. An engineer may do all that a scheduler may, and the 
 | `GET /recipes/:tag/shortlist?scale=2.5` | scheduler | Lists the best `limit` chains, from 1 to 100 (10) |
 | `GET /recipes/:tag/shortlist.csv?scale=2.5` | scheduler | The same trains as a sheet, with each one's number of vessels and capacity |
 | `GET /units`, `GET /recipes` | scheduler | Lists `items` by tag, up to `limit` (100) at a time. Pass a page's `next` as `after` |
-| `GET /units/:tag`, `GET /recipes/:tag` | scheduler | Shows one |
+| `GET /units/:tag`, `GET /recipes/:tag` | scheduler | Shows one. Here and in the list, a unit has its `outage`, if it has one |
 | `PUT /units/:tag`, `PUT /recipes/:tag` | engineer | Adds one (201), or replaces it whole (204). A unit's `connections` replace all of its pipes |
-| `DELETE /units/:tag`, `DELETE /recipes/:tag` | engineer | Deletes one, with its pipes or its steps |
+| `DELETE /units/:tag`, `DELETE /recipes/:tag` | engineer | Deletes one, with its pipes and outage, or its steps |
+| `PUT /units/:tag/outage` | engineer | Gives a unit its one outage, in place of any that it had (204). Both times are in UTC, in just the form above |
+| `DELETE /units/:tag/outage` | engineer | Removes it (204), even if there was none |
 | `POST /accounts` | admin | Takes a `name` and a `role` (`scheduler`, `engineer` or `admin`), and returns an `id` |
 | `POST /accounts/:id/token` | admin | Returns a new `token`, which ends that account's last one. Account 1 is refused, since its token is ADMIN_TOKEN |
 
@@ -79,17 +87,23 @@ Of the shortlist, for any limit:
 - Each step has its exact scaled volume. Its `candidates` are just the units that suit it and that the narrowing allows, in order of tag.
 - The search ends. It never gets `too_many_trains`, and only gets `search_too_long` if the full list, narrowed alike, is refused too.
 
+Of outages:
+- Each question avoids every unit that was found to be out of service. Finding them is only tested.
+- Once those units are added to a narrowing, no step of a listed or shortlisted train runs in one, even if it's pinned there, and none is a candidate. Adding them avoids no other unit, and changes no pin.
+- The routes that set and remove an outage never get units or pipes to write.
+
 Around that:
 - A list, a shortlist and a kept answer each read back from their JSON unchanged, and questions that differ in their scale, narrowing or limit, or in any part of their recipe have different JSON to be kept under.
 - Code only gets units or pipes to write from one function, which always tells the cache to drop its answers.
-- That function and the one for recipes need a caller whose account was found to be an engineer's or the admin's. Writing accounts needs an admin's. That's proved of the code that admits such callers. Only src/access.stet can make one, and nothing but review stops it from gaining another way to.
+- That function and those for outages and recipes need a caller whose account was found to be an engineer's or the admin's. Writing accounts needs an admin's. That's proved of the code that admits such callers. Only src/access.stet can make one, and nothing but review stops it from gaining another way to.
 
-The proofs start from units and a recipe that have been loaded and a narrowing that has been read, and end at the list and its JSON. They know nothing of what a SQL statement does, of how the cache keeps and drops entries, or of which account a token belongs to. Nor do they rule out a request that panics or runs out of time or memory, which gets a 5xx and no list.
+The proofs start from units, a recipe and a list of those out of service that have been loaded, and a narrowing that has been read, and end at the list and its JSON. They know nothing of what a SQL statement does, of how the cache keeps and drops entries, or of which account a token belongs to. Nor do they rule out a request that panics or runs out of time or memory, which gets a 5xx and no list.
 
 ### Only tested
-- Saving and loading units, pipes and recipes, that a pipe works both ways, that a route passes on the right recipe, scale, narrowing, limit and answer, the JSON's field names, and the sheets. Replies are compared with a plain model over drawn edits, questions and restarts, on plants of up to five units.
+- Saving and loading units, pipes, outages and recipes, that a pipe works both ways, that a route passes on the right recipe, scale, narrowing, limit and answer, the JSON's field names, and the sheets. Replies are compared with a plain model over drawn edits, questions, restarts and passing days, on plants of up to five units.
 - Reading `avoid`, `pin` and `limit`, and refusing bad or unknown parameters.
-- That answers are kept, and that none is out of date after a change. Deleting a unit, replacing one, adding a pipe and editing a recipe are each simulated during a search, with a sample of the possible crashes, lost replies and orders. So is replacing a unit during a narrowed shortlist's search. A script also checks it across two real copies of the server.
+- Reading an outage's times, and showing them as they were sent. Which units are out of service, at the very instants that an outage begins and ends, and that no kept answer outlasts either. That an outage stays when its unit is replaced, and goes when it's deleted.
+- That answers are kept, and that none is out of date after a change. Deleting a unit, replacing one, adding a pipe, setting an outage and editing a recipe are each simulated during a search, with a sample of the possible crashes, lost replies and orders. So is replacing a unit during a narrowed shortlist's search. A script also checks it across two real copies of the server.
 - That nobody sees half of an edit, with readers running while units and recipes are replaced and deleted.
 - That the search skips dead ends that a plain one would walk, so that it answers more than is proved above. Also that it stops at its limit on tries, which is tested at the edge of a small limit.
 - That the shortlist is answered where the full list has too many trains, and within a second on 100 units with millions of equally short chains.
@@ -98,4 +112,4 @@ The proofs start from units and a recipe that have been loaded and a narrowing t
 - Which tags a sheet marks with a ', though no spreadsheet is run on it.
 
 ### Checked at run time
-Inputs are tested against their limits as they're read. Each search checks that its units came sorted by tag, with no tag twice, which the proofs rely on. A caller's token is checked again inside each request's transaction. The database refuses a pipe to a missing unit, a backward working range and a stored token for account 1, and each save of a recipe checks that it has steps with no gaps.
+Inputs are tested against their limits as they're read. Each search checks that its units came sorted by tag, with no tag twice, which the proofs rely on. A caller's token is checked again inside each request's transaction. The database refuses a pipe to a missing unit, an outage of one, a backward working range or outage, and a stored token for account 1, and each save of a recipe checks that it has steps with no gaps.
