@@ -72,41 +72,44 @@ The first four also take these, and refuse any parameter that they don't know:
 
 ## What's proved, and what's only tested
 ### Proved
-For any units, recipe, scale and narrowing, of the full list that's worked out from them:
+These hold for any units, recipe, scale, `avoid` and `pin`. They're about working out an answer from those. Loading them, reading the request, keeping answers up to date and writing the sheets are only tested. A request can also still panic or run out of time or memory, and then it gets a 5xx and no list.
+
+The full list:
 - Each step is shown with its exact scaled volume, rounded up to a whole millilitre. Rounding never hides an overflow, or a shortfall of as much as a millilitre.
-- In every train, each step's tag names a unit that has all of its capabilities and holds its scaled volume. The batch only moves to a unit that's among its unit's connections, and never goes back to one that it has left.
+- In every train, each step's unit has all of its capabilities and holds its scaled volume. The batch only moves to one of its unit's connections, and never goes back to a unit that it has left.
 - Every such train that uses no avoided unit and keeps every pin is listed, exactly once, in order of its steps' tags, and no other is.
 - A train's `units` has each of its vessels once, in the order that the batch goes through them, and each is connected to the next.
-- The search ends. No answer's trains times steps is over 500,000, and a question only gets `too_many_trains` if its own really would be.
-- A question only gets `search_too_long` if a plain search, which turns back as soon as it has broken a rule or left the only unit that a later step may use, would take over 100,000,000 tries. The search refuses nothing else.
+- The search ends, with the whole list or one of two refusals. It gives `too_many_trains` only if the trains times the steps would be over 500,000, and no list is larger than that.
+- It gives `search_too_long` only if a plain search would take over 100,000,000 tries. A plain search tries units one step at a time, and turns back once it has broken a rule or left the only unit that a later step may use.
 
-Of the shortlist, for any limit:
-- Each train is one of the narrowed list's, and is shown with its own chain and capacity. No other narrowed train with that chain makes any of its transfers later.
-- There are at most `limit`, in order of vessels, capacity and tags, and no chain is there twice.
-- A chain is only left out if there are `limit` that rank above it, and `more` is true just when one was left out.
-- Each step has its exact scaled volume. Its `candidates` are just the units that suit it and that the narrowing allows, in order of tag.
-- The search ends. It never gets `too_many_trains`, and only gets `search_too_long` if the full list, narrowed alike, is refused too.
+The shortlist, for any `limit`. A chain is a train's `units`, in order.
+- Each train is one that belongs in the full list, with the same `avoid` and `pin`, and is shown with its own chain and capacity. Of those that share its chain, it's the one whose transfers come latest.
+- There are at most `limit` trains, ranked by fewest vessels, then least capacity, then tags. No chain is there twice.
+- A chain is only left out if `limit` others rank above it, and `more` is true just when one was left out.
+- Each step has its exact scaled volume. Its `candidates` are just the units that suit it, aren't avoided and fit its pin, in order of tag.
+- The search ends, and never gets `too_many_trains`. If the full list is answered, so is the shortlist. If the full list is refused, even for too many trains, the shortlist may get `search_too_long`.
 
-Of outages:
+Outages:
 - Each question avoids every unit that was found to be out of service. Finding them is only tested.
-- Once those units are added to a narrowing, no step of a listed or shortlisted train runs in one, even if it's pinned there, and none is a candidate. Adding them avoids no other unit, and changes no pin.
-- The routes that set and remove an outage never get units or pipes to write.
+- No step of a listed or shortlisted train then runs in one, even if it's pinned there, and none is a candidate. Avoiding them changes no pin, and avoids no other unit.
+- The routes that set and remove an outage are never given write access to units or pipes. What their SQL does is only tested.
 
-Around that:
-- A list, a shortlist and a kept answer each read back from their JSON unchanged, and questions that differ in their scale, narrowing or limit, or in any part of their recipe have different JSON to be kept under.
-- Code only gets units or pipes to write from one function, which always tells the cache to drop its answers.
-- That function and those for outages and recipes need a caller whose account was found to be an engineer's or the admin's. Writing accounts needs an admin's. That's proved of the code that admits such callers. Only src/access.stet can make one, and nothing but review stops it from gaining another way to.
+Kept answers:
+- A list, a shortlist and a kept answer each read back from their JSON unchanged.
+- Questions have different keys in the cache if they differ in their scale, avoided units, pins, limit or any part of their recipe.
+- Whatever gets write access to units or pipes also tells the cache to drop its answers. That no answer is ever out of date is only tested.
 
-The proofs start from units, a recipe and a list of those out of service that have been loaded, and a narrowing that has been read, and end at the list and its JSON. They know nothing of what a SQL statement does, of how the cache keeps and drops entries, or of which account a token belongs to. Nor do they rule out a request that panics or runs out of time or memory, which gets a 5xx and no list.
+Roles:
+- The check that guards units, outages and recipes only passes an account that was found to be an engineer's or the admin's. The one that guards accounts only passes an admin's. Finding a token's account is only tested, and only review stops src/access.stet from gaining a way around those checks.
 
 ### Only tested
-- Saving and loading units, pipes, outages and recipes, that a pipe works both ways, that a route passes on the right recipe, scale, narrowing, limit and answer, the JSON's field names, and the sheets. Replies are compared with a plain model over drawn edits, questions, restarts and passing days, on plants of up to five units.
+- Saving and loading units, pipes, outages and recipes, that a pipe works both ways, that a route passes on the right recipe, scale, avoided units, pins, limit and answer, the JSON's field names, and the sheets. Replies are compared with a plain model over drawn edits, questions, restarts and passing days, on plants of up to five units.
 - Reading `avoid`, `pin` and `limit`, and refusing bad or unknown parameters.
 - Reading an outage's times, and showing them as they were sent. Which units are out of service, at the very instants that an outage begins and ends, and that no kept answer outlasts either. That an outage stays when its unit is replaced, and goes when it's deleted.
 - That answers are kept, and that none is out of date after a change. Deleting a unit, replacing one, adding a pipe, setting an outage and editing a recipe are each simulated during a search, with a sample of the possible crashes, lost replies and orders. So is replacing a unit during a narrowed shortlist's search. A script also checks it across two real copies of the server.
 - That nobody sees half of an edit, with readers running while units and recipes are replaced and deleted.
 - That the search skips dead ends that a plain one would walk, so that it answers more than is proved above. Also that it stops at its limit on tries, which is tested at the edge of a small limit.
-- That the shortlist is answered where the full list has too many trains, and within a second on 100 units with millions of equally short chains.
+- That the shortlist is answered on a few plants whose full list has too many trains, and within a second for two recipes on 100 units with millions of equally short chains. That doesn't hold for every such question: on the same plant, one pin or one larger step can bring `search_too_long` (see REVIEWS.md).
 - The limits on units and pipes, the time that the largest answers take, and retries under an `idempotency-key`.
 - Signing in, and who may call each route. That an account has one token, and that nothing is saved with it once it's replaced, with each write route raced against the replacement.
 - Which tags a sheet marks with a ', though no spreadsheet is run on it.
