@@ -590,6 +590,37 @@ test "ordinary tags are only marked in a sheet that also lists one like a date" 
   })
 }
 
+test "a separator named SEP-1 changes no other tag in either sheet, and no heading" {
+  with_server(() => {
+    expect put_unit("R-101", unit_body(["heat"], 0, 2000)).status() == 201
+    for tag in ["007", "12", "S-2", "SEP-1"] {
+      expect put_unit(tag, unit_body(["separate"], 0, 1000, ["R-101"])).status() == 201
+    }
+
+    steps: List<StepBody> = [
+      StepBody { ..step("heat"), name: "React" },
+      StepBody { ..step("separate"), name: "Separate" },
+    ]
+
+    expect put_recipe("resin", steps).status() == 201
+    expect sheet_at("1").map(row => row.join(",")) == [
+      "Train,Step 1: React (500 mL),Step 2: Separate (500 mL)",
+      "1,R-101,'007",
+      "2,R-101,12",
+      "3,R-101,S-2",
+      "4,R-101,'SEP-1",
+    ]
+
+    expect csv.rows(resin("shortlist.csv?scale=1").body, ',').map(row => row.join(",")) == [
+      "Train,Vessels,Capacity (mL),Step 1: React (500 mL),Step 2: Separate (500 mL)",
+      "1,2,3000,R-101,'007",
+      "2,2,3000,R-101,12",
+      "3,2,3000,R-101,S-2",
+      "4,2,3000,R-101,'SEP-1",
+    ]
+  })
+}
+
 const months: Str =
   "January February March April May June July August September October November December"
 
