@@ -649,6 +649,43 @@ test "a month with a number is marked however it's written, and other tags are l
   })
 }
 
+table SheetTag | tag: Text      | cell: Text {
+  reactor      | "R-101"        | "R-101"
+  date         | "SEP-1"        | "'SEP-1"
+  number       | "12"           | "12"
+  formula      | "-A1"          | "'-A1"
+  day_first    | "2dec"         | "'2dec"
+  letters      | "MAY"          | "MAY"
+  zeros        | "007"          | "'007"
+  near_date    | "SEPX-1"       | "SEPX-1"
+  long_number  | "123456789012" | "'123456789012"
+  truth        | "true"         | "'true"
+}
+
+type SheetTags = List<SheetTag> where 1 <= it.size <= 4
+
+// Each pair of the tags shares a row, in both orders, and each tag is in both columns.
+test "a tag's cell and the headings are the same whichever tags share the sheet" (
+  drawn: SheetTags,
+) {
+  set_time_limit(2m)
+  present = Set.of(drawn).keys().sorted_by(one => one.tag)
+  with_server(() => {
+    for i, one in present {
+      earlier = present[..i].map(other => other.tag)
+      expect put_unit(one.tag, unit_body(["mix"], pipes: earlier)).status() == 201
+    }
+
+    expect put_recipe("resin", [step("mix"), step("mix")]).status() == 201
+    pairs = present.flat_map(first => present.map(second => "{first.cell},{second.cell}"))
+    for target in ["trains.csv?scale=1", "shortlist.csv?scale=1&limit=100"] {
+      rows = csv.rows(resin(target).body, ',').map(row => row.last_items(2).join(","))
+      expect rows[0] == "Step 1: mix (500 mL),Step 2: mix (500 mL)"
+      expect rows[1..].sorted() == pairs.sorted()
+    }
+  })
+}
+
 // ## Narrowing
 
 // Five units, on which resin has 21 trains over 15 chains.
