@@ -1,7 +1,7 @@
 # Notes
 
 ## Open questions
-None.
+- Should "headings get no '" also cover the inside of a step's name? It's taken to mean the ' before a heading. A name such as `Heat;=1+1` still gets one before its `=`, since a spreadsheet that's set to another separator would run that part as a formula.
 
 ## Rules that must always hold
 1. Every step is given a unit that has all of its capabilities.
@@ -17,6 +17,7 @@ None.
 11. The shortlist never gets `too_many_trains`. It may get `search_too_long` in place of a list that might not be the best, but never where the full list, narrowed alike, is answered.
 12. No train uses a unit that's out of service, which it is from its outage's `from` up to, but not including, its `until`. Every list, shortlist and sheet is as if the caller had also avoided that unit, except that pinning it is no error, and gives no trains.
 13. Setting or removing an outage changes no unit's capabilities, volumes or pipes.
+14. A tag or a heading reads the same in a sheet whichever other tags are in it. Only CSV's own quotes around a cell may differ, which no reader shows.
 
 ## Other rules
 - There's one plant, and everyone who has an account sees all of it.
@@ -45,4 +46,4 @@ None.
 - An answer or a refusal is kept for up to an hour, for one scale, narrowing and limit, and one exact content of a recipe. A change to any unit drops them all. A change to a recipe leaves other recipes' answers alone.
 - An outage drops no kept answer. The units that are out of service count as part of the narrowing that an answer is kept for, so a question is only searched again when they differ.
 - A change to units or pipes that's made straight in the database drops nothing. Save any unit through the service afterward.
-- In a sheet, a tag that a spreadsheet would run as a formula or change, such as -A1, 007, 1E5, 3-4, true or SEP-1, has a ' before it. A plain whole number of up to 11 digits is written as it is. If a sheet lists a tag that has an English month and a number, such as SEP-1, its steps' headings and its other tags that have a digit get a ' too. A shortlist's vessels and capacity never do.
+- In a sheet, a tag that a spreadsheet would run as a formula or change, such as -A1, 007, 1E5, 3-4, true or SEP-1, has a ' before it. A plain whole number of up to 11 digits is written as it is. A tag counts as a date if it's an English month, or three or more letters of one, with a number. No heading, train number, vessel count or capacity has a ' before it.

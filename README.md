@@ -112,7 +112,7 @@ Roles:
 - That the shortlist is answered on a few plants whose full list has too many trains, and within a second for two recipes on 100 units with millions of equally short chains. That doesn't hold for every such question: on the same plant, one pin or one larger step can bring `search_too_long` (see REVIEWS.md).
 - The limits on units and pipes, the time that the largest answers take, and retries under an `idempotency-key`.
 - Signing in, and who may call each route. That an account has one token, and that nothing is saved with it once it's replaced, with each write route raced against the replacement.
-- Which tags a sheet marks with a ', though no spreadsheet is run on it.
+- Which tags a sheet marks with a ', and that it makes no difference which others are there, though no spreadsheet is run on it.
 
 ### Checked at run time
 Inputs are tested against their limits as they're read. Each search checks that its units came sorted by tag, with no tag twice, which the proofs rely on. A caller's token is checked again inside each request's transaction. The database refuses a pipe to a missing unit, an outage of one, a backward working range or outage, and a stored token for account 1, and each save of a recipe checks that it has steps with no gaps.

@@ -556,6 +556,14 @@ test "a spreadsheet can't take a tag for a formula or a number, or split a step'
   })
 }
 
+// A spreadsheet that's set to another separator could begin a cell there.
+test "a formula after a separator in a step's name can't run" {
+  with_server(() => {
+    expect put_recipe("resin", [StepBody { ..step("heating"), name: "Heat;=1+1" }]).status() == 201
+    expect sheet_at("1") == [["Train", "Step 1: Heat;'=1+1 (500 mL)"]]
+  })
+}
+
 test "a tag is only marked in a sheet if a spreadsheet would change it" {
   with_server(() => {
     for tag in ["12", "123456789012", "1E5", "3-4", "R-101", "true"] {
@@ -579,14 +587,14 @@ test "a spreadsheet can't take a separator's or a decanter's tag for a date" {
   })
 }
 
-test "ordinary tags are only marked in a sheet that also lists one like a date" {
+test "an ordinary tag stays as it is when another scale brings in one like a date" {
   with_server(() => {
     expect put_unit("R-101", unit_body(["heating"])).status() == 201
     expect put_unit("SEP-1", unit_body(["heating"], 1000, 2000)).status() == 201
     expect put_recipe("resin", [step("heating")]).status() == 201
     expect sheet_at("1") == [["Train", "Step 1: heating (500 mL)"], ["1", "R-101"]]
     expect sheet_at("2")
-      == [["Train", "'Step 1: heating (1000 mL)"], ["1", "'R-101"], ["2", "'SEP-1"]]
+      == [["Train", "Step 1: heating (1000 mL)"], ["1", "R-101"], ["2", "'SEP-1"]]
   })
 }
 
@@ -856,7 +864,7 @@ test "a shortlist's sheet marks tags as the full list's does, and never its figu
   with_rows(inserts, () => {
     expect put_recipe("resin", List.filled_by(100, i => step("c{i + 1}"))).status() == 201
     rows = csv.rows(resin("shortlist.csv?scale=1").body, ',')
-    expect rows[0][..4] == ["Train", "Vessels", "Capacity (mL)", "'Step 1: c1 (500 mL)"]
+    expect rows[0][..4] == ["Train", "Vessels", "Capacity (mL)", "Step 1: c1 (500 mL)"]
     expect rows[1][..4] == ["1", "100", "100000000000", "'SEP-1"]
   })
 }

@@ -206,9 +206,7 @@ data Figures { heading: Text, values: List<Int> }
 
 // The sheet has a row for each train. Its columns are the figures, and then one for each step.
 fn download(question: Question, kind: Str, found: Found, figures: [Figures]) -> http.Response {
-  figure_columns = List.filled(figures.size, csv.ColumnFormat.general)
-  step_columns = List.filled(question.recipe.steps.size, tag_format(found))
-  var sheet = csv.Writer.for_people(',', [csv.ColumnFormat.words] + figure_columns + step_columns)
+  var sheet = csv.Writer.for_people(',')
   sheet.write_cell("Train")
   for column in figures { sheet.write_cell(column.heading) }
 
@@ -217,13 +215,17 @@ fn download(question: Question, kind: Str, found: Found, figures: [Figures]) -> 
   }
 
   sheet.end_row()
+  number_formats = List.filled(1 + figures.size, csv.ColumnFormat.general)
+  tag_formats = found.unit_tags.map(tag_format)
   for index, train in found.trains {
-    sheet.write_cell("{index + 1}")
-    for column in figures { sheet.write_cell("{column.values[index]}") }
+    numbers: List<Text> = ["{index + 1}"] + figures.map(column => "{column.values[index]}")
 
-    for unit in found.tags_of(train) { sheet.write_cell(unit) }
-
-    sheet.end_row()
+    // This is the writer's only call that takes a format for each cell, and not for a whole column.
+    sheet.write_row_with_nulls(
+      numbers + found.tags_of(train),
+      nulls: [],
+      kinds: copy number_formats + train.map(unit => tag_formats[unit]),
+    )
   }
 
   scale = question.scale.text()
@@ -231,10 +233,9 @@ fn download(question: Question, kind: Str, found: Found, figures: [Figures]) -> 
 }
 
 // :words doesn't mark a tag that would be shown as a date. :codes does, but it also marks ordinary
-// tags such as R-101, so it's only used for a sheet that needs it.
-fn tag_format(found: Found) -> csv.ColumnFormat {
-  is_date = found.unit_tags.map(looks_like_a_date)
-  if found.trains.any(train => train.any(unit => is_date[unit])) { :codes } else { :words }
+// tags such as R-101, so it's only used for a tag that needs it.
+fn tag_format(tag: Tag) -> csv.ColumnFormat {
+  if looks_like_a_date(tag) { :codes } else { :words }
 }
 
 const months: Str =
