@@ -1169,6 +1169,25 @@ test "units from before outages have none, and can be given one" {
   })
 }
 
+// ## Going back to an older build
+
+// A build that only has the first `count` migrations.
+type OlderBuild<count> {}
+OlderBuild<count> is Schema { steps = copy database.Migrations.steps[..count] }
+
+// Whether that build gets past `migrate` on the scene's database, as it has to before it serves.
+fn would_start<count>() -> Bool {
+  var opened = test_db.of_scene()
+  with db.Pool = db.new_pool() {
+    opened.migrate<OlderBuild<count>>() catch _ { return false }
+    true
+  }
+}
+
+test "a build from before outages refuses to start on a new database" {
+  with_server(() => expect not would_start<9>())
+}
+
 // ## Units that are out of service
 
 const trains_without_r2: List<Text> = ["R-1 R-1 R-1 F-1", "T-1 R-1 R-1 F-1", "T-1 T-1 R-1 F-1"]
