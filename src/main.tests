@@ -1176,16 +1176,54 @@ type OlderBuild<count> {}
 OlderBuild<count> is Schema { steps = copy database.Migrations.steps[..count] }
 
 // Whether that build gets past `migrate` on the scene's database, as it has to before it serves.
-fn would_start<count>() -> Bool {
+fn would_start<Build: Schema>() -> Bool {
   var opened = test_db.of_scene()
   with db.Pool = db.new_pool() {
-    opened.migrate<OlderBuild<count>>() catch _ { return false }
+    opened.migrate<Build>() catch _ { return false }
     true
   }
 }
 
 test "a build from before outages refuses to start on a new database" {
-  with_server(() => expect not would_start<9>())
+  with_server(() => expect not would_start<OlderBuild<9>>())
+}
+
+const all_migrations = database.Migrations.steps.size
+
+// A build that lacks the newest `count` migrations.
+type Lacking<count> {}
+
+Lacking<count> is Schema {
+  steps = copy database.Migrations.steps[..all_migrations - count]
+}
+
+// How many of the newest migrations a build still keeps every rule without. Only raise it for one
+// that's `.ignorable()`, and give any other `.block_rollback()`.
+const harmless_to_lack = 0
+
+test "only a build that keeps every rule starts on a database, whichever build had it before" {
+  had = each(0, 8, 9, all_migrations)
+  test_db.run(main, database.Migrations.steps[..had], () => {
+    expect not would_start<OlderBuild<8>>() and not would_start<OlderBuild<9>>()
+    expect not would_start<Lacking<harmless_to_lack + 1>>()
+    expect would_start<Lacking<harmless_to_lack>>()
+  })
+}
+
+test "a database that has an outage already keeps it, and shuts older builds out from then on" {
+  with_server(() => {
+    set_up_resin_plant()
+    expect put_outage("R-2", long_outage).status() == 204
+    kill()
+
+    // This is how the first builds that had outages left it.
+    expect is_accepted("update st_step set blocks_rollback = false where name = 'create_outage'")
+    expect would_start<OlderBuild<9>>()
+
+    start([])
+    expect outage_of("R-2") == long_outage and trains_at() == trains_without_r2
+    expect not would_start<OlderBuild<9>>()
+  })
 }
 
 // ## Units that are out of service
