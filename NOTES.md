@@ -18,6 +18,7 @@
 12. No train uses a unit that's out of service, which it is from its outage's `from` up to, but not including, its `until`. Every list, shortlist and sheet is as if the caller had also avoided that unit, except that pinning it is no error, and gives no trains.
 13. Setting or removing an outage changes no unit's capabilities, volumes or pipes.
 14. A tag or a heading reads the same in a sheet whichever other tags are in it. Only CSV's own quotes around a cell may differ, which no reader shows.
+15. Once this build has opened a database, a build from before outages refuses to start on it.
 
 ## Other rules
 - There's one plant, and everyone who has an account sees all of it.

@@ -44,7 +44,7 @@ When a unit is down for maintenance, give it an outage. From `from` up to, but n
 
     api /units/R-101/outage -X PUT --json '{"from": "2027-03-01T06:00:00Z", "until": "2027-03-04T18:00:00Z"}'
 
-A build from before outages ignores them, so upgrade every copy before anyone enters one.
+A build from before outages would ignore them, so it refuses to start on any database that this build has opened, whether that was new or already in use. That doesn't stop a copy that's already running, so stop every such copy first.
 
 ## Routes
 Each takes a bearer token. An engineer may do all that a scheduler may, and the admin may do everything.
@@ -106,6 +106,7 @@ Roles:
 - Saving and loading units, pipes, outages and recipes, that a pipe works both ways, that a route passes on the right recipe, scale, avoided units, pins, limit and answer, the JSON's field names, and the sheets. Replies are compared with a plain model over drawn edits, questions, restarts and passing days, on plants of up to five units.
 - Reading `avoid`, `pin` and `limit`, and refusing bad or unknown parameters.
 - Reading an outage's times, and showing them as they were sent. Which units are out of service, at the very instants that an outage begins and ends, and that no kept answer outlasts either. That an outage stays when its unit is replaced, and goes when it's deleted.
+- That a build from before outages refuses to start. The tests run its list of migrations, and not its program.
 - That answers are kept, and that none is out of date after a change. Deleting a unit, replacing one, adding a pipe, setting an outage and editing a recipe are each simulated during a search, with a sample of the possible crashes, lost replies and orders. So is replacing a unit during a narrowed shortlist's search. A script also checks it across two real copies of the server.
 - That nobody sees half of an edit, with readers running while units and recipes are replaced and deleted.
 - That the search skips dead ends that a plain one would walk, so that it answers more than is proved above. Also that it stops at its limit on tries, which is tested at the edge of a small limit.

@@ -87,7 +87,7 @@ pub Migrations is db.Schema {
           add constraint has_one_token check (id <> 1 or token_hash is null)
         """,
     ).ignorable(),
-    // This isn't ignorable, since an older build would put units that are out of service in trains.
+    // An older build would put units that are out of service in trains, so it must not start.
     db.step(
       "create_outage",
       """
@@ -100,6 +100,6 @@ pub Migrations is db.Schema {
           foreign key (plant_id, unit_tag) references unit on delete cascade,
           constraint ends_after_it_starts check (starts_at < ends_at))
         """,
-    ),
+    ).block_rollback(),
   ]
 }
