@@ -855,10 +855,13 @@ test "a shortlist's sheet has each train's vessels and capacity" {
   })
 }
 
+const every_pipe: Sql =
+  "insert into pipe select 1, low.tag, high.tag from unit low, unit high where low.tag < high.tag"
+
 test "a shortlist's sheet marks tags as the full list's does, and never its figures" {
   inserts: List<Sql> = [
     "insert into unit select 1, 'SEP-' || n, array['c' || n], 0, 1e9 from generate_series(1, 100) n",
-    "insert into pipe select 1, low.tag, high.tag from unit low, unit high where low.tag < high.tag",
+    every_pipe,
   ]
 
   with_rows(inserts, () => {
@@ -892,7 +895,7 @@ test "a plant with too many trains to list still gets its shortlist" {
       select 1, upper(letter) || lpad(n::text, 2, '0'), array[letter], 0, (21 - n) * 1000
       from unnest(array['a', 'b', 'c', 'd', 'e']) letter, generate_series(1, 20) n
       """,
-    "insert into pipe select 1, low.tag, high.tag from unit low, unit high where low.tag < high.tag",
+    every_pipe,
   ]
 
   with_rows(inserts, () => {
@@ -906,6 +909,35 @@ test "a plant with too many trains to list still gets its shortlist" {
     expect reply.json_at("trains.2.units") == `["A20","B19","C20","D20","E20"]`
     best = json.decode<Ranked>(reply.body)
     expect best.more and best.trains.map(train => train.capacity_ml) == [5000, 6000, 6000]
+  })
+}
+
+test "a plant that's a filter short has no trains, and still shows its candidates" {
+  set_time_limit(2m)
+  inserts: List<Sql> = [
+    "insert into unit select 1, 'M' || to_char(n, 'FM00'), '\{mix}', 0, 1000 from generate_series(1, 10) n",
+    "insert into unit select 1, 'F' || n, '\{filter}', 0, 1000 from generate_series(1, 3) n",
+    every_pipe,
+  ]
+
+  with_rows(inserts, () => {
+    steps = List.filled_by(12, i => step(if i % 4 == 3 { "filter" } else { "mix" }))
+    expect put_recipe("resin", steps).status() == 201
+    expect shortlist("scale=1&limit=1").spelled()
+      == ["M01 M01 M01 F1 M02 M02 M02 F2 M03 M03 M03 F3 (6000)"]
+
+    avoiding = resin("shortlist?scale=1&limit=1&avoid=F3")
+    expect avoiding.status() == 200
+    short = json.decode<Ranked>(avoiding.body)
+    expect short.trains.is_empty() and not short.more
+    mixers = "M01 M02 M03 M04 M05 M06 M07 M08 M09 M10"
+    expect short.candidates()
+      == List<Text>.filled_by(12, i => if i % 4 == 3 { "F1 F2" } else { mixers })
+
+    expect put_outage("F3", long_outage).status() == 204
+    for query in ["scale=1&limit=1", "scale=1"] { expect shortlist(query) == short }
+
+    expect csv.rows(resin("shortlist.csv?scale=1").body, ',').map(row => copy row[0]) == ["Train"]
   })
 }
 
