@@ -27,6 +27,11 @@ fn manifold(units: [(Text, Millilitres)]) -> List<Unit> {
   })
 }
 
+fn remove_pipe(edit units: List<Unit>, a: Size, b: Size) {
+  units[a].connections.retain(tag => tag != tag_at(b))
+  units[b].connections.retain(tag => tag != tag_at(a))
+}
+
 // Twenty units for each of the capabilities a to e.
 fn five_stages(capacity_ml: fn(Int) -> Millilitres) -> List<Unit> {
   manifold(List.filled_by(100, at => (Text("abcde"[at / 20..at / 20 + 1]), capacity_ml(at % 20))))
@@ -118,9 +123,7 @@ fn drawn_plant(edit rng: random.Rng) -> List<Unit> {
   var units =
     manifold(List.filled_by(1 + rng.below(8), _ => (kinds[rng.below(9)], 1 + rng.below(4))))
   for _ in 0..rng.below(20) {
-    (a, b) = (rng.below(units.size), rng.below(units.size))
-    units[a].connections.retain(tag => tag != tag_at(b))
-    units[b].connections.retain(tag => tag != tag_at(a))
+    remove_pipe(edit units, rng.below(units.size), rng.below(units.size))
   }
 
   units
@@ -146,4 +149,35 @@ test "the best trains are those at the top of the ranked full list, whenever the
         == ranked.first_items(count)
     }
   }
+}
+
+// ## Shortages
+
+// No unit both mixes and filters, so each filtering needs a filter of its own. The filters differ
+// in their ranges, and some also heat, so the steps that compete needn't have the same candidates.
+test "a recipe that needs more filters than are free has no trains, however many ways it can mix" (
+  seed: u64,
+) {
+  set_time_limit(2m)
+  var rng = random.new(seed)
+  (free, avoided) = (2 + rng.below(18), rng.below(3))
+  kinds: List<Text> = ["f", "f", "fh"]
+  var units = manifold(
+    List.filled_by(free + avoided, _ => (kinds[rng.below(3)], Millilitres(3 + rng.below(2))))
+      + List.filled_by(25 + rng.below(20), _ => (Text("m"), Millilitres(4 + rng.below(9))))
+      + [("h", 4)]
+  )
+  for edit unit in units[..free] { unit.min_volume_ml = 1 + rng.below(2) }
+
+  for _ in 0..rng.below(20) {
+    remove_pipe(edit units, rng.below(units.size), rng.below(units.size))
+  }
+
+  rounds: List<Text> = ["mf", "mmf", "mmmf", "mff", "mfh", "mhf"]
+  var batch = needing(List.filled_by(free + 1 + rng.below(2), _ => rounds[rng.below(6)]).join(""))
+  for edit step in batch.steps { step.volume_ml = 1 + rng.below(4) }
+
+  for at in free..free + avoided { batch.narrowing.avoided.add(tag_at(at)) }
+
+  expect best_trains(units, batch, 2, no_full_list).is_empty()
 }
