@@ -42,7 +42,8 @@
 - The shortlist ranks chains by fewest vessels, then least capacity (the sum of their `max_volume_ml`), then their tags' bytes, first vessel first. Its `limit` is 1 to 100, and 10 by default, and `more` is true just when a further chain exists.
 - Of the narrowed trains that share a chain, the shortlist has the one whose first transfer comes latest, then its second, and so on.
 - A step's `candidates` are the units that have its capabilities, hold its scaled volume, aren't avoided or out of service, and fit its own pin, whatever their pipes, in order of tag.
-- An ordinary plant with millions of equally short chains gets its shortlist within a second. A well-connected plant can still get `search_too_long` if steps that are apart compete for the same few units, as when three each need a filter and only two aren't avoided.
+- An ordinary plant with millions of equally short chains gets its shortlist within a second.
+- If a recipe needs more separate vessels of one kind than are free, as when three steps that are apart each need a filter and only two are left, its shortlist is empty, and comes without a search. The full list may still be refused.
 - A parameter that's given twice gets 400, and so does an empty `limit`. A request's URL and headers may have 64 KiB, which is room to avoid or pin every unit.
 - An answer or a refusal is kept for up to an hour, for one scale, narrowing and limit, and one exact content of a recipe. A change to any unit drops them all. A change to a recipe leaves other recipes' answers alone.
 - An outage drops no kept answer. The units that are out of service count as part of the narrowing that an answer is kept for, so a question is only searched again when they differ.

@@ -65,11 +65,10 @@ pub fn Estimate.plain(choices: Choices, prices: [Int]) -> Estimate {
 // each time, and is far too low. This one charges a toll for each visit, and gives every toll back
 // once. A real chain visits no unit twice, so whatever the tolls are, it's never charged more for
 // them.
-pub fn Estimate.with_tolls(choices: Choices, prices: [Int]) -> Estimate {
-  proved require choices.is_well_formed() and prices.size == choices.starts.size
+pub fn Estimate.with_tolls(choices: Choices, prices: [Int], tolls: [Size]) -> Estimate {
+  proved require choices.is_well_formed() and prices.size == tolls.size == choices.starts.size
   claim result.is_never_over(choices, prices)
 
-  tolls = propose_tolls(choices.usable, prices)
   tolled = List.filled_by(prices.size, unit => prices[unit] + tolls[unit])
   prove every train: Train {
     if choices.completes([], train) {
@@ -178,7 +177,7 @@ fn least_of(positions: [Size], cost_at: fn(Size) -> Int?) -> Int? {
 // Gives each stage the cheapest unit that no earlier stage took. A toll then makes that unit as
 // dear as the dearest one taken that could stand in for it, so that nothing is gained by using it
 // twice.
-fn propose_tolls(usable: [List<Bool>], prices: [Int]) -> List<Size> {
+pub fn propose_tolls(usable: [List<Bool>], prices: [Int]) -> List<Size> {
   claim result.size == prices.size
 
   var taken = Map<Size, List<Size>>()  // Each is with the units that its stage could have had.

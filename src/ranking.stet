@@ -6,6 +6,7 @@ import ./estimates { Cost, Estimate, total }
 import ./fit { Batch }
 import ./plant { Unit }
 import ./search { Choices, TooLarge, Train, chain_of, is_train }
+import ./shortages
 
 // A chain costs this for each vessel, plus its capacity. No chain has this much capacity, so fewer
 // vessels always cost less.
@@ -71,7 +72,10 @@ pub fn best_trains(units: [Unit], batch: Batch, count: Size, limits: Limits) -> 
     fails :search_too_long and not (search.find_trains(units, batch, limits.full_list) returns _)
   }
 
-  guide = Guide(Choices(units, batch), units.map(unit => vessel_price + unit.max_volume_ml))
+  choices = Choices(units, batch)
+  if shortages.is_short(choices) { return [] }
+
+  guide = Guide(choices, units.map(unit => vessel_price + unit.max_volume_ml))
   var walk = Walk {
     is_visited: List.filled(units.size, false),
     leaders: Leaders { room: count },
@@ -106,7 +110,7 @@ fn Guide.new(take choices: Choices, prices: [Int]) -> Guide {
 
   Guide {
     plain: Estimate.plain(choices, prices),
-    tolled: Estimate.with_tolls(choices, prices),
+    tolled: Estimate.with_tolls(choices, prices, estimates.propose_tolls(choices.usable, prices)),
     choices,
   }
 }

@@ -68,9 +68,33 @@ def check():
     expect(201, FIRST, "PUT", "/recipes/stuck", recipe([2000] + [1] * 96 + [2000, 1, 2000]))
     for _ in range(2):
         assert refusal(SECOND, "stuck") == "search_too_long"
-        assert refusal(SECOND, "stuck", "shortlist") == "search_too_long"
+        short = shortlist(SECOND, "stuck")
+        assert short["trains"] == [] and not short["more"]
+        assert short["steps"][-1]["candidates"] == [tag(997), tag(998)]
     expect(204, FIRST, "DELETE", f"/units/{tag(998)}")
     assert trains(SECOND, "stuck") == []
+
+    # The largest shortage: 50 steps that are apart need one of 49 filters.
+    for n in range(0, 980, 20):
+        near = [other for other in range(max(n - 19, 0), n + 20) if other != n]
+        put_stage("filter", [n], near)
+    steps = recipe([1] * 100)["steps"]
+    for step in steps[1::2]:
+        step["capabilities"] = ["filter"]
+    expect(201, FIRST, "PUT", "/recipes/short", {"name": "short", "steps": steps})
+    assert shortlist(SECOND, "short")["trains"] == []
+
+    # No kind of unit is short here. But either way to run p and q takes a unit from both ways to
+    # run r and s, and the searches give up before they've tried every way to get that far.
+    for n, has, pipes in (1, "pr", []), (2, "qr", [1]), (3, "ps", [1]), (4, "qs", [2, 3]):
+        body = {**unit(n, [*pipes, *range(5, 20)]), "capabilities": list(has)}
+        expect(204, FIRST, "PUT", f"/units/{tag(n)}", body)
+    steps = recipe([1] * 100)["steps"]
+    for at, need in zip((95, 96, 98, 99), "pqrs"):
+        steps[at]["capabilities"] = [need]
+    expect(201, FIRST, "PUT", "/recipes/knot", {"name": "knot", "steps": steps})
+    for _ in range(2):
+        assert refusal(SECOND, "knot", "shortlist") == "search_too_long"
 
 
 def put_stage(capability, numbers, connections):
