@@ -888,17 +888,15 @@ test "a shortlist is kept for its limit, until a unit changes" {
   })
 }
 
-test "a plant with too many trains to list still gets its shortlist" {
-  inserts: List<Sql> = [
-    """
-      insert into unit
-      select 1, upper(letter) || lpad(n::text, 2, '0'), array[letter], 0, (21 - n) * 1000
-      from unnest(array['a', 'b', 'c', 'd', 'e']) letter, generate_series(1, 20) n
-      """,
-    every_pipe,
-  ]
+// A01 to A20, and so on to E20. The higher a unit's number, the smaller it is.
+const ordinary_units: Sql = """
+  insert into unit
+  select 1, upper(letter) || lpad(n::text, 2, '0'), array[letter], 0, (21 - n) * 1000
+  from unnest(array['a', 'b', 'c', 'd', 'e']) letter, generate_series(1, 20) n
+  """
 
-  with_rows(inserts, () => {
+test "a plant with too many trains to list still gets its shortlist" {
+  with_rows([ordinary_units, every_pipe], () => {
     steps = ["a", "b", "c", "d", "e"].flat_map(letter => List.filled(5, step(letter)))
     expect put_recipe("resin", steps).status() == 201
     expect ask().text_at("code") == "too_many_trains"
@@ -909,6 +907,71 @@ test "a plant with too many trains to list still gets its shortlist" {
     expect reply.json_at("trains.2.units") == `["A20","B19","C20","D20","E20"]`
     best = json.decode<Ranked>(reply.body)
     expect best.more and best.trains.map(train => train.capacity_ml) == [5000, 6000, 6000]
+  })
+}
+
+// They need a, b, c, d and e, and then the same again.
+fn cycled_steps(count: Size) -> List<StepBody> {
+  List.filled_by(count, i => step("abcde"[i % 5..i % 5 + 1]))
+}
+
+// Each train is written as its units, with its capacity in brackets.
+fn expect_first_of_many(steps: List<StepBody>, narrowing: Str, first: [Text]) {
+  expect put_recipe("resin", steps).status() < 300
+  for (limit, count) in [("", 10), ("&limit=1", 1)] {
+    reply = resin("shortlist?scale=1{narrowing}{limit}")
+    expect reply.status() == 200
+    expect reply.int_at("trains.size") == count and reply.json_at("more") == "true"
+    for i, train in first.first_items(count) {
+      chain = json.decode<List<Text>>(reply.json_at("trains.{i}.units")).join(" ")
+      expect "{chain} ({reply.int_at("trains.{i}.capacity_ml")})" == train
+    }
+  }
+}
+
+test "an ordinary plant keeps its shortlist when a unit with two capabilities is added" {
+  set_time_limit(2m)
+  two_purpose: Sql = "insert into unit values (1, 'X01', '\{a,b}', 0, 20000)"
+  with_rows([ordinary_units, two_purpose, every_pipe], () => {
+    expect_first_of_many(cycled_steps(12), "", [
+      "A19 B19 C19 D19 E19 A20 B20 C20 D20 E20 X01 (35000)",
+      "A19 B19 C19 D19 E19 X01 C20 D20 E20 A20 B20 (35000)",
+    ])
+    expect_first_of_many(cycled_steps(15), "", [
+      "A19 B19 C18 D18 E18 A20 B20 C19 D19 E19 X01 C20 D20 E20 (44000)",
+    ])
+  })
+}
+
+test "an ordinary plant keeps its shortlist when three pipes are removed" {
+  set_time_limit(2m)
+  removal: Sql = "delete from pipe where low_tag = 'A20' and high_tag in ('B18', 'B19', 'B20')"
+  with_rows([ordinary_units, every_pipe, removal], () => {
+    expect_first_of_many(cycled_steps(25), "", [
+      "A16 B16 C16 D16 E16 A17 B18 C17 D17 E17 A18 B19 C18 D18 E18 A19 B20 C19 D19 E19 A20 B17 C20 D20 E20 (75000)",
+    ])
+  })
+}
+
+test "an ordinary plant keeps its shortlist when a step is pinned" {
+  set_time_limit(2m)
+  with_rows([ordinary_units, every_pipe], () => {
+    expect_first_of_many(cycled_steps(15), "&pin=1:A01", [
+      "A01 B18 C18 D18 E18 A19 B19 C19 D19 E19 A20 B20 C20 D20 E20 (47000)",
+      "A01 B18 C18 D18 E18 A19 B19 C19 D19 E20 A20 B20 C20 D20 E19 (47000)",
+    ])
+    expect_first_of_many(cycled_steps(25), "&pin=25:E20", [
+      "A16 B16 C16 D16 E16 A17 B17 C17 D17 E17 A18 B18 C18 D18 E18 A19 B19 C19 D19 E19 A20 B20 C20 D20 E20 (75000)",
+    ])
+  })
+}
+
+test "an ordinary plant keeps its shortlist when one step is larger" {
+  set_time_limit(2m)
+  with_rows([ordinary_units, every_pipe], () => {
+    expect_first_of_many([step("a", 10_000)] + cycled_steps(15)[1..], "", [
+      "A11 B18 C18 D18 E18 A19 B19 C19 D19 E19 A20 B20 C20 D20 E20 (37000)",
+    ])
   })
 }
 
