@@ -151,6 +151,59 @@ test "the best trains are those at the top of the ranked full list, whenever the
   }
 }
 
+// ## An ordinary plant with one change
+
+type Change = pin | larger_step | new_unit | second_capability | missing_pipes | isolated_unit
+
+// The smallest units of each kind are those that the best chains want.
+fn small_unit(edit rng: random.Rng, kind: Int, among: Int) -> Size {
+  kind % 5 * 20 + 19 - rng.below(among)
+}
+
+fn Change.apply(self, edit units: List<Unit>, edit batch: Batch, edit rng: random.Rng) {
+  (step, kind) = (rng.below(batch.steps.size), rng.below(5))
+  two_kinds = [kind, (kind + 1 + rng.below(4)) % 5].map(at => units[at * 20].capabilities[0])
+  match self {
+    :pin => batch.narrowing.pins[step] = tag_at(small_unit(edit rng, step, 20))
+    :larger_step => batch.steps[step].volume_ml = 1 + rng.below(20_000)
+    :new_unit => {
+      connections = units.map(unit => unit.tag)
+      for edit unit in units { unit.connections.push(tag_at(100)) }
+
+      units.push(Unit {
+        tag: tag_at(100),
+        capabilities: two_kinds,
+        min_volume_ml: 0,
+        max_volume_ml: 1 + rng.below(25_000),
+        connections,
+      })
+    }
+    :second_capability => units[small_unit(edit rng, kind, 20)].capabilities = two_kinds
+    :missing_pipes => for _ in 0..1 + rng.below(6) {
+      from = rng.below(5)
+      remove_pipe(edit units, small_unit(edit rng, from, 4), small_unit(edit rng, from + 1, 4))
+    }
+    :isolated_unit => {
+      (unit, neighbors) = (small_unit(edit rng, kind, 4), (kind + [1, 4][rng.below(2)]) % 5)
+      for n in 0..3 + rng.below(3) { remove_pipe(edit units, unit, neighbors * 20 + 19 - n) }
+    }
+  }
+}
+
+// The claims say that an answer is the best, so this is about getting one at all. The work that it
+// allows takes under a second.
+test "an ordinary plant with any one change gets its best trains, for a recipe of any length" (
+  seed: u64,
+) {
+  set_time_limit(2m)
+  var rng = random.new(seed)
+  change = Change.all[rng.below(Change.all.size)]
+  var units = five_stages(n => (20 - n) * 1000)
+  var batch = needing("abcde".repeat(20)[..10 + rng.below([21, 91][rng.below(2)])])
+  change.apply(edit units, edit batch, edit rng)
+  expect best_trains(units, batch, 11, Limits { ..no_full_list, work: 200_000_000 }).size == 11
+}
+
 // ## Shortages
 
 // No unit both mixes and filters, so each filtering needs a filter of its own. The filters differ
