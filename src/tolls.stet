@@ -1,0 +1,174 @@
+// Finds the tolls that give the closest estimate for the chains that begin in a given way. No tolls
+// can make an estimate say too much, so a slip here only costs time.
+//
+// It takes turns between two steps. The routes that it knows of give tolls, by their cheapest
+// blend. The cheapest route under those tolls is then one more to know of, until that doesn't help.
+import ./blends { Blend, Route, max_toll }
+import ./chains { Chain }
+import ./search { Choices }
+
+const no_way = Int.max_value()
+
+pub type Fitter {
+  prices: List<Int>,
+  candidates: List<List<Size>>,  // For each step, the units that are usable for it.
+  breadths: List<Int>,           // For each unit, how many steps it's usable for.
+  is_piped: List<List<Bool>>,
+  least: List<List<Int>>,  // Like an estimate's, but it's only filled in where that's needed.
+  work: Size = 0,          // How much the latest fit has taken.
+}
+
+pub fn Fitter.new(choices: Choices, prices: [Int]) -> Fitter {
+  var is_piped = List.filled(prices.size, List.filled(prices.size, false))
+  for from, moves in choices.moves {
+    for to in moves { is_piped[from][to] = true }
+  }
+
+  Fitter {
+    prices,
+    candidates: choices.usable.map(row => choices.starts.filter(unit => row[unit])),
+    breadths: choices.starts.map(unit => choices.usable.count(row => row[unit])),
+    is_piped,
+    least: List.filled(choices.usable.size, List.filled(prices.size, no_way)),
+  }
+}
+
+// The vessels so far, and the steps that the next one could begin with, in order.
+pub data Beginning { chain: Chain, transfers: List<Size> }
+
+pub data Fit { tolls: List<Size>, work: Size }
+
+// Improves on `known`. It stops early once it has done `max_work`, or has shown that every chain
+// with this beginning costs more than `enough`.
+pub fn Fitter.fit(
+  edit self,
+  choices: Choices,
+  beginning: Beginning,
+  known: [Size],
+  enough: Int,
+  max_work: Size,
+) -> Fit {
+  claim terminates
+  claim result.tolls.size == known.size
+
+  @work = 0
+  var best = barring(beginning.chain, copy known)
+  var floor = @least_cost(choices, beginning, best) else return Fit { tolls: best, work: @work }
+
+  // Usually the known tolls are still right, and a real chain that costs no more shows it.
+  guess = @guess_chain(beginning, best)
+  if floor > enough or (guess is some(chain) and chain.cost <= floor) {
+    return Fit { tolls: best, work: @work }
+  }
+
+  first = guess else @cheapest_route(beginning, best)
+  var blend = Blend(known.size, first)
+  @work += known.size * known.size
+  while @work < max_work {
+    decreases max_work - @work
+
+    @work += 1 + known.size * (known.size + 2 * first.units.size) / 8
+    if blend.mend_a_toll() { continue }
+    if blend.costs_at_most(floor) { break }
+
+    tolls = barring(beginning.chain, blend.tolls())
+    cost = @least_cost(choices, beginning, tolls) else panic("tolls close no route")
+    route = @cheapest_route(beginning, tolls)
+    if cost > floor { (best, floor) = (tolls, cost) }
+    if floor > enough or not blend.offer(route) { break }
+  }
+
+  Fit { tolls: best, work: @work }
+}
+
+// The chain pays these and is given them back, so they only count against going back to its units.
+fn barring(chain: Chain, take tolls: List<Size>) -> List<Size> {
+  for unit in chain { tolls[unit] = max_toll }
+
+  tolls
+}
+
+// What an estimate with these tolls says of the beginning. This fills in `least` on the way.
+fn Fitter.least_cost(edit self, choices: Choices, beginning: Beginning, tolls: [Size]) -> Int? {
+  for step in reverse (try beginning.transfers.first())..@least.size {
+    @fill_in(choices, tolls, step)
+  }
+
+  (step, unit) = try @best_move(beginning.chain, beginning.transfers, (_, _) => 0)
+  beginning.chain.sum(each => @prices[each] + tolls[each]) + @least[step][unit] - tolls.sum()
+}
+
+fn Fitter.fill_in(edit self, choices: Choices, tolls: [Size], step: Size) {
+  @work += 4 * @candidates[step].size
+  if step + 1 == @least.size {
+    for unit in @candidates[step] { @least[step][unit] = @prices[unit] + tolls[unit] }
+
+    return
+  }
+
+  cheapest = @candidates[step + 1].min_by(next => @least[step + 1][next]) else return
+  for unit in @candidates[step] {
+    var rest = @least[step + 1][cheapest]
+    if choices.needed_until[unit] > step + 1 {
+      rest = no_way
+    } else if not @is_piped[unit][cheapest] {
+      @work += choices.moves[unit].size
+      rest = no_way
+      for next in choices.moves[unit] { rest = min(rest, @least[step + 1][next]) }
+    }
+
+    leaving = if rest == no_way { no_way } else { @prices[unit] + tolls[unit] + rest }
+    @least[step][unit] = min(leaving, @least[step + 1][unit])
+  }
+}
+
+// Follows `least` to the end of the recipe.
+fn Fitter.cheapest_route(self, beginning: Beginning, tolls: [Size]) -> Route {
+  @trace(beginning, (_, unit) => -tolls[unit]) else panic("there's a route, since it has a cost")
+}
+
+// Follows `least` as closely as it can without going back to a unit, and may get stuck. A chain
+// only costs as little as its estimate if it visits every unit that has a toll, so one try takes
+// those first. The other keeps a unit of several purposes until some step can't do without it.
+fn Fitter.guess_chain(self, beginning: Beginning, tolls: [Size]) -> Route? {
+  tries = [0, max_toll].filter_map(per_step => @trace(beginning, (route, unit) => {
+    if route.has(unit) { none } else { per_step * @breadths[unit] - tolls[unit] }
+  }))
+
+  tries.min_by(route => route.cost)
+}
+
+// Among units that are equally cheap to go on with, it takes the one of least `rank`. It never
+// takes one that has none.
+fn Fitter.trace(self, beginning: Beginning, rank: fn([Size], Size) -> Int?) -> Route? {
+  var units = copy beginning.chain, steps = copy beginning.transfers
+  for _ in @least {
+    (first, unit) = try @best_move(units, steps, rank)
+    units.push(unit)
+    stay = @least[first..].find_where(row => row[unit] != @least[first][unit]) else break
+    steps = [first + stay]
+  }
+
+  Route { cost: units.sum(unit => @prices[unit]), units }
+}
+
+// The step and the unit for the route to go on with.
+fn Fitter.best_move(
+  self,
+  route: [Size],
+  steps: [Size],
+  rank: fn([Size], Size) -> Int?,
+) -> (Size, Size)? {
+  var best: (Size, Size)? = none, best_key = (no_way, 0)
+  for step in steps {
+    for unit in @candidates[step] {
+      cost = @least[step][unit]
+      if cost == no_way or cost > best_key.0 { continue }
+      if route.last() is some(last) and not @is_piped[last][unit] { continue }
+      key = (cost, rank(route, unit) else continue)
+      if key < best_key { (best, best_key) = ((step, unit), key) }
+    }
+  }
+
+  best
+}
