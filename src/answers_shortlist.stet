@@ -3,7 +3,8 @@ part of answers
 
 // ## Working it out
 
-const max_ranking_work = 200_000_000
+const max_walk_work = 200_000_000
+const max_leads_work = 200_000_000
 
 pub type Limit = Int where 1 <= it <= 100
 
@@ -48,7 +49,12 @@ pub fn work_out_shortlist(units: [Unit], batch: Batch, limit: Limit) -> Answer {
   }
 
   // One chain past the limit shows whether there are more.
-  limits = ranking.Limits { work: max_ranking_work, full_list: search_limits(batch) }
+  limits = ranking.Limits {
+    walk: max_walk_work,
+    leads: max_leads_work,
+    full_list: search_limits(batch),
+  }
+
   var trains = ranking.best_trains(units, batch, limit + 1, limits) catch e { return :refused(e) }
   more = trains.size > limit
   spec with_next = trains

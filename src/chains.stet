@@ -78,6 +78,19 @@ pub fn extended_reach(usable: [List<Bool>], reach: Reach, unit: Size) -> Reach {
   extended
 }
 
+pub fn reach_of(usable: [List<Bool>], chain: Chain) -> Reach {
+  claim is_reach_of(usable, chain, result)
+
+  var reach = empty_reach(usable)
+  for at, unit in chain {
+    invariant is_reach_of(usable, chain[..at], reach)
+
+    reach = extended_reach(usable, reach, unit)
+  }
+
+  reach
+}
+
 pub spec fn is_latest_of(usable: [List<Bool>], chain: [Size], train: [Size]) -> Bool {
   train.size == usable.size
     and fits(usable, train)

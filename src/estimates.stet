@@ -84,6 +84,13 @@ pub fn Estimate.with_tolls(choices: Choices, prices: [Int], tolls: [Size]) -> Es
   estimate
 }
 
+// About how many tries it takes to make an estimate.
+pub fn work_for(choices: Choices) -> Int {
+  choices.usable.sum(
+    row => choices.starts.sum(unit => 3 + if row[unit] { choices.moves[unit].size } else { 0 })
+  )
+}
+
 fn Estimate.from_prices(choices: Choices, take prices: List<Int>, rebate: Int) -> Estimate {
   proved require choices.is_well_formed() and prices.size == choices.starts.size
   claim result.prices == old prices and result.rebate == rebate

@@ -1,5 +1,5 @@
 // Finds the best few chains that can run a batch, without listing the rest.
-part ranking_proofs
+part ranking_frontier, ranking_proofs
 
 import ./chains { Chain, Reach }
 import ./estimates { Cost, Estimate, total }
@@ -7,14 +7,17 @@ import ./fit { Batch }
 import ./plant { Unit }
 import ./search { Choices, TooLarge, Train, chain_of, is_train }
 import ./shortages
+import ./tolls { Beginning, Fitter }
 
 // A chain costs this for each vessel, plus its capacity. No chain has this much capacity, so fewer
 // vessels always cost less.
 const vessel_price = 1_000_000_000_000
+const max_price = vessel_price + 1_000_000_000
 
 pub data Limits {
-  work: Size,                // For the search by rank. A try at a unit is about one.
-  full_list: search.Limits,  // For listing every train, if that search gives up.
+  walk: Size,                // The work that a walk may take. A try at a unit is about one.
+  leads: Size,               // The same, for following leads.
+  full_list: search.Limits,  // For listing every train, if those both give up.
 }
 
 // ## What the best trains are
@@ -76,25 +79,33 @@ pub fn best_trains(units: [Unit], batch: Batch, count: Size, limits: Limits) -> 
   if shortages.is_short(choices) { return [] }
 
   guide = Guide(choices, units.map(unit => vessel_price + unit.max_volume_ml))
-  var walk = Walk {
-    is_visited: List.filled(units.size, false),
-    leaders: Leaders { room: count },
-    work_left: limits.work,
-  }
-
-  walk.run(guide) catch _ {
-    // The two searches find different plants hard, and the shortlist has to answer wherever the
-    // full list does.
+  var leaders = Leaders { room: count }
+  find_leaders(guide, edit leaders, limits) catch _ {
+    // The full list's search finds different plants hard, and the shortlist has to answer wherever
+    // the full list does.
     trains = search.find_trains(units, batch, limits.full_list) catch _ {
       fail TooLarge.search_too_long
     }
 
-    walk.leaders.offer_all(guide, trains)
+    leaders.offer_all(guide, trains)
   }
 
-  best = walk.leaders.best.map(leader => chains.latest_train(guide.choices.usable, leader.chain))
-  proof leaders_are_the_best(units, batch, guide, walk.leaders, best)
+  best = leaders.best.map(leader => chains.latest_train(guide.choices.usable, leader.chain))
+  proof leaders_are_the_best(units, batch, guide, leaders, best)
   best
+}
+
+// A short walk settles most questions, and following leads settles most of the rest. A full walk
+// may still do better where leads are costly or tolls don't help.
+fn find_leaders(guide: Guide, edit leaders: Leaders, limits: Limits) {
+  // The first walk gets about as long as the leads would take at best, which grows with the plant.
+  first_walk = min(max(least_work_for_leads(guide.choices), limits.walk / 20), limits.walk)
+  search_by_walking(guide, edit leaders, first_walk) catch _ {
+    search_by_leads(guide, edit leaders, limits.leads) catch e {
+      if first_walk == limits.walk { fail e }
+      search_by_walking(guide, edit leaders, limits.walk)
+    }
+  }
 }
 
 // ## Where a chain can go next
@@ -215,7 +226,7 @@ fn Leaders.offer_all(edit self, guide: Guide, trains: [Train]) {
   }
 }
 
-// ## The search
+// ## The walk
 
 type Walk {
   chain: Chain = [],
@@ -224,6 +235,17 @@ type Walk {
   work_left: Size,
   ceiling: Int = 2 * vessel_price,  // A chain that costs this much is put off until a later pass.
   has_put_off: Bool = false,
+}
+
+fn search_by_walking(guide: Guide, edit leaders: Leaders, work: Size) {
+  var walk = Walk {
+    is_visited: List.filled(guide.choices.starts.size, false),
+    leaders,
+    work_left: work,
+  }
+
+  walk.run(guide)
+  leaders = walk.leaders
 }
 
 // Each pass allows one more vessel. Otherwise the search would spend its time on long chains, since

@@ -2,11 +2,14 @@ import random
 import ./plant { Capability, Millilitres, Step, Tag }
 
 const generous = Limits {
-  work: 10_000_000,
+  walk: 10_000_000,
+  leads: 10_000_000,
   full_list: search.Limits { trains: 100_000, tries: 10_000_000 },
 }
 
 const no_full_list = Limits { ..generous, full_list: search.Limits { trains: 0, tries: 0 } }
+const only_walking = Limits { ..no_full_list, leads: 0 }
+const only_leads = Limits { ..no_full_list, walk: 0, leads: 200_000_000 }
 
 fn tag_at(at: Size) -> Tag { Tag.of("U{at.zero_pad(3)}") else panic("that's a tag") }
 
@@ -51,8 +54,8 @@ test "one vessel fewer beats any capacity, and tags only break a tie" {
 
 test "millions of chains that tie in all but their tags aren't walked" {
   best = best_trains(five_stages(_ => 1000), needing("aabbccddee"), 101, Limits {
-    ..no_full_list,
-    work: 100_000,
+    ..only_walking,
+    walk: 100_000,
   })
 
   expect best.size == 101
@@ -64,7 +67,7 @@ test "millions of chains that tie in all but their tags aren't walked" {
 test "long chains aren't walked while there are enough short ones" {
   units = manifold(List.filled_by(150, at => (Text("a"), Millilitres(150 - at))))
   best =
-    best_trains(units, needing("a".repeat(100)), 101, Limits { ..no_full_list, work: 2_000_000 })
+    best_trains(units, needing("a".repeat(100)), 101, Limits { ..only_walking, walk: 2_000_000 })
   expect best.size == 101
   for i, train in best { expect search.vessels(train) == [149 - i] }
 }
@@ -72,7 +75,7 @@ test "long chains aren't walked while there are enough short ones" {
 test "a recipe that keeps coming back to the same kinds of unit isn't walked either" {
   units = five_stages(n => (20 - n) * 1000)
   best =
-    best_trains(units, needing("abcde".repeat(5)), 101, Limits { ..no_full_list, work: 10_000_000 })
+    best_trains(units, needing("abcde".repeat(5)), 101, Limits { ..only_walking, walk: 10_000_000 })
 
   // The five smallest of each kind can come in any order.
   expect best.size == 101 and best[0] == List.filled_by(25, step => step % 5 * 20 + 15 + step / 5)
@@ -84,10 +87,14 @@ test "a recipe that keeps coming back to the same kinds of unit isn't walked eit
 test "a search that gives up falls back on the full list, and is only refused if that is" {
   (units, batch) = (manifold([("a", 2), ("a", 1)]), needing("aa"))
   exactly = search.Limits { trains: 4, tries: 6 }
-  expect best_trains(units, batch, 3, Limits { work: 0, full_list: exactly })
+  expect best_trains(units, batch, 3, Limits { walk: 0, leads: 0, full_list: exactly })
     == [[1, 1], [0, 0], [0, 1]]
   for full_list in [search.Limits { ..exactly, trains: 3 }, search.Limits { ..exactly, tries: 5 }] {
-    expect best_trains(units, batch, 3, Limits { work: 0, full_list }) fails :search_too_long
+    expect best_trains(units, batch, 3, Limits {
+      walk: 0,
+      leads: 0,
+      full_list,
+    }) fails :search_too_long
   }
 }
 
@@ -144,9 +151,10 @@ test "the best trains are those at the top of the ranked full list, whenever the
 
     ranked = model_best(units, batch)
     for count in [1, 2 + rng.below(10), 101] {
-      expect best_trains(units, batch, count, no_full_list) == ranked.first_items(count)
-      expect best_trains(units, batch, count, Limits { ..generous, work: rng.below(300) })
-        == ranked.first_items(count)
+      meager = Limits { ..generous, walk: rng.below(300), leads: rng.below(10_000) }
+      for limits in [only_walking, only_leads, meager] {
+        expect best_trains(units, batch, count, limits) == ranked.first_items(count)
+      }
     }
   }
 }
@@ -174,7 +182,7 @@ fn Change.apply(self, edit units: List<Unit>, edit batch: Batch, edit rng: rando
         tag: tag_at(100),
         capabilities: two_kinds,
         min_volume_ml: 0,
-        max_volume_ml: 1 + rng.below(25_000),
+        max_volume_ml: [1 + rng.below(25_000), 1000 * (1 + rng.below(25))][rng.below(2)],
         connections,
       })
     }
@@ -201,7 +209,25 @@ test "an ordinary plant with any one change gets its best trains, for a recipe o
   var units = five_stages(n => (20 - n) * 1000)
   var batch = needing("abcde".repeat(20)[..10 + rng.below([21, 91][rng.below(2)])])
   change.apply(edit units, edit batch, edit rng)
-  expect best_trains(units, batch, 11, Limits { ..no_full_list, work: 200_000_000 }).size == 11
+  expect best_trains(units, batch, 11, only_leads).size == 11
+}
+
+test "leads end where the pipes leave too few filters within reach, though there are enough" {
+  var units = manifold(List.filled_by(24, at => (Text(if at < 4 { "f" } else { "m" }), 1)))
+  for mixer in 4..24 {
+    for filter in 2..4 { remove_pipe(edit units, mixer, filter) }
+  }
+
+  expect best_trains(units, needing("mmmfmmmfmmmfm"), 2, only_leads).is_empty()
+}
+
+test "a full walk still answers after the first walk and the leads have given up" {
+  units = five_stages(n => (20 - n) * 1000)
+  var batch = needing("abcde".repeat(3)[..12])
+  batch.narrowing.pins[0] = tag_at(0)
+  limits = Limits { ..no_full_list, walk: 20_000_000, leads: 100_000 }
+  expect best_trains(units, batch, 101, Limits { ..limits, walk: 1_000_000 }) fails :search_too_long
+  expect best_trains(units, batch, 101, limits) == best_trains(units, batch, 101, only_leads)
 }
 
 // ## Shortages

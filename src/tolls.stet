@@ -12,7 +12,7 @@ const no_way = Int.max_value()
 pub type Fitter {
   prices: List<Int>,
   candidates: List<List<Size>>,  // For each step, the units that are usable for it.
-  breadths: List<Int>,           // For each unit, how many steps it's usable for.
+  uses: List<Int>,               // For each unit, how many steps it's usable for.
   is_piped: List<List<Bool>>,
   least: List<List<Int>>,  // Like an estimate's, but it's only filled in where that's needed.
   work: Size = 0,          // How much the latest fit has taken.
@@ -27,7 +27,7 @@ pub fn Fitter.new(choices: Choices, prices: [Int]) -> Fitter {
   Fitter {
     prices,
     candidates: choices.usable.map(row => choices.starts.filter(unit => row[unit])),
-    breadths: choices.starts.map(unit => choices.usable.count(row => row[unit])),
+    uses: choices.starts.map(unit => choices.usable.count(row => row[unit])),
     is_piped,
     least: List.filled(choices.usable.size, List.filled(prices.size, no_way)),
   }
@@ -67,7 +67,7 @@ pub fn Fitter.fit(
   while @work < max_work {
     decreases max_work - @work
 
-    @work += 1 + known.size * (known.size + 2 * first.units.size) / 8
+    @work += 1 + known.size * (known.size + 2 * first.units.size) / 4
     if blend.mend_a_toll() { continue }
     if blend.costs_at_most(floor) { break }
 
@@ -94,12 +94,12 @@ fn Fitter.least_cost(edit self, choices: Choices, beginning: Beginning, tolls: [
     @fill_in(choices, tolls, step)
   }
 
-  (step, unit) = try @best_move(beginning.chain, beginning.transfers, (_, _) => 0)
+  (step, unit) = try @best_move(beginning.chain, beginning.transfers, (_, _) => (0, 0, 0))
   beginning.chain.sum(each => @prices[each] + tolls[each]) + @least[step][unit] - tolls.sum()
 }
 
 fn Fitter.fill_in(edit self, choices: Choices, tolls: [Size], step: Size) {
-  @work += 4 * @candidates[step].size
+  @work += 8 * @candidates[step].size  // This covers tracing a route too.
   if step + 1 == @least.size {
     for unit in @candidates[step] { @least[step][unit] = @prices[unit] + tolls[unit] }
 
@@ -122,25 +122,38 @@ fn Fitter.fill_in(edit self, choices: Choices, tolls: [Size], step: Size) {
   }
 }
 
-// Follows `least` to the end of the recipe.
-fn Fitter.cheapest_route(self, beginning: Beginning, tolls: [Size]) -> Route {
-  @trace(beginning, (_, unit) => -tolls[unit]) else panic("there's a route, since it has a cost")
+// Which unit to take, of several that are equally cheap to go on with. A chain only costs as little
+// as its estimate if it visits every unit that has a toll. But a unit of several purposes may be
+// needed for a later step, and no one order suits every plant.
+type Preference = highest_toll | fewest_uses | tolled_then_fewest_uses
+
+// The lower goes first.
+fn Fitter.rank(self, unit: Size, toll: Size, preference: Preference) -> Rank {
+  match preference {
+    :highest_toll => (0, 0, -toll)
+    :fewest_uses => (0, @uses[unit], -toll)
+    :tolled_then_fewest_uses => (-toll.sign(), @uses[unit], -toll)
+  }
 }
 
-// Follows `least` as closely as it can without going back to a unit, and may get stuck. A chain
-// only costs as little as its estimate if it visits every unit that has a toll, so one try takes
-// those first. The other keeps a unit of several purposes until some step can't do without it.
+type Rank = (Int, Int, Int)
+
+fn Fitter.cheapest_route(self, beginning: Beginning, tolls: [Size]) -> Route {
+  @trace(beginning, (_, unit) => @rank(unit, tolls[unit], :highest_toll))
+    else panic("there's a route, since it has a cost")
+}
+
+// The cheapest of a few routes that never go back to a unit. Each of them may get stuck.
 fn Fitter.guess_chain(self, beginning: Beginning, tolls: [Size]) -> Route? {
-  tries = [0, max_toll].filter_map(per_step => @trace(beginning, (route, unit) => {
-    if route.has(unit) { none } else { per_step * @breadths[unit] - tolls[unit] }
+  guesses = Preference.all.filter_map(preference => @trace(beginning, (route, unit) => {
+    if route.has(unit) { none } else { @rank(unit, tolls[unit], preference) }
   }))
 
-  tries.min_by(route => route.cost)
+  guesses.min_by(route => route.cost)
 }
 
-// Among units that are equally cheap to go on with, it takes the one of least `rank`. It never
-// takes one that has none.
-fn Fitter.trace(self, beginning: Beginning, rank: fn([Size], Size) -> Int?) -> Route? {
+// Follows `least` to the end of the recipe, but never takes a unit that has no rank.
+fn Fitter.trace(self, beginning: Beginning, rank: fn([Size], Size) -> Rank?) -> Route? {
   var units = copy beginning.chain, steps = copy beginning.transfers
   for _ in @least {
     (first, unit) = try @best_move(units, steps, rank)
@@ -157,9 +170,9 @@ fn Fitter.best_move(
   self,
   route: [Size],
   steps: [Size],
-  rank: fn([Size], Size) -> Int?,
+  rank: fn([Size], Size) -> Rank?,
 ) -> (Size, Size)? {
-  var best: (Size, Size)? = none, best_key = (no_way, 0)
+  var best: (Size, Size)? = none, best_key = (no_way, (0, 0, 0))
   for step in steps {
     for unit in @candidates[step] {
       cost = @least[step][unit]
