@@ -98,6 +98,13 @@ pub fn best_trains(units: [Unit], batch: Batch, count: Size, limits: Limits) -> 
 // A short walk settles most questions, and following leads settles most of the rest. A full walk
 // may still do better where leads are costly or tolls don't help.
 fn find_leaders(guide: Guide, edit leaders: Leaders, limits: Limits) {
+  proved require guide.is_sound()
+    and guide.has_no_price_over(max_price)
+    and leaders.are_sound(guide)
+  claim terminates
+  claim leaders.are_sound(guide) and leaders.room == old leaders.room
+  claim if succeeds { leaders.account_for_all(guide) }
+
   // The first walk gets about as long as the leads would take at best, which grows with the plant.
   first_walk = min(max(least_work_for_leads(guide.choices), limits.walk / 20), limits.walk)
   search_by_walking(guide, edit leaders, first_walk) catch _ {
@@ -238,6 +245,11 @@ type Walk {
 }
 
 fn search_by_walking(guide: Guide, edit leaders: Leaders, work: Size) {
+  proved require guide.is_sound() and leaders.are_sound(guide)
+  claim terminates
+  claim leaders.are_sound(guide) and leaders.room == old leaders.room
+  claim if succeeds { leaders.account_for_all(guide) }
+
   var walk = Walk {
     is_visited: List.filled(guide.choices.starts.size, false),
     leaders,

@@ -22,10 +22,27 @@ type Frontier {
 
 // Always follows the best lead, so it meets the best chains first.
 fn search_by_leads(guide: Guide, edit leaders: Leaders, work: Size) {
+  proved require guide.is_sound()
+    and guide.has_no_price_over(max_price)
+    and leaders.are_sound(guide)
+  claim terminates
+  claim leaders.are_sound(guide) and leaders.room == old leaders.room
+  claim if succeeds { leaders.account_for_all(guide) }
+
   fitter = Fitter(guide.choices, guide.plain.prices)
   var frontier = Frontier { guide, fitter, work_left: work }
   frontier.follow(edit leaders, [], List.filled(guide.choices.starts.size, Size(0)))
   loop {
+    decreases (frontier.work_left, frontier.leads.size)
+    invariant frontier.is_sound_for(guide)
+      and leaders.are_sound(guide)
+      and leaders.room == old leaders.room
+    invariant every train: Train {
+      if guide.choices.completes([], train) {
+        is_in_hand(guide, leaders, frontier.leads.items(), train)
+      }
+    }
+
     lead = frontier.leads.pop(is_better_lead) else return
     if leaders.shut_out(lead.least_cost, lead.chain) { continue }
     frontier.follow(edit leaders, lead.chain, lead.tolls.value)
@@ -42,13 +59,36 @@ fn work_per_lead(vessels: Size) -> Int { 400 + 32 * vessels }
 
 // Offers the chain, and adds a lead for each unit that could come next.
 fn Frontier.follow(edit self, edit leaders: Leaders, chain: Chain, known_tolls: [Size]) {
+  proved require @is_sound_for(@guide) and leaders.are_sound(@guide)
+  proved require chains.is_a_route(@guide.choices, chain)
+    and known_tolls.size == @guide.choices.starts.size
+  claim terminates
+  claim leaders.are_sound(old @guide) and leaders.room == old leaders.room
+  claim if succeeds { @is_sound_for(old @guide) and @work_left < old @work_left }
+  claim if succeeds {
+    every train: Train {
+      if (old @guide).leads_to(chain, train)
+          or is_in_hand(old @guide, old leaders, (old @leads).items(), train) {
+        is_in_hand(old @guide, leaders, @leads.items(), train)
+      }
+    }
+  }
+
   steps = @guide.choices.usable.size
   reach = chains.reach_of(@guide.choices.usable, chain)
   if reach[steps] { leaders.offer(@guide.plain.spent_on(chain), chain) }
 
   transfers = @guide.transfers(chain, reach)
   @spend(steps * (chain.size + 1))
-  if transfers.is_empty() { return }
+  if transfers.is_empty() {
+    prove every train: Train {
+      if @guide.leads_to(chain, train) { chain_of(train) == chain and reach[steps] }
+    } by {
+      ends_or_goes_on(@guide, chain, reach, transfers, [], train)
+    }
+
+    return
+  }
 
   // A chain has at most one vessel for each step, so none costs more than this.
   dearest = steps * max_price
@@ -66,8 +106,33 @@ fn Frontier.follow(edit self, edit leaders: Leaders, chain: Chain, known_tolls: 
   is_visited = List.filled_by(known_tolls.size, unit => chain.has(unit))
   options = @guide.options(chain, is_visited, transfers)
   @spend(options.size * work_per_lead(chain.size))
+  prove every train: Train {
+    if (old @guide).leads_to(chain, train) {
+      (old @guide).cost(chain_of(train)) <= dearest
+        and ((chain_of(train) == chain and reach[steps])
+          or (old @guide).is_among(options, 0, chain, train))
+    }
+  } by {
+    costs_at_most_max_price_each(@guide, chain_of(train))
+    ends_or_goes_on(@guide, chain, reach, transfers, options, train)
+  }
+
   tolls = Frozen.of(fit.tolls)
-  for (least_cost, unit) in options {
+  for at, (least_cost, unit) in options {
+    invariant @is_sound_for(old @guide)
+    invariant every train: Train {
+      if is_in_hand(old @guide, old leaders, (old @leads).items(), train) {
+        is_in_hand(old @guide, leaders, @leads.items(), train)
+      }
+    }
+
+    invariant every train: Train {
+      if (old @guide).leads_to(chain, train) {
+        is_in_hand(old @guide, leaders, @leads.items(), train)
+          or (old @guide).is_among(options, at, chain, train)
+      }
+    }
+
     if least_cost > dearest { continue }
     @leads.push(Lead { least_cost, chain: chain + [unit], tolls }, is_better_lead)
   }

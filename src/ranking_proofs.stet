@@ -6,6 +6,7 @@ part of ranking
 spec fn Guide.is_sound(self) -> Bool {
   @choices.is_well_formed()
     and @choices.usable.size >= 1
+    and @plain.prices.size == @choices.starts.size
     and @plain.is_never_over(@choices, @plain.prices)
     and @tolled.is_never_over(@choices, @plain.prices)
     and every chain: [Size] { @plain.paid(chain) == @cost(chain) }
@@ -209,7 +210,7 @@ spec fn Leaders.account_for_all(self, guide: Guide) -> Bool {
   }
 }
 
-// ## The search
+// ## The walk
 
 spec fn Walk.has_dealt_with(self, cost: Int, chain: [Size]) -> Bool {
   @leaders.account_for(cost, chain) or (@has_put_off and cost >= @ceiling)
@@ -231,6 +232,40 @@ proof fn the_rest_are_shut_out(
   require are_sorted(options)
   require start.is_prefix_of(chain_of(train)) and guide.is_among(options, at, start, train)
   claim leaders.are_all_ahead_of(guide.cost(chain_of(train)), chain_of(train))
+}
+
+// ## The leads
+
+spec fn Guide.has_no_price_over(self, most: Int) -> Bool {
+  every price in @plain.prices { price <= most }
+}
+
+// Whether it has the same choices and prices as `guide`, and each lead is a real beginning.
+spec fn Frontier.is_sound_for(self, guide: Guide) -> Bool {
+  @guide.is_sound()
+    and @guide.has_no_price_over(max_price)
+    and @guide.choices == guide.choices
+    and @guide.plain == guide.plain
+    and every lead in @leads.items() {
+      chains.is_a_route(guide.choices, lead.chain) and lead.tolls.size == guide.choices.starts.size
+    }
+}
+
+spec fn Lead.covers(self, cost: Int, chain: [Size]) -> Bool {
+  @least_cost <= cost and @chain.is_prefix_of(chain)
+}
+
+// Whether the train's chain has been accounted for, or is still to be reached by a lead.
+spec fn is_in_hand(guide: Guide, leaders: Leaders, leads: [Lead], train: [Size]) -> Bool {
+  leaders.account_for(guide.cost(chain_of(train)), chain_of(train))
+    or any lead in leads { lead.covers(guide.cost(chain_of(train)), chain_of(train)) }
+}
+
+proof fn costs_at_most_max_price_each(guide: Guide, chain: [Size]) {
+  require guide.has_no_price_over(max_price)
+  claim guide.cost(chain) <= chain.size * max_price
+
+  if chain.size > 0 { costs_at_most_max_price_each(guide, chain[..chain.size - 1]) }
 }
 
 // ## From costs to ranks
