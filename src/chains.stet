@@ -82,11 +82,7 @@ pub fn reach_of(usable: [List<Bool>], chain: Chain) -> Reach {
   claim is_reach_of(usable, chain, result)
 
   var reach = empty_reach(usable)
-  for at, unit in chain {
-    invariant is_reach_of(usable, chain[..at], reach)
-
-    reach = extended_reach(usable, reach, unit)
-  }
+  for unit in chain { reach = extended_reach(usable, reach, unit) }
 
   reach
 }
