@@ -13,7 +13,7 @@
 7. Only engineers and the admin change units, outages and recipes, and strangers see nothing.
 8. Once an account's token has been replaced, nothing more is saved with the old one, even by a request that had already begun.
 9. A narrowed list has exactly those trains of the full list that use no avoided unit and keep every pin, in the same order.
-10. Every shortlisted train is in the narrowed list, no chain appears twice, and no chain that's left out ranks above one that's listed. A chain is a train's `units`, in order.
+10. Every shortlisted train is in the narrowed list, no chain appears twice, and no chain that's left out ranks above one that's listed. So a shortlist is only empty if no train exists. A chain is a train's `units`, in order.
 11. The shortlist never gets `too_many_trains`. It may get `search_too_long` in place of a list that might not be the best, but never where the full list, narrowed alike, is answered.
 12. No train uses a unit that's out of service, which it is from its outage's `from` up to, but not including, its `until`. Every list, shortlist and sheet is as if the caller had also avoided that unit, except that pinning it is no error, and gives no trains.
 13. Setting or removing an outage changes no unit's capabilities, volumes or pipes.
@@ -42,8 +42,9 @@
 - The shortlist ranks chains by fewest vessels, then least capacity (the sum of their `max_volume_ml`), then their tags' bytes, first vessel first. Its `limit` is 1 to 100, and 10 by default, and `more` is true just when a further chain exists.
 - Of the narrowed trains that share a chain, the shortlist has the one whose first transfer comes latest, then its second, and so on.
 - A step's `candidates` are the units that have its capabilities, hold its scaled volume, aren't avoided or out of service, and fit its own pin, whatever their pipes, in order of tag.
-- An ordinary plant with millions of equally short chains gets its shortlist within a second.
-- If a recipe needs more separate vessels of one kind than are free, as when three steps that are apart each need a filter and only two are left, its shortlist is empty, and comes without a search. The full list may still be refused.
+- The ordinary plant has 20 units of each of five kinds, all piped to each other, and its recipes need the kinds in turn. With a `limit` of up to 10, it gets its shortlist within a second, even with one pin, one larger step, one unit that has two capabilities or a few missing pipes.
+- No search can settle every plant, so a harder question may get `search_too_long`, after a few seconds at most. The limit is on the search's work and not its time, so a question that's refused is refused again.
+- If a recipe needs more separate vessels of one kind than are free, as when three steps that are apart each need a filter and only two are left, its shortlist is empty, and comes within a second, or just over that on the very largest plant and recipe. The full list may still be refused.
 - A parameter that's given twice gets 400, and so does an empty `limit`. A request's URL and headers may have 64 KiB, which is room to avoid or pin every unit.
 - An answer or a refusal is kept for up to an hour, for one scale, narrowing and limit, and one exact content of a recipe. A change to any unit drops them all. A change to a recipe leaves other recipes' answers alone.
 - An outage drops no kept answer. The units that are out of service count as part of the narrowing that an answer is kept for, so a question is only searched again when they differ.

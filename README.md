@@ -38,7 +38,9 @@ If there are too many to list, ask for the shortlist. It has one train for each 
      "trains":[{"units":["R-101","F-201"],"step_units":["R-101","R-101","F-201"],"capacity_ml":900000}],
      "more":false}
 
-A step's `candidates` are the units that could run it, whatever their pipes, so an empty shortlist shows any step that has none. `more` says whether there's a further chain.
+A step's `candidates` are the units that could run it, whatever their pipes, so an empty shortlist shows any step that has none. `more` says whether there's a further chain. The shortlist is also empty if the recipe needs more separate vessels of one kind than are free, such as three filters when only two are in service.
+
+A shortlist is the best there is, or it's refused with 422 `search_too_long`. No search can settle every plant. One of 100 units in five kinds, all piped to each other, is answered within a second at a `limit` of up to 10, even with a pin, a larger step, a unit of two capabilities or a few missing pipes. Harder questions may be refused, such as some recipes of 30 or more steps on an irregular plant, or a `limit` of 100 for a recipe of nearly 100 steps. Avoiding units, pinning steps or a lower `limit` may then get an answer.
 
 When a unit is down for maintenance, give it an outage. From `from` up to, but not including, `until`, every answer is as if its caller had also avoided that unit. Pinning it gives no trains.
 
@@ -85,7 +87,7 @@ The full list:
 The shortlist, for any `limit`. A chain is a train's `units`, in order.
 - Each train is one that belongs in the full list, with the same `avoid` and `pin`, and is shown with its own chain and capacity. Of those that share its chain, it's the one whose transfers come latest.
 - There are at most `limit` trains, ranked by fewest vessels, then least capacity, then tags. No chain is there twice.
-- A chain is only left out if `limit` others rank above it, and `more` is true just when one was left out.
+- A chain is only left out if `limit` others rank above it, and `more` is true just when one was left out. So it's only empty if no train exists.
 - Each step has its exact scaled volume. Its `candidates` are just the units that suit it, aren't avoided and fit its pin, in order of tag.
 - The search ends, and never gets `too_many_trains`. If the full list is answered, so is the shortlist. If the full list is refused, even for too many trains, the shortlist may get `search_too_long`.
 
@@ -110,7 +112,7 @@ Roles:
 - That answers are kept, and that none is out of date after a change. Deleting a unit, replacing one, adding a pipe, setting an outage and editing a recipe are each simulated during a search, with a sample of the possible crashes, lost replies and orders. So is replacing a unit during a narrowed shortlist's search. A script also checks it across two real copies of the server.
 - That nobody sees half of an edit, with readers running while units and recipes are replaced and deleted.
 - That the search skips dead ends that a plain one would walk, so that it answers more than is proved above. Also that it stops at its limit on tries, which is tested at the edge of a small limit.
-- That the shortlist is answered on a few plants whose full list has too many trains, and within a second for two recipes on 100 units with millions of equally short chains. That doesn't hold for every such question: on the same plant, one pin or one larger step can bring `search_too_long` (see REVIEWS.md).
+- That the shortlist is answered where the full list is refused, and how quickly. On the plant of 100 units, tests draw one pin, larger step, unit of two capabilities or set of missing pipes, for recipes of 10 to 100 steps, and a script times some of each on the built program. Tests also draw plants that are short of filters. That an empty shortlist is right is proved, but that a shortage is noticed is only tested.
 - The limits on units and pipes, the time that the largest answers take, and retries under an `idempotency-key`.
 - Signing in, and who may call each route. That an account has one token, and that nothing is saved with it once it's replaced, with each write route raced against the replacement.
 - Which tags a sheet marks with a ', and that it makes no difference which others are there, though no spreadsheet is run on it.

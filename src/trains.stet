@@ -24,7 +24,7 @@ pub fn add_routes(edit router: http.Router<Bearer>) {
     group.query("GET /recipes/:tag/trains.csv", export_trains)
   })
 
-  // A shortlist may take two searches.
+  // A shortlist may take several searches.
   router.with(http.Options { cpu: 10s }, group => {
     group.query("GET /recipes/:tag/shortlist", show_shortlist)
     group.query("GET /recipes/:tag/shortlist.csv", export_shortlist)
