@@ -113,7 +113,7 @@ pub proof fn lists_each_trains_vessels(
   }
 }
 
-// Rule 12 of NOTES.md: whatever was asked for, even by a pin, nobody is sent to one of these units.
+// Rule 7 of NOTES.md: whatever was asked for, even by a pin, nobody is sent to one of these units.
 pub proof fn lists_no_unit_out_of_service(
   units: [Unit],
   recipe: Recipe,
@@ -134,7 +134,7 @@ pub proof fn lists_no_unit_out_of_service(
   lists_each_trains_vessels(units, recipe, batch, found, shown)
 }
 
-// Rule 9 of NOTES.md: it's a train of the full list that uses no avoided unit and keeps every pin.
+// Rule 4 of NOTES.md: it's a train that uses no avoided unit and keeps every pin.
 spec fn can_be_run(units: [Unit], batch: Batch, tags: [Tag]) -> Bool {
   keeps_the_rules(units, batch.steps, batch.scale, tags)
     and every tag in tags { not batch.narrowing.avoided.has(tag) }

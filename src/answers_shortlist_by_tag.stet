@@ -132,7 +132,7 @@ pub proof fn shows_each_steps_candidates(
   }
 }
 
-// Rule 12 of NOTES.md: none of these units runs a step, or is offered for one.
+// Rule 7 of NOTES.md: none of these units runs a step, or is offered for one.
 pub proof fn shortlists_no_unit_out_of_service(
   units: [Unit],
   recipe: Recipe,

@@ -25,7 +25,7 @@ fn refuse_missing_unit(edit tx: Tx, plant: Plant, tag: Tag) {
 }
 
 fn put_outage(editor: Editor, edit tx: Tx, tag: Tag, outage: Outage) {
-  claim never uses access.equipment_to_edit  // Rule 13 of NOTES.md.
+  claim never uses access.equipment_to_edit  // Rule 7 of NOTES.md.
 
   if outage.until.moment <= outage.from.moment {
     fail error.with_field(error.bad_request("until has to be after from"), "until")
