@@ -38,45 +38,57 @@ fn add_account(name: Str, role: Str) -> TestClient {
   with_token(name, admin().post("/accounts/{id}/token", "").text_at("token"))
 }
 
+fn send_as(client: TestClient, change: Edit) -> Reply {
+  match change {
+    :put_unit(tag, unit) => client.put("/units/{tag}", json.encode(unit))
+    :delete_unit(tag) => client.delete("/units/{tag}")
+    :put_outage(tag, outage) => client.put("/units/{tag}/outage", json.encode(outage))
+    :delete_outage(tag) => client.delete("/units/{tag}/outage")
+    :put_recipe(tag, recipe) => client.put("/recipes/{tag}", json.encode(recipe))
+    :delete_recipe(tag) => client.delete("/recipes/{tag}")
+  }
+}
+
+fn send(change: Edit) -> Reply { send_as(admin(), change) }
+
 fn unit_body(
   capabilities: List<Text>,
   min_ml: Int = 100,
   max_ml: Int = 1000,
   pipes: List<Text> = [],
-) -> Text {
-  json.object()
-    .put("capabilities", capabilities)
-    .put("min_volume_ml", min_ml)
-    .put("max_volume_ml", max_ml)
-    .put("connections", pipes)
-    .finish()
+) -> UnitBody {
+  UnitBody { capabilities, min_volume_ml: min_ml, max_volume_ml: max_ml, connections: pipes }
 }
 
-fn put_unit(tag: Str, body: Str) -> Reply { admin().put("/units/{tag}", body) }
+fn put_unit(tag: Str, unit: UnitBody) -> Reply { send(:put_unit(tag, unit)) }
 
 // A step that's named after the one capability that it needs.
 fn step(capability: Str, volume_ml: Int = 500) -> StepBody {
   StepBody { name: capability, capabilities: [capability], volume_ml }
 }
 
-fn recipe_body(steps: List<StepBody>, name: Str = "Resin") -> Text {
-  json.object().put("name", name).put("steps", steps).finish()
+fn recipe_body(steps: List<StepBody>, name: Str = "Resin") -> RecipeBody {
+  RecipeBody { name, steps }
 }
 
 fn put_recipe(tag: Str, steps: List<StepBody>) -> Reply {
-  admin().put("/recipes/{tag}", recipe_body(steps))
+  send(:put_recipe(tag, recipe_body(steps)))
 }
+
+const long_outage = OutageBody { from: "2020-01-01T00:00:00Z", until: "2099-01-01T00:00:00Z" }
+
+fn put_outage(tag: Str, outage: OutageBody) -> Reply { send(:put_outage(tag, outage)) }
 
 // ## Accounts
 
 test "only the admin hands out tokens, and a new token ends the last one" {
   with_server(() => {
     ann = add_account("ann", "engineer")
-    expect ann.put("/units/R1", unit_body([])).status() == 201
+    expect send_as(ann, :put_unit("R1", unit_body([]))).status() == 201
     expect ann.post("/accounts", `{"name":"bo","role":"admin"}`).status() == 403
     expect ann.post("/accounts/2/token", "").status() == 403
     expect admin().post("/accounts/2/token", "").status() == 201
-    expect ann.put("/units/R1", unit_body([])).status() == 401
+    expect send_as(ann, :put_unit("R1", unit_body([]))).status() == 401
   })
 }
 
@@ -154,11 +166,11 @@ fn everything_stored() -> List<List<Text?>> {
 test "once a token's replacement is confirmed, nothing more is saved with the old one" {
   set_time_limit(5m)
   (method, path, body) = each(
-    ("PUT", "/units/R1", unit_body([])),
+    ("PUT", "/units/R1", json.encode(unit_body([]))),
     ("DELETE", "/units/R1", ""),
-    ("PUT", "/units/R1/outage", long_outage),
+    ("PUT", "/units/R1/outage", json.encode(long_outage)),
     ("DELETE", "/units/R2/outage", ""),
-    ("PUT", "/recipes/resin", recipe_body([step("drying")])),
+    ("PUT", "/recipes/resin", json.encode(recipe_body([step("drying")]))),
     ("DELETE", "/recipes/resin", ""),
     ("POST", "/accounts", `{"name":"eve","role":"admin"}`),
     ("POST", "/accounts/2/token", ""),
@@ -187,10 +199,10 @@ test "once a token's replacement is confirmed, nothing more is saved with the ol
 test "an engineer stores a unit and replaces it, and nobody else does" {
   with_server(() => {
     (ann, sam) = (add_account("ann", "engineer"), add_account("sam", "scheduler"))
-    expect ann.put("/units/R1", unit_body(["heating"])).status() == 201
-    expect ann.put("/units/R1", unit_body(["cooling"], 0, 5)).status() == 204
-    expect sam.put("/units/R1", unit_body([])).status() == 403
-    expect anonymous().put("/units/R1", unit_body([])).status() == 401
+    expect send_as(ann, :put_unit("R1", unit_body(["heating"]))).status() == 201
+    expect send_as(ann, :put_unit("R1", unit_body(["cooling"], 0, 5))).status() == 204
+    expect send_as(sam, :put_unit("R1", unit_body([]))).status() == 403
+    expect send_as(anonymous(), :put_unit("R1", unit_body([]))).status() == 401
     expect test_db.rows("select tag, capabilities[1], max_volume_ml from unit")
       == [["R1", "cooling", "5"]]
   })
@@ -289,7 +301,7 @@ test "a pipe to nowhere or to the same unit is refused, and changes nothing" {
     }
 
     without_connections = `{"capabilities":[],"min_volume_ml":0,"max_volume_ml":1}`
-    expect put_unit("B", without_connections).status() == 400
+    expect admin().put("/units/B", without_connections).status() == 400
     expect admin().get("/units").body == before
   })
 }
@@ -422,9 +434,9 @@ test "recipes that are saved at once are never mixed, even for someone who reads
 test "a retry under the same key doesn't undo a later edit" {
   with_server(() => {
     retrying = admin().with_header("idempotency-key", "k")
-    expect retrying.put("/recipes/resin", recipe_body([step("heating")])).status() == 201
+    expect send_as(retrying, :put_recipe("resin", recipe_body([step("heating")]))).status() == 201
     expect put_recipe("resin", [step("cooling")]).status() == 204
-    expect retrying.put("/recipes/resin", recipe_body([step("heating")])).status() == 201
+    expect send_as(retrying, :put_recipe("resin", recipe_body([step("heating")]))).status() == 201
     expect steps_of("resin") == [step("cooling")]
   })
 }
@@ -433,9 +445,9 @@ test "a retry under the same key doesn't bring a unit back, or delete its succes
   with_server(() => {
     adding = admin().with_header("idempotency-key", "add")
     deleting = admin().with_header("idempotency-key", "delete")
-    expect adding.put("/units/R1", unit_body([])).status() == 201
+    expect send_as(adding, :put_unit("R1", unit_body([]))).status() == 201
     expect deleting.delete("/units/R1").status() == 204
-    expect adding.put("/units/R1", unit_body([])).status() == 201
+    expect send_as(adding, :put_unit("R1", unit_body([]))).status() == 201
     expect admin().get("/units/R1").status() == 404
 
     expect put_unit("R1", unit_body([])).status() == 201
@@ -1101,17 +1113,9 @@ test "engineers who edit at once each see their own change" {
 
 // ## Outages
 
-fn outage_body(from: Str, until: Str) -> Text {
-  json.object().text("from", from).text("until", until).finish()
+fn outage_of(tag: Str) -> OutageBody {
+  json.decode_strict<OutageBody>(admin().get("/units/{tag}").json_at("outage"))
 }
-
-const long_outage: Text = outage_body("2020-01-01T00:00:00Z", "2099-01-01T00:00:00Z")
-
-fn put_outage(tag: Str, body: Str) -> Reply { admin().put("/units/{tag}/outage", body) }
-
-fn delete_outage(tag: Str) -> Reply { admin().delete("/units/{tag}/outage") }
-
-fn outage_of(tag: Str) -> Text { admin().get("/units/{tag}").json_at("outage") }
 
 fn has_outage(tag: Str) -> Bool {
   reply = admin().get("/units/{tag}")
@@ -1119,16 +1123,19 @@ fn has_outage(tag: Str) -> Bool {
   reply.body.contains("outage")
 }
 
+// As it follows the other fields of a unit.
+const long_outage_field: Text = ",\"outage\":{json.encode(long_outage)}"
+
 test "an engineer sets an outage and removes it, and nothing else about any unit changes" {
   with_server(() => {
     set_up_resin_plant()
     ann = add_account("ann", "engineer")
     before = admin().get("/units").body
-    expect ann.put("/units/R-2/outage", long_outage).status() == 204
+    expect send_as(ann, :put_outage("R-2", long_outage)).status() == 204
     expect outage_of("R-2") == long_outage and connections("R-2") == `["F-1","F-2","R-1","T-1"]`
     expect not has_outage("F-2") and connections("F-2") == `["R-2"]`
-    expect admin().get("/units").json_at("items.3.outage") == long_outage
-    expect admin().get("/units").body.replace(",\"outage\":{long_outage}", "") == before
+    expect admin().get("/units").json_at("items.3.outage") == json.encode(long_outage)
+    expect admin().get("/units").body.replace(long_outage_field, "") == before
 
     for _ in 0..2 {
       expect ann.delete("/units/R-2/outage").status() == 204
@@ -1147,8 +1154,9 @@ test "an outage replaces the last one, and is shown as it was sent, whenever it 
       ("0000-01-01T00:00:00Z", "9999-12-31T23:59:59Z"),
       ("0000-02-29T00:00:00Z", "0001-01-01T00:00:00Z"),
     ] {
-      expect put_outage("R1", outage_body(from, until)).status() == 204
-      expect outage_of("R1") == outage_body(from, until)
+      outage = OutageBody { from, until }
+      expect put_outage("R1", outage).status() == 204
+      expect admin().get("/units/R1").json_at("outage") == json.encode(outage)
     }
   })
 }
@@ -1159,7 +1167,8 @@ test "an outage outlasts replacing its unit, and is deleted with it" {
     expect put_outage("R1", long_outage).status() == 204
     expect put_unit("R1", unit_body(["heating"])).status() == 204
     expect outage_of("R1") == long_outage
-    expect put_unit("R1", unit_body([]).replace("}", ",\"outage\":{long_outage}\}")).status() == 400
+    with_outage = json.encode(unit_body([])).replace("}", long_outage_field + "}")
+    expect admin().put("/units/R1", with_outage).status() == 400
 
     expect admin().delete("/units/R1").status() == 204
     expect put_unit("R1", unit_body([])).status() == 201
@@ -1168,7 +1177,7 @@ test "an outage outlasts replacing its unit, and is deleted with it" {
 }
 
 fn expect_outage_refused(body: Str, field: Str) {
-  reply = put_outage("R-1", body)
+  reply = admin().put("/units/R-1/outage", body)
   expect (body, reply.status(), reply.text_at("field")) == (body, 400, field)
 }
 
@@ -1197,19 +1206,19 @@ test "an outage whose times make no sense is refused, and saves nothing" {
       " 2030-01-01T00:00:00Z",
       "2030-01-01T00:00:00Z\n",
     ] {
-      expect_outage_refused(outage_body(bad, until), "from")
-      expect_outage_refused(outage_body(from, bad), "until")
+      expect_outage_refused(json.encode(OutageBody { from: bad, until }), "from")
+      expect_outage_refused(json.encode(OutageBody { from, until: bad }), "until")
     }
 
     for early in [from, "2019-12-31T23:59:59Z"] {
-      expect_outage_refused(outage_body(from, early), "until")
+      expect_outage_refused(json.encode(OutageBody { from, until: early }), "until")
     }
 
     expect_outage_refused(json.object().text("until", until).finish(), "from")
     expect_outage_refused(json.object().text("from", from).finish(), "until")
     for value in ["null", "1577836800"] {
-      expect_outage_refused(long_outage.replace(json.quote(from), value), "from")
-      expect_outage_refused(long_outage.replace(json.quote(until), value), "until")
+      expect_outage_refused(json.encode(long_outage).replace(json.quote(from), value), "from")
+      expect_outage_refused(json.encode(long_outage).replace(json.quote(until), value), "until")
     }
 
     expect everything_stored() == before
@@ -1220,7 +1229,7 @@ test "an outage needs a unit, and someone who may edit it" {
   with_server(() => {
     set_up_resin_plant()
     sam = add_account("sam", "scheduler")
-    for (method, body) in [("PUT", long_outage), ("DELETE", "")] {
+    for (method, body) in [("PUT", json.encode(long_outage)), ("DELETE", "")] {
       expect admin().call(method, "/units/R-9/outage", body).status() == 404
       expect sam.call(method, "/units/R-1/outage", body).status() == 403
       expect anonymous().call(method, "/units/R-1/outage", body).status() == 401
@@ -1368,7 +1377,7 @@ test "a unit that's replaced stays out of service, until its outage is removed" 
     expect put_unit("R-2", smaller).status() == 204
     expect outage_of("R-2") == long_outage and trains_at() == trains_without_r2
 
-    for _ in 0..2 { expect delete_outage("R-2").status() == 204 }
+    for _ in 0..2 { expect send(:delete_outage("R-2")).status() == 204 }
 
     expect trains_at().size == 21
     expect shortlist("scale=1&limit=1").spelled() == ["R-2 R-2 R-2 F-1 (3000)"]
@@ -1379,9 +1388,9 @@ test "an outage that's over or still to come leaves its unit in service" {
   with_server(() => {
     set_up_resin_plant()
     for (from, until) in [(2098, 2099), (2020, 2021)] {
-      outage = outage_body("{from}-01-01T00:00:00Z", "{until}-01-01T00:00:00Z")
+      outage = OutageBody { from: "{from}-01-01T00:00:00Z", until: "{until}-01-01T00:00:00Z" }
       expect put_outage("F-1", outage).status() == 204
-      expect admin().get("/units").json_at("items.0.outage") == outage
+      expect admin().get("/units").json_at("items.0.outage") == json.encode(outage)
       expect trains_at().size == 21
     }
 
@@ -1406,7 +1415,7 @@ test "an outage begins and ends on time, though answers are kept across both" {
   with_server(() => {
     set_up_resin_plant()
     (whole, avoiding) = (resin("{route}?scale=1").body, resin("{route}?scale=1&avoid=R-2").body)
-    outage = outage_body(today_at("09:10:00"), today_at("09:20:00"))
+    outage = OutageBody { from: today_at("09:10:00"), until: today_at("09:20:00") }
     expect put_outage("R-2", outage).status() == 204
     for (time_of_day, is_out) in [
       ("09:09:59", false),
@@ -1444,7 +1453,7 @@ test "answers are still kept while a unit is out of service, and when another's 
     expect trains_in(resin("trains?scale=1&avoid=T-1")).size == 1
 
     remove_pipes_secretly()
-    tomorrow = outage_body("2027-03-02T00:00:00Z", "2027-03-03T00:00:00Z")
+    tomorrow = OutageBody { from: "2027-03-02T00:00:00Z", until: "2027-03-03T00:00:00Z" }
     expect put_outage("R-1", tomorrow).status() == 204
     wait(59m)
     expect trains_at() == trains_without_r2
@@ -1456,17 +1465,6 @@ test "answers are still kept while a unit is out of service, and when another's 
 }
 
 // ## Against a model
-
-fn send(change: Edit) -> Reply {
-  match change {
-    :put_unit(tag, unit) => put_unit(tag, json.encode(unit))
-    :delete_unit(tag) => admin().delete("/units/{tag}")
-    :put_outage(tag, outage) => put_outage(tag, json.encode(outage))
-    :delete_outage(tag) => delete_outage(tag)
-    :put_recipe(tag, recipe) => admin().put("/recipes/{tag}", json.encode(recipe))
-    :delete_recipe(tag) => admin().delete("/recipes/{tag}")
-  }
-}
 
 fn shown(reply: Reply) -> Shown {
   if reply.status() != 200 { return Shown { status: reply.status() } }
@@ -1627,23 +1625,15 @@ test "every reply agrees with a plain model, over drawn edits and questions" (
 
 // ## Changes that overlap a search
 
-fn vessel(
-  capabilities: List<Text>,
-  connections: List<Text>,
-  max_volume_ml: Int = 1000,
-) -> UnitBody {
-  UnitBody { capabilities, min_volume_ml: 100, max_volume_ml, connections }
-}
-
 // R1 and R2 each have a pipe to F1, and none leads to F2.
 fn set_up_modeled_plant() -> model.Plant {
   var modeled = model.Plant {}
   for tag in ["F1", "F2"] {
-    edit_both(edit modeled, :put_unit(tag, vessel(["filtration"], [])))
+    edit_both(edit modeled, :put_unit(tag, unit_body(["filtration"])))
   }
 
   for tag in ["R1", "R2"] {
-    edit_both(edit modeled, :put_unit(tag, vessel(["heating"], ["F1"])))
+    edit_both(edit modeled, :put_unit(tag, unit_body(["heating"], pipes: ["F1"])))
   }
 
   steps = [step("heating"), step("filtration")]
@@ -1708,12 +1698,12 @@ test "no answer outlives deleting a unit, whatever fails" {
 
 test "no answer outlives replacing a unit, whatever fails" {
   set_time_limit(5m)
-  expect_no_answer_outlives(:put_unit("R1", vessel(["heating"], ["F1"], max_volume_ml: 499)))
+  expect_no_answer_outlives(:put_unit("R1", unit_body(["heating"], max_ml: 499, pipes: ["F1"])))
 }
 
 test "no answer outlives adding a pipe to a unit that it didn't name, whatever fails" {
   set_time_limit(5m)
-  expect_no_answer_outlives(:put_unit("F2", vessel(["filtration"], ["R2"])))
+  expect_no_answer_outlives(:put_unit("F2", unit_body(["filtration"], pipes: ["R2"])))
 }
 
 test "no answer outlives taking a unit out of service, whatever fails" {
@@ -1730,7 +1720,7 @@ test "no answer outlives editing its recipe, whatever fails" {
 test "no narrowed shortlist outlives a change to a unit's capacity, whatever fails" {
   set_time_limit(5m)
   expect_none_outlives(
-    :put_unit("R2", vessel(["heating"], ["F1"], max_volume_ml: 900)),
+    :put_unit("R2", unit_body(["heating"], max_ml: 900, pipes: ["F1"])),
     question => :shortlist(Question { ..question, avoid: ["F2"], pins: [(2, "F1")] }, 1),
   )
 }
@@ -1786,10 +1776,10 @@ test "nobody sees a unit without its pipes, or with another version's" {
   set_time_limit(5m)
   expect_only_whole_edits(
     [
-      :put_unit("R1", vessel(["heating", "cooling"], ["F2", "R2"])),
-      :put_unit("R1", vessel(["filtration"], ["F1", "F2"], max_volume_ml: 2000)),
+      :put_unit("R1", unit_body(["heating", "cooling"], pipes: ["F2", "R2"])),
+      :put_unit("R1", unit_body(["filtration"], max_ml: 2000, pipes: ["F1", "F2"])),
       :delete_unit("R1"),
-      :put_unit("R1", vessel(["heating"], ["F1", "F2"])),
+      :put_unit("R1", unit_body(["heating"], pipes: ["F1", "F2"])),
     ],
     [:unit("R1"), :units, :trains(resin_as_written), :shortlist(resin_as_written, 5)],
   )
@@ -1800,7 +1790,7 @@ test "everyone sees a unit go out of service and come back, with its pipes" {
   expect_only_whole_edits(
     [
       :put_outage("R1", march_days(1, 1)),
-      :put_unit("R1", vessel(["heating"], ["F1", "F2"])),
+      :put_unit("R1", unit_body(["heating"], pipes: ["F1", "F2"])),
       :put_outage("R1", march_days(2, 3)),
       :put_outage("R2", march_days(1, 2)),
       :delete_outage("R2"),
@@ -1830,13 +1820,14 @@ fn set_up_people(name: Str) -> Customer {
   scheduler = add_account("{name}-scheduler", "scheduler")
   others: List<Text> = ["{name}-1", "{name}-2"]
   for other in others {
-    expect engineer.put("/units/{other}", unit_body([])).status() == 201
+    expect send_as(engineer, :put_unit("{other}", unit_body([]))).status() == 201
   }
 
   reactor = unit_body(["heating", "cooling"], pipes: others)
-  expect engineer.put("/units/{name}", reactor).status() == 201
-  expect engineer.put("/units/{name}-1/outage", long_outage).status() == 204
-  expect engineer.put("/recipes/{name}", recipe_body([step("heating")], name)).status() == 201
+  expect send_as(engineer, :put_unit("{name}", reactor)).status() == 201
+  expect send_as(engineer, :put_outage("{name}-1", long_outage)).status() == 204
+  expect send_as(engineer, :put_recipe("{name}", recipe_body([step("heating")], name))).status()
+    == 201
   for list in train_routes {
     expect scheduler.get("/recipes/{name}/{list}?scale=1").status() == 200
   }
