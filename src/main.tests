@@ -38,6 +38,13 @@ fn add_account(name: Str, role: Str) -> TestClient {
   with_token(name, admin().post("/accounts/{id}/token", "").text_at("token"))
 }
 
+fn get(path: Str) -> Reply { admin().get(path) }
+
+// Asks about a recipe, as in "resin/shortlist?scale=1". The functions that end in _in read a reply.
+fn ask(question: Str) -> Reply { get("/recipes/{question}") }
+
+fn rows_in(reply: Reply) -> List<List<Text>> { csv.rows(reply.body, ',') }
+
 fn send_as(client: TestClient, change: Edit) -> Reply {
   match change {
     :put_unit(tag, unit) => client.put("/units/{tag}", json.encode(unit))
@@ -108,7 +115,7 @@ test "an upgrade ends a token that was stored for the first admin, and nobody el
   test_db.run(main, database.Migrations.steps[..8], inserts: inserts, () => {
     expect with_token("first", "first").get("/units").status() == 401
     expect with_token("second", "second").get("/units").status() == 200
-    expect admin().get("/units").status() == 200
+    expect get("/units").status() == 200
     expect not is_accepted("update account set token_hash = sha256('first') where id = 1")
   })
 }
@@ -170,14 +177,14 @@ test "once a token's replacement is confirmed, nothing more is saved with the ol
     ("DELETE", "/units/R1", ""),
     ("PUT", "/units/R1/outage", json.encode(long_outage)),
     ("DELETE", "/units/R2/outage", ""),
-    ("PUT", "/recipes/resin", json.encode(recipe_body([step("drying")]))),
-    ("DELETE", "/recipes/resin", ""),
+    ("PUT", "/recipes/wax", json.encode(recipe_body([step("drying")]))),
+    ("DELETE", "/recipes/wax", ""),
     ("POST", "/accounts", `{"name":"eve","role":"admin"}`),
     ("POST", "/accounts/2/token", ""),
   )
 
   with_server(() => {
-    set_up_plant()
+    set_up_wax_plant()
     expect put_outage("R2", long_outage).status() == 204
     thief = add_account("bo", "admin")
     ((token, when_confirmed), status) = simulate(
@@ -271,7 +278,7 @@ test "a scheduler reads units, a page at a time, until they're deleted" {
 
 // ## Pipes
 
-fn connections(tag: Str) -> Text { admin().get("/units/{tag}").json_at("connections") }
+fn connections(tag: Str) -> Text { get("/units/{tag}").json_at("connections") }
 
 test "a pipe shows on both of its units, and either can remove it" {
   with_server(() => {
@@ -293,7 +300,7 @@ test "a pipe to nowhere or to the same unit is refused, and changes nothing" {
   with_server(() => {
     expect put_unit("A", unit_body([])).status() == 201
     expect put_unit("B", unit_body([], pipes: ["A"])).status() == 201
-    before = admin().get("/units").body
+    before = get("/units").body
 
     for other in ["B", "missing"] {
       refused = put_unit("B", unit_body(["heating"], pipes: [other]))
@@ -302,7 +309,7 @@ test "a pipe to nowhere or to the same unit is refused, and changes nothing" {
 
     without_connections = `{"capabilities":[],"min_volume_ml":0,"max_volume_ml":1}`
     expect admin().put("/units/B", without_connections).status() == 400
-    expect admin().get("/units").body == before
+    expect get("/units").body == before
   })
 }
 
@@ -339,12 +346,12 @@ test "of two edits that want the last pipe, the one that's refused changes nothi
         expect put_unit(tag, unit_body([], pipes: ["U1"])).status() == 201
       }
 
-      before = tags.map(tag => admin().get("/units/{tag}").body)
+      before = tags.map(tag => get("/units/{tag}").body)
       replies = tasks.map(tags, tag => put_unit(tag, unit_body(["heating"], pipes: ["U2", "U3"])))
       expect replies.map(reply => reply.status()).sorted() == [204, 409]
       refused = if replies[0].status() == 409 { 0 } else { 1 }
       expect replies[refused].text_at("code") == "too_many_pipes"
-      expect admin().get("/units/{tags[refused]}").body == before[refused]
+      expect get("/units/{tags[refused]}").body == before[refused]
       expect connections(tags[1 - refused]) == `["U2","U3"]`
     },
   )
@@ -373,7 +380,7 @@ test "the database itself refuses a pipe to a missing unit, and a backward worki
 // ## Recipes
 
 fn steps_of(tag: Str) -> List<StepBody> {
-  json.decode<List<StepBody>>(admin().get("/recipes/{tag}").json_at("steps"))
+  json.decode<List<StepBody>>(get("/recipes/{tag}").json_at("steps"))
 }
 
 test "a recipe keeps its steps in order as it grows and shrinks, until it's deleted" {
@@ -385,12 +392,12 @@ test "a recipe keeps its steps in order as it grows and shrinks, until it's dele
       expect steps_of("resin") == steps
     }
 
-    expect admin().get("/recipes").json_at("items")
+    expect get("/recipes").json_at("items")
       == `[{"tag":"other","name":"Resin"},{"tag":"resin","name":"Resin"}]`
 
     expect admin().delete("/recipes/resin").status() == 204
     expect admin().delete("/recipes/resin").status() == 404
-    expect admin().get("/recipes/resin").status() == 404
+    expect get("/recipes/resin").status() == 404
     expect test_db.rows("select recipe_tag from recipe_step") == [["other"]]
   })
 }
@@ -426,7 +433,7 @@ test "recipes that are saved at once are never mixed, even for someone who reads
         expect send(:put_recipe("resin", versions[i / 2])).status() == 204
       }
 
-      expect versions.has(json.decode<RecipeBody>(admin().get("/recipes/resin").body))
+      expect versions.has(json.decode<RecipeBody>(get("/recipes/resin").body))
     }))
   })
 }
@@ -448,27 +455,24 @@ test "a retry under the same key doesn't bring a unit back, or delete its succes
     expect send_as(adding, :put_unit("R1", unit_body([]))).status() == 201
     expect deleting.delete("/units/R1").status() == 204
     expect send_as(adding, :put_unit("R1", unit_body([]))).status() == 201
-    expect admin().get("/units/R1").status() == 404
+    expect get("/units/R1").status() == 404
 
     expect put_unit("R1", unit_body([])).status() == 201
     expect deleting.delete("/units/R1").status() == 204
-    expect admin().get("/units/R1").status() == 200
+    expect get("/units/R1").status() == 200
   })
 }
 
 // ## Trains
 
-// A small reactor and a large one, each with a pipe to a filter, and a recipe that they can run.
-fn set_up_plant() {
+// A small reactor and a large one, each with a pipe to a filter. Wax is heated, cooled and
+// filtered.
+fn set_up_wax_plant() {
   expect put_unit("F1", unit_body(["filtration"], 100, 5000)).status() == 201
   expect put_unit("R1", unit_body(["heating", "cooling"], 100, 1000, ["F1"])).status() == 201
   expect put_unit("R2", unit_body(["heating", "cooling"], 500, 5000, ["F1"])).status() == 201
-  expect put_recipe("resin", [step("heating"), step("cooling", 501), step("filtration")]).status()
+  expect put_recipe("wax", [step("heating"), step("cooling", 501), step("filtration")]).status()
     == 201
-}
-
-fn ask(scale: Str = "1", recipe: Str = "resin") -> Reply {
-  admin().get("/recipes/{recipe}/trains?scale={scale}")
 }
 
 data SeenTrain is Json { step_units: List<Text> }
@@ -478,23 +482,21 @@ fn trains_in(reply: Reply) -> List<Text> {
   json.decode<List<SeenTrain>>(reply.json_at("trains")).map(train => train.step_units.join(" "))
 }
 
-fn trains_at(scale: Str = "1", recipe: Str = "resin") -> List<Text> {
-  trains_in(ask(scale, recipe))
-}
-
 test "the trains that can run a recipe depend on its scale" {
   with_server(() => {
-    set_up_plant()
-    expect trains_at("1") == ["R1 R1 F1", "R2 R2 F1"]
-    expect trains_at("0.5") == ["R1 R1 F1"]
-    expect trains_at("1.996") == ["R1 R1 F1", "R2 R2 F1"]  // 501 mL becomes 999.996,
-    expect trains_at("1.997") == ["R2 R2 F1"]              // and here 1000.497.
-    expect trains_at("10").is_empty()
+    set_up_wax_plant()
+    expect trains_in(ask("wax/trains?scale=1")) == ["R1 R1 F1", "R2 R2 F1"]
+    expect trains_in(ask("wax/trains?scale=0.5")) == ["R1 R1 F1"]
+    expect trains_in(ask("wax/trains?scale=10")).is_empty()
 
-    reply = add_account("sam", "scheduler").get("/recipes/resin/trains?scale=0.5")
+    // At these two scales, 501 mL becomes 999.996 and 1000.497.
+    expect trains_in(ask("wax/trains?scale=1.996")) == ["R1 R1 F1", "R2 R2 F1"]
+    expect trains_in(ask("wax/trains?scale=1.997")) == ["R2 R2 F1"]
+
+    reply = add_account("sam", "scheduler").get("/recipes/wax/trains?scale=0.5")
     expect reply.json_at("trains") == `[{"units":["R1","F1"],"step_units":["R1","R1","F1"]}]`
     expect reply.json_at("steps.1") == `{"name":"cooling","volume_ml":251}`
-    expect reply.text_at("recipe") == "resin"
+    expect reply.text_at("recipe") == "wax"
   })
 }
 
@@ -509,37 +511,34 @@ test "a recipe that starts and ends in the one vacuum reactor gets its train" {
 
     steps = [step("vacuum")] + List.filled(7, step("agitation")) + [step("vacuum")]
     expect put_recipe("resin", steps).status() == 201
-    expect ask().status() == 200
-    expect trains_at() == ["R R R R R R R R R"]
+    expect ask("resin/trains?scale=1").status() == 200
+    expect trains_in(ask("resin/trains?scale=1")) == ["R R R R R R R R R"]
   })
 }
 
 test "a scale is refused if it's out of range or would have to be rounded" {
   with_server(() => {
-    set_up_plant()
+    set_up_wax_plant()
     for scale in ["", "0", "-1", "x", "NaN", "1.0000001", "1000000.000001", "9".repeat(30)] {
-      expect ask(scale).status() == 400
+      expect ask("wax/trains?scale={scale}").status() == 400
     }
 
-    expect admin().get("/recipes/resin/trains").status() == 400
-    expect trains_at("0.000001").is_empty() and trains_at("1000000").is_empty()
-    expect ask("1", "missing").status() == 404
+    expect ask("wax/trains").status() == 400
+    expect trains_in(ask("wax/trains?scale=0.000001")).is_empty()
+      and trains_in(ask("wax/trains?scale=1000000")).is_empty()
+    expect ask("missing/trains?scale=1").status() == 404
   })
 }
 
 // ## CSV
 
-fn sheet_at(scale: Str) -> List<List<Text>> {
-  csv.rows(admin().get("/recipes/resin/trains.csv?scale={scale}").body, ',')
-}
-
 test "a sheet has a row for each train, and follows changes as the list does" {
   with_server(() => {
-    set_up_plant()
-    reply = add_account("sam", "scheduler").get("/recipes/resin/trains.csv?scale=1.5")
+    set_up_wax_plant()
+    reply = add_account("sam", "scheduler").get("/recipes/wax/trains.csv?scale=1.5")
     expect reply.header("content-type") == "text/csv; charset=utf-8"
-    expect reply.header("content-disposition").contains("resin-x1.5-trains.csv")
-    expect sheet_at("1.5") == [
+    expect reply.header("content-disposition").contains("wax-x1.5-trains.csv")
+    expect rows_in(ask("wax/trains.csv?scale=1.5")) == [
       [
         "Train",
         "Step 1: heating (750 mL)",
@@ -551,9 +550,9 @@ test "a sheet has a row for each train, and follows changes as the list does" {
     ]
 
     expect admin().delete("/units/R1").status() == 204
-    expect sheet_at("1.5")[1..] == [["1", "R2", "R2", "F1"]]
-    expect sheet_at("100").size == 1
-    expect admin().get("/recipes/missing/trains.csv?scale=1").status() == 404
+    expect rows_in(ask("wax/trains.csv?scale=1.5"))[1..] == [["1", "R2", "R2", "F1"]]
+    expect rows_in(ask("wax/trains.csv?scale=100")).size == 1
+    expect ask("missing/trains.csv?scale=1").status() == 404
   })
 }
 
@@ -563,7 +562,7 @@ test "a spreadsheet can't take a tag for a formula or a number, or split a step'
 
     expect put_recipe("resin", [StepBody { ..step("heating"), name: `Heat, "gently"` }]).status()
       == 201
-    expect sheet_at("1")
+    expect rows_in(ask("resin/trains.csv?scale=1"))
       == [["Train", `Step 1: Heat, "gently" (500 mL)`], ["1", "'-A1"], ["2", "'007"]]
   })
 }
@@ -572,7 +571,7 @@ test "a spreadsheet can't take a tag for a formula or a number, or split a step'
 test "a formula after a separator in a step's name can't run" {
   with_server(() => {
     expect put_recipe("resin", [StepBody { ..step("heating"), name: "Heat;=1+1" }]).status() == 201
-    expect sheet_at("1") == [["Train", "Step 1: Heat;'=1+1 (500 mL)"]]
+    expect rows_in(ask("resin/trains.csv?scale=1")) == [["Train", "Step 1: Heat;'=1+1 (500 mL)"]]
   })
 }
 
@@ -583,7 +582,7 @@ test "a tag is only marked in a sheet if a spreadsheet would change it" {
     }
 
     expect put_recipe("resin", [step("heating")]).status() == 201
-    expect sheet_at("1")[1..].map(row => copy row[1])
+    expect rows_in(ask("resin/trains.csv?scale=1"))[1..].map(row => copy row[1])
       == ["12", "'123456789012", "'1E5", "'3-4", "R-101", "'true"]
   })
 }
@@ -595,7 +594,8 @@ test "a spreadsheet can't take a separator's or a decanter's tag for a date" {
     }
 
     expect put_recipe("resin", [step("heating")]).status() == 201
-    expect sheet_at("1")[1..].map(row => copy row[1]) == ["'DEC-2", "'SEP-01", "'SEP1"]
+    expect rows_in(ask("resin/trains.csv?scale=1"))[1..].map(row => copy row[1])
+      == ["'DEC-2", "'SEP-01", "'SEP1"]
   })
 }
 
@@ -604,8 +604,9 @@ test "an ordinary tag stays as it is when another scale brings in one like a dat
     expect put_unit("R-101", unit_body(["heating"])).status() == 201
     expect put_unit("SEP-1", unit_body(["heating"], 1000, 2000)).status() == 201
     expect put_recipe("resin", [step("heating")]).status() == 201
-    expect sheet_at("1") == [["Train", "Step 1: heating (500 mL)"], ["1", "R-101"]]
-    expect sheet_at("2")
+    expect rows_in(ask("resin/trains.csv?scale=1"))
+      == [["Train", "Step 1: heating (500 mL)"], ["1", "R-101"]]
+    expect rows_in(ask("resin/trains.csv?scale=2"))
       == [["Train", "Step 1: heating (1000 mL)"], ["1", "R-101"], ["2", "'SEP-1"]]
   })
 }
@@ -623,7 +624,7 @@ test "a separator named SEP-1 changes no other tag in either sheet, and no headi
     ]
 
     expect put_recipe("resin", steps).status() == 201
-    expect sheet_at("1").map(row => row.join(",")) == [
+    expect rows_in(ask("resin/trains.csv?scale=1")).map(row => row.join(",")) == [
       "Train,Step 1: React (500 mL),Step 2: Separate (500 mL)",
       "1,R-101,'007",
       "2,R-101,12",
@@ -631,7 +632,7 @@ test "a separator named SEP-1 changes no other tag in either sheet, and no headi
       "4,R-101,'SEP-1",
     ]
 
-    expect csv.rows(resin("shortlist.csv?scale=1").body, ',').map(row => row.join(",")) == [
+    expect rows_in(ask("resin/shortlist.csv?scale=1")).map(row => row.join(",")) == [
       "Train,Vessels,Capacity (mL),Step 1: React (500 mL),Step 2: Separate (500 mL)",
       "1,2,3000,R-101,'007",
       "2,2,3000,R-101,12",
@@ -647,7 +648,7 @@ const months: Str =
 // The cell that a unit gets in a sheet where it's the only one.
 fn cell_for(tag: Str) -> Text {
   expect put_unit(tag, unit_body(["heating"])).status() == 201
-  cell = copy sheet_at("1")[1][1]
+  cell = copy rows_in(ask("resin/trains.csv?scale=1"))[1][1]
   expect admin().delete("/units/{tag}").status() == 204
   cell
 }
@@ -699,7 +700,7 @@ test "a tag's cell and the headings are the same whichever tags share the sheet"
     expect put_recipe("resin", [step("mix"), step("mix")]).status() == 201
     pairs = present.flat_map(first => present.map(second => "{first.cell},{second.cell}"))
     for target in ["trains.csv?scale=1", "shortlist.csv?scale=1&limit=100"] {
-      rows = csv.rows(resin(target).body, ',').map(row => row.last_items(2).join(","))
+      rows = rows_in(ask("resin/{target}")).map(row => row.last_items(2).join(","))
       expect rows[0] == "Step 1: mix (500 mL),Step 2: mix (500 mL)"
       expect rows[1..].sorted() == pairs.sorted()
     }
@@ -708,7 +709,8 @@ test "a tag's cell and the headings are the same whichever tags share the sheet"
 
 // ## Narrowing
 
-// Five units, on which resin has 21 trains over 15 chains.
+// Five units, on which resin has 21 trains over 15 chains. It's charged, stirred, reacted and
+// filtered.
 fn set_up_resin_plant() {
   expect put_unit("T-1", unit_body(["mix"], 0, 1000)).status() == 201
   expect put_unit("R-1", unit_body(["mix", "heat"], 0, 4000, ["T-1"])).status() == 201
@@ -725,29 +727,27 @@ fn set_up_resin_plant() {
   expect put_recipe("resin", steps).status() == 201
 }
 
-fn resin(target: Str) -> Reply { admin().get("/recipes/resin/{target}") }
-
 const train_routes: [Str] = ["trains", "trains.csv", "shortlist", "shortlist.csv"]
 
 test "a list leaves out avoided units and keeps pins, and an empty value narrows nothing" {
   with_server(() => {
     set_up_resin_plant()
     for avoid in ["avoid=R-2", "avoid=R-2%2CR-2", "%61void=R-2"] {
-      expect trains_in(resin("trains?scale=1&{avoid}"))
+      expect trains_in(ask("resin/trains?scale=1&{avoid}"))
         == ["R-1 R-1 R-1 F-1", "T-1 R-1 R-1 F-1", "T-1 T-1 R-1 F-1"]
     }
 
-    expect trains_in(resin("trains?scale=1&pin=4:F-2,2:R-1"))
+    expect trains_in(ask("resin/trains?scale=1&pin=4:F-2,2:R-1"))
       == ["R-1 R-1 R-2 F-2", "T-1 R-1 R-2 F-2"]
-    expect trains_in(resin("trains?scale=1&pin=3:T-1")).is_empty()
-    expect trains_in(resin("trains?scale=1&avoid=&pin=")).size == 21
-    expect csv.rows(resin("trains.csv?scale=1&avoid=R-2&pin=2:T-1").body, ',')[1..]
+    expect trains_in(ask("resin/trains?scale=1&pin=3:T-1")).is_empty()
+    expect trains_in(ask("resin/trains?scale=1&avoid=&pin=")).size == 21
+    expect rows_in(ask("resin/trains.csv?scale=1&avoid=R-2&pin=2:T-1"))[1..]
       == [["1", "T-1", "T-1", "R-1", "F-1"]]
   })
 }
 
 fn expect_refused(target: Str, field: Str) {
-  reply = resin(target)
+  reply = ask(target)
   expect (target, reply.status(), reply.text_at("field")) == (target, 400, field)
 }
 
@@ -759,7 +759,7 @@ test "a narrowing that makes no sense is refused, and so is an unknown parameter
         "R-9", "r-1", "R-1,,F-1", "R-1,", ",", "R-1,+F-1", "%00", "%FF", "R-1&avoid=F-1",
         "&avoid=F-1",
       ] {
-        expect_refused("{route}?scale=1&avoid={avoid}", "avoid")
+        expect_refused("resin/{route}?scale=1&avoid={avoid}", "avoid")
       }
 
       for pin in [
@@ -767,15 +767,19 @@ test "a narrowing that makes no sense is refused, and so is an unknown parameter
         "2:", ":R-1", "-1:R-1", "%2B2:R-1", "2:R-1:R-2", "2:R-1,", "99999999999999999999:R-1",
         "2:R-1&pin=3:R-1",
       ] {
-        expect_refused("{route}?scale=1&pin={pin}", "pin")
+        expect_refused("resin/{route}?scale=1&pin={pin}", "pin")
       }
 
       for name in ["aviod", "Avoid", "avoid[]"] {
-        for value in ["=R-1", "=", ""] { expect_refused("{route}?scale=1&{name}{value}", name) }
+        for value in ["=R-1", "=", ""] {
+          expect_refused("resin/{route}?scale=1&{name}{value}", name)
+        }
       }
     }
 
-    for route in ["trains", "trains.csv"] { expect_refused("{route}?scale=1&limit=5", "limit") }
+    for route in ["trains", "trains.csv"] {
+      expect_refused("resin/{route}?scale=1&limit=5", "limit")
+    }
   })
 }
 
@@ -783,13 +787,13 @@ test "a narrowing is refused once its unit or its step has gone, though its answ
   route = each(train_routes)
   with_server(() => {
     set_up_resin_plant()
-    expect resin("{route}?scale=1&avoid=F-2").status() == 200
+    expect ask("resin/{route}?scale=1&avoid=F-2").status() == 200
     expect admin().delete("/units/F-2").status() == 204
-    expect_refused("{route}?scale=1&avoid=F-2", "avoid")
+    expect_refused("resin/{route}?scale=1&avoid=F-2", "avoid")
 
-    expect resin("{route}?scale=1&pin=4:F-1").status() == 200
+    expect ask("resin/{route}?scale=1&pin=4:F-1").status() == 200
     expect put_recipe("resin", [step("mix")]).status() == 204
-    expect_refused("{route}?scale=1&pin=4:F-1", "pin")
+    expect_refused("resin/{route}?scale=1&pin=4:F-1", "pin")
   })
 }
 
@@ -799,7 +803,7 @@ data RankedTrain is Json { step_units: List<Text>, capacity_ml: Int }
 data RankedStep is Json { candidates: List<Text> }
 data Ranked is Json { steps: List<RankedStep>, trains: List<RankedTrain>, more: Bool }
 
-fn shortlist(query: Str) -> Ranked { json.decode<Ranked>(resin("shortlist?{query}").body) }
+fn shortlist_in(reply: Reply) -> Ranked { json.decode<Ranked>(reply.body) }
 
 // Each train as in "R-2 R-2 R-2 F-1 (3500)".
 fn Ranked.spelled(self) -> List<Text> {
@@ -812,7 +816,7 @@ test "a shortlist has the best chains, and says whether there are more" {
   with_server(() => {
     set_up_resin_plant()
     reply = add_account("sam", "scheduler").get("/recipes/resin/shortlist?scale=1&limit=4")
-    best = json.decode<Ranked>(reply.body)
+    best = shortlist_in(reply)
     expect best.more
       and best.spelled() == [
         "R-2 R-2 R-2 F-1 (3500)",
@@ -822,12 +826,13 @@ test "a shortlist has the best chains, and says whether there are more" {
       ]
 
     expect best.candidates() == ["R-1 R-2 T-1", "R-1 R-2 T-1", "R-1 R-2", "F-1 F-2"]
-    expect shortlist("scale=1").spelled()[9..] == ["R-1 T-1 R-2 F-1 (8500)"]
-    expect shortlist("scale=1&limit=14").more and not shortlist("scale=1&limit=15").more
-    expect shortlist("scale=1&limit=100").trains.size == 15
+    expect shortlist_in(ask("resin/shortlist?scale=1")).spelled()[9..] == ["R-1 T-1 R-2 F-1 (8500)"]
+    expect shortlist_in(ask("resin/shortlist?scale=1&limit=14")).more
+      and not shortlist_in(ask("resin/shortlist?scale=1&limit=15")).more
+    expect shortlist_in(ask("resin/shortlist?scale=1&limit=100")).trains.size == 15
     for limit in ["0", "101", "-1", "1.5", "x", ""] {
-      expect_refused("shortlist?scale=1&limit={limit}", "limit")
-      expect_refused("shortlist.csv?scale=1&limit={limit}", "limit")
+      expect_refused("resin/shortlist?scale=1&limit={limit}", "limit")
+      expect_refused("resin/shortlist.csv?scale=1&limit={limit}", "limit")
     }
   })
 }
@@ -835,19 +840,19 @@ test "a shortlist has the best chains, and says whether there are more" {
 test "a shortlist is narrowed, and an empty one shows each step's candidates" {
   with_server(() => {
     set_up_resin_plant()
-    avoiding = shortlist("scale=1&avoid=R-2,R-2")
+    avoiding = shortlist_in(ask("resin/shortlist?scale=1&avoid=R-2,R-2"))
     expect avoiding.spelled() == ["R-1 R-1 R-1 F-1 (5500)", "T-1 T-1 R-1 F-1 (6500)"]
     expect not avoiding.more
 
-    pinned = shortlist("scale=1&avoid=F-1&pin=1:T-1,2:R-2")
+    pinned = shortlist_in(ask("resin/shortlist?scale=1&avoid=F-1&pin=1:T-1,2:R-2"))
     expect pinned.spelled() == ["T-1 R-2 R-2 F-2 (6500)"]
     expect pinned.candidates() == ["T-1", "R-2", "R-1 R-2", "F-2"]
 
-    unsuited = shortlist("scale=1&pin=3:T-1")
+    unsuited = shortlist_in(ask("resin/shortlist?scale=1&pin=3:T-1"))
     expect unsuited.trains.is_empty() and not unsuited.more
     expect unsuited.candidates() == ["R-1 R-2 T-1", "R-1 R-2 T-1", "", "F-1 F-2"]
 
-    unpiped = shortlist("scale=3")
+    unpiped = shortlist_in(ask("resin/shortlist?scale=3"))
     expect unpiped.trains.is_empty() and unpiped.candidates() == ["R-1 R-2", "R-1", "R-1", "F-2"]
   })
 }
@@ -855,15 +860,15 @@ test "a shortlist is narrowed, and an empty one shows each step's candidates" {
 test "a shortlist's sheet has each train's vessels and capacity" {
   with_server(() => {
     set_up_resin_plant()
-    reply = resin("shortlist.csv?scale=2&limit=2")
+    reply = ask("resin/shortlist.csv?scale=2&limit=2")
     expect reply.header("content-disposition").contains("resin-x2-shortlist.csv")
-    expect csv.rows(reply.body, ',').map(row => row.join(",")) == [
+    expect rows_in(reply).map(row => row.join(",")) == [
       "Train,Vessels,Capacity (mL),Step 1: Charge (1000 mL),Step 2: Stir (1600 mL),Step 3: React (2000 mL),Step 4: Filter (1800 mL)",
       "1,2,5500,R-2,R-2,R-2,F-2",
       "2,3,6500,T-1,R-2,R-2,F-2",
     ]
 
-    expect csv.rows(resin("shortlist.csv?scale=100").body, ',').size == 1
+    expect rows_in(ask("resin/shortlist.csv?scale=100")).size == 1
   })
 }
 
@@ -878,7 +883,7 @@ test "a shortlist's sheet marks tags as the full list's does, and never its figu
 
   with_rows(inserts, () => {
     expect put_recipe("resin", List.filled_by(100, i => step("c{i + 1}"))).status() == 201
-    rows = csv.rows(resin("shortlist.csv?scale=1").body, ',')
+    rows = rows_in(ask("resin/shortlist.csv?scale=1"))
     expect rows[0][..4] == ["Train", "Vessels", "Capacity (mL)", "Step 1: c1 (500 mL)"]
     expect rows[1][..4] == ["1", "100", "100000000000", "'SEP-1"]
   })
@@ -887,16 +892,19 @@ test "a shortlist's sheet marks tags as the full list's does, and never its figu
 test "a shortlist is kept for its limit, until a unit changes" {
   with_server(() => {
     set_up_resin_plant()
-    expect shortlist("scale=1&limit=1").spelled() == ["R-2 R-2 R-2 F-1 (3500)"]
+    expect shortlist_in(ask("resin/shortlist?scale=1&limit=1")).spelled()
+      == ["R-2 R-2 R-2 F-1 (3500)"]
     smaller = unit_body(["mix", "heat"], 0, 1200, ["T-1", "R-2", "F-1"])
     expect put_unit("R-1", smaller).status() == 204
-    expect shortlist("scale=1&limit=1").spelled() == ["R-1 R-1 R-1 F-1 (2700)"]
+    expect shortlist_in(ask("resin/shortlist?scale=1&limit=1")).spelled()
+      == ["R-1 R-1 R-1 F-1 (2700)"]
 
     remove_pipes_secretly()
-    expect shortlist("scale=1&limit=1").spelled() == ["R-1 R-1 R-1 F-1 (2700)"]
-    expect shortlist("scale=1&limit=2").trains.is_empty()
-    expect shortlist("scale=1&limit=1&avoid=F-2").trains.is_empty()
-    expect trains_at().is_empty()
+    expect shortlist_in(ask("resin/shortlist?scale=1&limit=1")).spelled()
+      == ["R-1 R-1 R-1 F-1 (2700)"]
+    expect shortlist_in(ask("resin/shortlist?scale=1&limit=2")).trains.is_empty()
+    expect shortlist_in(ask("resin/shortlist?scale=1&limit=1&avoid=F-2")).trains.is_empty()
+    expect trains_in(ask("resin/trains?scale=1")).is_empty()
   })
 }
 
@@ -911,13 +919,13 @@ test "a plant with too many trains to list still gets its shortlist" {
   with_rows([ordinary_units, every_pipe], () => {
     steps = ["a", "b", "c", "d", "e"].flat_map(letter => List.filled(5, step(letter)))
     expect put_recipe("resin", steps).status() == 201
-    expect ask().text_at("code") == "too_many_trains"
+    expect ask("resin/trains?scale=1").text_at("code") == "too_many_trains"
 
-    reply = resin("shortlist?scale=1&limit=3")
+    reply = ask("resin/shortlist?scale=1&limit=3")
     expect reply.json_at("trains.0.units") == `["A20","B20","C20","D20","E20"]`
     expect reply.json_at("trains.1.units") == `["A19","B20","C20","D20","E20"]`
     expect reply.json_at("trains.2.units") == `["A20","B19","C20","D20","E20"]`
-    best = json.decode<Ranked>(reply.body)
+    best = shortlist_in(reply)
     expect best.more and best.trains.map(train => train.capacity_ml) == [5000, 6000, 6000]
   })
 }
@@ -931,7 +939,7 @@ fn cycled_steps(count: Size) -> List<StepBody> {
 fn expect_first_of_many(steps: List<StepBody>, narrowing: Str, first: [Text]) {
   expect put_recipe("resin", steps).status() < 300
   for (limit, count) in [("", 10), ("&limit=1", 1)] {
-    reply = resin("shortlist?scale=1{narrowing}{limit}")
+    reply = ask("resin/shortlist?scale=1{narrowing}{limit}")
     expect reply.status() == 200
     expect reply.int_at("trains.size") == count and reply.json_at("more") == "true"
     for i, train in first.first_items(count) {
@@ -998,21 +1006,23 @@ test "a plant that's a filter short has no trains, and still shows its candidate
   with_rows(inserts, () => {
     steps = List.filled_by(12, i => step(if i % 4 == 3 { "filter" } else { "mix" }))
     expect put_recipe("resin", steps).status() == 201
-    expect shortlist("scale=1&limit=1").spelled()
+    expect shortlist_in(ask("resin/shortlist?scale=1&limit=1")).spelled()
       == ["M01 M01 M01 F1 M02 M02 M02 F2 M03 M03 M03 F3 (6000)"]
 
-    avoiding = resin("shortlist?scale=1&limit=1&avoid=F3")
+    avoiding = ask("resin/shortlist?scale=1&limit=1&avoid=F3")
     expect avoiding.status() == 200
-    short = json.decode<Ranked>(avoiding.body)
+    short = shortlist_in(avoiding)
     expect short.trains.is_empty() and not short.more
     mixers = "M01 M02 M03 M04 M05 M06 M07 M08 M09 M10"
     expect short.candidates()
       == List<Text>.filled_by(12, i => if i % 4 == 3 { "F1 F2" } else { mixers })
 
     expect put_outage("F3", long_outage).status() == 204
-    for query in ["scale=1&limit=1", "scale=1"] { expect shortlist(query) == short }
+    for query in ["scale=1&limit=1", "scale=1"] {
+      expect shortlist_in(ask("resin/shortlist?{query}")) == short
+    }
 
-    expect csv.rows(resin("shortlist.csv?scale=1").body, ',').map(row => copy row[0]) == ["Train"]
+    expect rows_in(ask("resin/shortlist.csv?scale=1")).map(row => copy row[0]) == ["Train"]
   })
 }
 
@@ -1027,86 +1037,87 @@ fn remove_pipes_secretly() {
 
 test "an answer is kept for its recipe and scale, until that recipe is edited" {
   with_server(() => {
-    set_up_plant()
-    expect put_recipe("wax", [step("heating"), step("filtration")]).status() == 201
-    expect trains_at("1", "resin").size == 2 and trains_at("1", "wax").size == 2
+    set_up_wax_plant()
+    expect put_recipe("soap", [step("heating"), step("filtration")]).status() == 201
+    expect trains_in(ask("wax/trains?scale=1")).size == 2
+      and trains_in(ask("soap/trains?scale=1")).size == 2
 
     remove_pipes_secretly()
-    expect trains_at("1.00", "resin").size == 2
-    expect trains_at("1.01", "resin").is_empty()
+    expect trains_in(ask("wax/trains?scale=1.00")).size == 2
+    expect trains_in(ask("wax/trains?scale=1.01")).is_empty()
 
-    expect put_recipe("resin", [step("cooling"), step("filtration")]).status() == 204
-    expect trains_at("1", "resin").is_empty()
-    expect trains_at("1", "wax").size == 2
+    expect put_recipe("wax", [step("cooling"), step("filtration")]).status() == 204
+    expect trains_in(ask("wax/trains?scale=1")).is_empty()
+    expect trains_in(ask("soap/trains?scale=1")).size == 2
 
     // A change that's refused drops nothing.
     expect put_unit("R3", unit_body([], pipes: ["missing"])).status() == 400
-    expect trains_at("1", "wax").size == 2
+    expect trains_in(ask("soap/trains?scale=1")).size == 2
 
     wait(61m)
-    expect trains_at("1", "wax").is_empty()
+    expect trains_in(ask("soap/trains?scale=1")).is_empty()
   })
 }
 
 test "a narrowed list is kept for its narrowing, however that's spelled, until a unit changes" {
   with_server(() => {
     set_up_resin_plant()
-    asked = "trains?scale=1&avoid=R-2,F-2&pin=1:T-1,3:R-1"
-    expect trains_in(resin(asked)).size == 2
+    asked = "resin/trains?scale=1&avoid=R-2,F-2&pin=1:T-1,3:R-1"
+    expect trains_in(ask(asked)).size == 2
 
     remove_pipes_secretly()
-    expect trains_in(resin("trains?pin=3:R-1,1:T-1&avoid=F-2,R-2,F-2&scale=1")).size == 2
-    expect trains_in(resin("trains?scale=1&avoid=R-2&pin=1:T-1,3:R-1")).is_empty()
-    expect trains_in(resin("trains?scale=1&avoid=R-2,F-2&pin=1:T-1,2:R-1")).is_empty()
+    expect trains_in(ask("resin/trains?pin=3:R-1,1:T-1&avoid=F-2,R-2,F-2&scale=1")).size == 2
+    expect trains_in(ask("resin/trains?scale=1&avoid=R-2&pin=1:T-1,3:R-1")).is_empty()
+    expect trains_in(ask("resin/trains?scale=1&avoid=R-2,F-2&pin=1:T-1,2:R-1")).is_empty()
 
     expect put_unit("X-1", unit_body([])).status() == 201
-    expect trains_in(resin(asked)).is_empty()
+    expect trains_in(ask(asked)).is_empty()
   })
 }
 
 test "each kind of change shows in the very next answer" {
   with_server(() => {
-    set_up_plant()
-    expect trains_at() == ["R1 R1 F1", "R2 R2 F1"]
+    set_up_wax_plant()
+    expect trains_in(ask("wax/trains?scale=1")) == ["R1 R1 F1", "R2 R2 F1"]
 
     // A unit loses a capability.
     expect put_unit("R1", unit_body(["heating"], 100, 1000, ["F1"])).status() == 204
-    expect trains_at() == ["R2 R2 F1"]
+    expect trains_in(ask("wax/trains?scale=1")) == ["R2 R2 F1"]
 
     // A unit that the answer doesn't name gains a pipe.
     expect put_unit("R1", unit_body(["heating"], 100, 1000, ["F1", "R2"])).status() == 204
-    expect trains_at() == ["R1 R2 F1", "R2 R2 F1"]
+    expect trains_in(ask("wax/trains?scale=1")) == ["R1 R2 F1", "R2 R2 F1"]
 
     // A unit is added.
     expect put_unit("F2", unit_body(["filtration"], pipes: ["R2"])).status() == 201
-    expect trains_at() == ["R1 R2 F1", "R1 R2 F2", "R2 R2 F1", "R2 R2 F2"]
+    expect trains_in(ask("wax/trains?scale=1")) == ["R1 R2 F1", "R1 R2 F2", "R2 R2 F1", "R2 R2 F2"]
 
     // A working range shrinks.
     expect put_unit("R1", unit_body(["heating"], 100, 499, ["F1", "R2"])).status() == 204
-    expect trains_at() == ["R2 R2 F1", "R2 R2 F2"]
+    expect trains_in(ask("wax/trains?scale=1")) == ["R2 R2 F1", "R2 R2 F2"]
 
     expect admin().delete("/units/F1").status() == 204
-    expect trains_at() == ["R2 R2 F2"]
+    expect trains_in(ask("wax/trains?scale=1")) == ["R2 R2 F2"]
 
-    expect put_recipe("resin", [step("heating", 100)]).status() == 204
-    expect trains_at() == ["R1"]
+    expect put_recipe("wax", [step("heating", 100)]).status() == 204
+    expect trains_in(ask("wax/trains?scale=1")) == ["R1"]
 
-    expect admin().delete("/recipes/resin").status() == 204
-    expect ask().status() == 404
-    expect put_recipe("resin", [step("filtration")]).status() == 201
-    expect trains_at() == ["F2"]
+    expect admin().delete("/recipes/wax").status() == 204
+    expect ask("wax/trains?scale=1").status() == 404
+    expect put_recipe("wax", [step("filtration")]).status() == 201
+    expect trains_in(ask("wax/trains?scale=1")) == ["F2"]
   })
 }
 
 test "engineers who edit at once each see their own change" {
   with_server(() => {
-    set_up_plant()
+    set_up_wax_plant()
     _ = tasks.map_index(6, i => {
-      expect not trains_at().has("N{i} N{i} F1")
+      expect not trains_in(ask("wax/trains?scale=1")).has("N{i} N{i} F1")
       expect put_unit("N{i}", unit_body(["heating", "cooling"], pipes: ["F1"])).status() == 201
-      expect trains_at().has("N{i} N{i} F1")
+      expect trains_in(ask("wax/trains?scale=1")).has("N{i} N{i} F1")
       expect admin().delete("/units/N{i}").status() == 204
-      expect not trains_at().has("N{i} N{i} F1")
+      expect not trains_in(ask("wax/trains?scale=1")).has("N{i} N{i} F1")
     })
   })
 }
@@ -1114,11 +1125,11 @@ test "engineers who edit at once each see their own change" {
 // ## Outages
 
 fn outage_of(tag: Str) -> OutageBody {
-  json.decode_strict<OutageBody>(admin().get("/units/{tag}").json_at("outage"))
+  json.decode_strict<OutageBody>(get("/units/{tag}").json_at("outage"))
 }
 
 fn has_outage(tag: Str) -> Bool {
-  reply = admin().get("/units/{tag}")
+  reply = get("/units/{tag}")
   expect reply.status() == 200
   reply.body.contains("outage")
 }
@@ -1130,16 +1141,16 @@ test "an engineer sets an outage and removes it, and nothing else about any unit
   with_server(() => {
     set_up_resin_plant()
     ann = add_account("ann", "engineer")
-    before = admin().get("/units").body
+    before = get("/units").body
     expect send_as(ann, :put_outage("R-2", long_outage)).status() == 204
     expect outage_of("R-2") == long_outage and connections("R-2") == `["F-1","F-2","R-1","T-1"]`
     expect not has_outage("F-2") and connections("F-2") == `["R-2"]`
-    expect admin().get("/units").json_at("items.3.outage") == json.encode(long_outage)
-    expect admin().get("/units").body.replace(long_outage_field, "") == before
+    expect get("/units").json_at("items.3.outage") == json.encode(long_outage)
+    expect get("/units").body.replace(long_outage_field, "") == before
 
     for _ in 0..2 {
       expect ann.delete("/units/R-2/outage").status() == 204
-      expect admin().get("/units").body == before
+      expect get("/units").body == before
     }
   })
 }
@@ -1156,7 +1167,7 @@ test "an outage replaces the last one, and is shown as it was sent, whenever it 
     ] {
       outage = OutageBody { from, until }
       expect put_outage("R1", outage).status() == 204
-      expect admin().get("/units/R1").json_at("outage") == json.encode(outage)
+      expect get("/units/R1").json_at("outage") == json.encode(outage)
     }
   })
 }
@@ -1266,7 +1277,7 @@ test "the database itself refuses an outage of a missing unit, or one that takes
 test "units from before outages have none, and can be given one" {
   inserts: List<Sql> = ["insert into unit values (1, 'R1', '\{heating}', 0, 1)"]
   test_db.run(main, database.Migrations.steps[..9], inserts: inserts, () => {
-    expect admin().get("/units/R1").body
+    expect get("/units/R1").body
       == `{"tag":"R1","capabilities":["heating"],"min_volume_ml":0,"max_volume_ml":1,"connections":[]}`
     expect put_outage("R1", long_outage).status() == 204
     expect outage_of("R1") == long_outage
@@ -1325,7 +1336,8 @@ test "a database that has an outage already keeps it, and shuts older builds out
     expect would_start<OlderBuild<9>>()
 
     start([])
-    expect outage_of("R-2") == long_outage and trains_at() == trains_without_r2
+    expect outage_of("R-2") == long_outage
+      and trains_in(ask("resin/trains?scale=1")) == trains_without_r2
     expect not would_start<OlderBuild<9>>()
   })
 }
@@ -1337,16 +1349,16 @@ const trains_without_r2: List<Text> = ["R-1 R-1 R-1 F-1", "T-1 R-1 R-1 F-1", "T-
 test "a unit that's out of service is left out, as if everyone had avoided it" {
   with_server(() => {
     set_up_resin_plant()
-    avoiding = train_routes.map(route => resin("{route}?scale=1&avoid=R-2").body)
-    for i, route in train_routes { expect resin("{route}?scale=1").body != avoiding[i] }
+    avoiding = train_routes.map(route => ask("resin/{route}?scale=1&avoid=R-2").body)
+    for i, route in train_routes { expect ask("resin/{route}?scale=1").body != avoiding[i] }
 
     expect put_outage("R-2", long_outage).status() == 204
     sam = add_account("sam", "scheduler")
     expect trains_in(sam.get("/recipes/resin/trains?scale=1")) == trains_without_r2
-    best = shortlist("scale=1")
+    best = shortlist_in(ask("resin/shortlist?scale=1"))
     expect best.spelled() == ["R-1 R-1 R-1 F-1 (5500)", "T-1 T-1 R-1 F-1 (6500)"] and not best.more
     expect best.candidates() == ["R-1 T-1", "R-1 T-1", "R-1", "F-1 F-2"]
-    expect train_routes.map(route => resin("{route}?scale=1").body) == avoiding
+    expect train_routes.map(route => ask("resin/{route}?scale=1").body) == avoiding
   })
 }
 
@@ -1354,17 +1366,17 @@ test "a unit that's out of service may be pinned or avoided, but not both" {
   with_server(() => {
     set_up_resin_plant()
     expect put_outage("R-2", long_outage).status() == 204
-    pinned = shortlist("scale=1&pin=3:R-2")
+    pinned = shortlist_in(ask("resin/shortlist?scale=1&pin=3:R-2"))
     expect pinned.trains.is_empty() and not pinned.more
     expect pinned.candidates() == ["R-1 T-1", "R-1 T-1", "", "F-1 F-2"]
-    expect trains_in(resin("trains?scale=1&pin=3:R-2")).is_empty()
-    expect trains_in(resin("trains?scale=1&avoid=R-2")) == trains_without_r2
-    expect csv.rows(resin("trains.csv?scale=1&avoid=T-1").body, ',')[1..]
+    expect trains_in(ask("resin/trains?scale=1&pin=3:R-2")).is_empty()
+    expect trains_in(ask("resin/trains?scale=1&avoid=R-2")) == trains_without_r2
+    expect rows_in(ask("resin/trains.csv?scale=1&avoid=T-1"))[1..]
       == [["1", "R-1", "R-1", "R-1", "F-1"]]
 
     for route in train_routes {
-      expect resin("{route}?scale=1&pin=3:R-2").status() == 200
-      expect_refused("{route}?scale=1&avoid=R-2&pin=3:R-2", "pin")
+      expect ask("resin/{route}?scale=1&pin=3:R-2").status() == 200
+      expect_refused("resin/{route}?scale=1&avoid=R-2&pin=3:R-2", "pin")
     }
   })
 }
@@ -1375,12 +1387,14 @@ test "a unit that's replaced stays out of service, until its outage is removed" 
     expect put_outage("R-2", long_outage).status() == 204
     smaller = unit_body(["mix", "heat"], 0, 1500, ["T-1", "R-1", "F-1", "F-2"])
     expect put_unit("R-2", smaller).status() == 204
-    expect outage_of("R-2") == long_outage and trains_at() == trains_without_r2
+    expect outage_of("R-2") == long_outage
+      and trains_in(ask("resin/trains?scale=1")) == trains_without_r2
 
     for _ in 0..2 { expect send(:delete_outage("R-2")).status() == 204 }
 
-    expect trains_at().size == 21
-    expect shortlist("scale=1&limit=1").spelled() == ["R-2 R-2 R-2 F-1 (3000)"]
+    expect trains_in(ask("resin/trains?scale=1")).size == 21
+    expect shortlist_in(ask("resin/shortlist?scale=1&limit=1")).spelled()
+      == ["R-2 R-2 R-2 F-1 (3000)"]
   })
 }
 
@@ -1390,16 +1404,17 @@ test "an outage that's over or still to come leaves its unit in service" {
     for (from, until) in [(2098, 2099), (2020, 2021)] {
       outage = OutageBody { from: "{from}-01-01T00:00:00Z", until: "{until}-01-01T00:00:00Z" }
       expect put_outage("F-1", outage).status() == 204
-      expect admin().get("/units").json_at("items.0.outage") == json.encode(outage)
-      expect trains_at().size == 21
+      expect get("/units").json_at("items.0.outage") == json.encode(outage)
+      expect trains_in(ask("resin/trains?scale=1")).size == 21
     }
 
     expect put_outage("F-1", long_outage).status() == 204
-    expect trains_at().size == 7 and trains_at().all(train => train.ends_with("F-2"))
+    expect trains_in(ask("resin/trains?scale=1")).size == 7
+      and trains_in(ask("resin/trains?scale=1")).all(train => train.ends_with("F-2"))
 
     expect admin().delete("/units/F-1").status() == 204
     expect put_unit("F-1", unit_body(["filter"], 0, 1500, ["R-1", "R-2"])).status() == 201
-    expect not has_outage("F-1") and trains_at().size == 21
+    expect not has_outage("F-1") and trains_in(ask("resin/trains?scale=1")).size == 21
   })
 }
 
@@ -1414,7 +1429,8 @@ test "an outage begins and ends on time, though answers are kept across both" {
   route = each(train_routes)
   with_server(() => {
     set_up_resin_plant()
-    (whole, avoiding) = (resin("{route}?scale=1").body, resin("{route}?scale=1&avoid=R-2").body)
+    (whole, avoiding) =
+      (ask("resin/{route}?scale=1").body, ask("resin/{route}?scale=1&avoid=R-2").body)
     outage = OutageBody { from: today_at("09:10:00"), until: today_at("09:20:00") }
     expect put_outage("R-2", outage).status() == 204
     for (time_of_day, is_out) in [
@@ -1424,7 +1440,7 @@ test "an outage begins and ends on time, though answers are kept across both" {
       ("09:20:00", false),
     ] {
       wait_until(time_of_day)
-      expect resin("{route}?scale=1").body == if is_out { avoiding } else { whole }
+      expect ask("resin/{route}?scale=1").body == if is_out { avoiding } else { whole }
     }
   })
 }
@@ -1449,33 +1465,28 @@ test "answers are still kept while a unit is out of service, and when another's 
   with_server(() => {
     set_up_resin_plant()
     expect put_outage("R-2", long_outage).status() == 204
-    expect trains_at() == trains_without_r2
-    expect trains_in(resin("trains?scale=1&avoid=T-1")).size == 1
+    expect trains_in(ask("resin/trains?scale=1")) == trains_without_r2
+    expect trains_in(ask("resin/trains?scale=1&avoid=T-1")).size == 1
 
     remove_pipes_secretly()
     tomorrow = OutageBody { from: "2027-03-02T00:00:00Z", until: "2027-03-03T00:00:00Z" }
     expect put_outage("R-1", tomorrow).status() == 204
     wait(59m)
-    expect trains_at() == trains_without_r2
-    expect trains_in(resin("trains?scale=1&avoid=T-1,R-2")).size == 1
+    expect trains_in(ask("resin/trains?scale=1")) == trains_without_r2
+    expect trains_in(ask("resin/trains?scale=1&avoid=T-1,R-2")).size == 1
 
     wait(2m)
-    expect trains_at().is_empty()
+    expect trains_in(ask("resin/trains?scale=1")).is_empty()
   })
 }
 
 // ## Against a model
 
-fn shown(reply: Reply) -> Shown {
+fn shown_in(reply: Reply) -> Shown {
   if reply.status() != 200 { return Shown { status: reply.status() } }
   is_sheet = reply.header("content-type").starts_with("text/csv")
-  Shown {
-    status: 200,
-    body: if is_sheet { json.encode(csv.rows(reply.body, ',')) } else { reply.body },
-  }
+  Shown { status: 200, body: if is_sheet { json.encode(rows_in(reply)) } else { reply.body } }
 }
-
-fn show(what: Read) -> Shown { shown(admin().get(what.path())) }
 
 fn edit_both(edit modeled: model.Plant, change: Edit) {
   expect send(change).status() == modeled.apply(change)
@@ -1618,15 +1629,16 @@ test "every reply agrees with a plain model, over drawn edits and questions" (
 
     for action in [Action.put_recipe(0, 0, first_steps)] + actions {
       take_action(edit modeled, action)
-      for what in reads { expect show(what) == modeled.show(what) }
+      for what in reads { expect shown_in(get(what.path())) == modeled.show(what) }
     }
   })
 }
 
 // ## Changes that overlap a search
 
-// R1 and R2 each have a pipe to F1, and none leads to F2.
-fn set_up_modeled_plant() -> model.Plant {
+// R1 and R2 each have a pipe to F1, and none leads to F2. Syrup is heated and filtered. This
+// returns the model of all that.
+fn set_up_syrup_plant() -> model.Plant {
   var modeled = model.Plant {}
   for tag in ["F1", "F2"] {
     edit_both(edit modeled, :put_unit(tag, unit_body(["filtration"])))
@@ -1637,7 +1649,7 @@ fn set_up_modeled_plant() -> model.Plant {
   }
 
   steps = [step("heating"), step("filtration")]
-  edit_both(edit modeled, :put_recipe("resin", RecipeBody { name: "Resin", steps }))
+  edit_both(edit modeled, :put_recipe("syrup", RecipeBody { name: "Syrup", steps }))
   modeled
 }
 
@@ -1645,24 +1657,20 @@ fn set_up_modeled_plant() -> model.Plant {
 fn was_answered(reply: Reply) -> Bool { reply.end is :status(status) and status < 500 }
 
 // Each run puts the requests in another order, or loses a reply, or kills the server.
-fn expect_no_answer_outlives(change: Edit) {
-  expect_none_outlives(change, question => :trains(question))
-}
-
-fn expect_none_outlives(change: Edit, read_for: fn(Question) -> Read) {
-  kept = read_for(Question { recipe: "resin", millionths: 1_000_000 })
-  new = read_for(Question { recipe: "resin", millionths: 1_500_000 })
+fn expect_no_answer_outlives(change: Edit, read_for: fn(Question) -> Read) {
+  kept = read_for(Question { recipe: "syrup", millionths: 1_000_000 })
+  new = read_for(Question { recipe: "syrup", millionths: 1_500_000 })
   stored: Read = match change {
     :put_unit(tag, _) | :delete_unit(tag) | :put_outage(tag, _) | :delete_outage(tag) => :unit(tag)
     :put_recipe(tag, _) | :delete_recipe(tag) => :recipe(tag)
   }
 
   with_server(() => {
-    before = set_up_modeled_plant()
+    before = set_up_syrup_plant()
     var after = copy before
     status = after.apply(change)
     expect [kept, new, stored].all(what => before.show(what) != after.show(what))
-    expect show(kept) == before.show(kept)
+    expect shown_in(get(kept.path())) == before.show(kept)
 
     (was_confirmed, _) = simulate(
       () => tasks.all(
@@ -1672,54 +1680,61 @@ fn expect_none_outlives(change: Edit, read_for: fn(Question) -> Read) {
           expect reply.status() == status
 
           // The other search may still be running, and this mustn't be given its answer.
-          next = admin().get(new.path())
-          if was_answered(next) { expect shown(next) == after.show(new) }
+          next = get(new.path())
+          if was_answered(next) { expect shown_in(next) == after.show(new) }
           true
         },
         () => tasks.map([kept, new], what => {
-          reply = admin().get(what.path())
+          reply = get(what.path())
           if was_answered(reply) {
-            expect [before.show(what), after.show(what)].has(shown(reply))
+            expect [before.show(what), after.show(what)].has(shown_in(reply))
           }
         }),
       )
     )
 
     // A change that wasn't confirmed may still have been saved, but only as a whole.
-    now = if was_confirmed or show(stored) != before.show(stored) { after } else { before }
-    for what in [stored, kept, new] { expect show(what) == now.show(what) }
+    was_saved = was_confirmed or shown_in(get(stored.path())) != before.show(stored)
+    now = if was_saved { after } else { before }
+    for what in [stored, kept, new] { expect shown_in(get(what.path())) == now.show(what) }
   })
 }
 
 test "no answer outlives deleting a unit, whatever fails" {
   set_time_limit(5m)
-  expect_no_answer_outlives(:delete_unit("R1"))
+  expect_no_answer_outlives(:delete_unit("R1"), Read.trains)
 }
 
 test "no answer outlives replacing a unit, whatever fails" {
   set_time_limit(5m)
-  expect_no_answer_outlives(:put_unit("R1", unit_body(["heating"], max_ml: 499, pipes: ["F1"])))
+  expect_no_answer_outlives(
+    :put_unit("R1", unit_body(["heating"], max_ml: 499, pipes: ["F1"])),
+    Read.trains,
+  )
 }
 
 test "no answer outlives adding a pipe to a unit that it didn't name, whatever fails" {
   set_time_limit(5m)
-  expect_no_answer_outlives(:put_unit("F2", unit_body(["filtration"], pipes: ["R2"])))
+  expect_no_answer_outlives(:put_unit("F2", unit_body(["filtration"], pipes: ["R2"])), Read.trains)
 }
 
 test "no answer outlives taking a unit out of service, whatever fails" {
   set_time_limit(5m)
-  expect_no_answer_outlives(:put_outage("R1", march_days(1, 1)))
+  expect_no_answer_outlives(:put_outage("R1", march_days(1, 1)), Read.trains)
 }
 
 test "no answer outlives editing its recipe, whatever fails" {
   set_time_limit(5m)
   steps = [step("filtration"), step("heating", 600)]
-  expect_no_answer_outlives(:put_recipe("resin", RecipeBody { name: "Wax", steps }))
+  expect_no_answer_outlives(
+    :put_recipe("syrup", RecipeBody { name: "Reversed", steps }),
+    Read.trains,
+  )
 }
 
 test "no narrowed shortlist outlives a change to a unit's capacity, whatever fails" {
   set_time_limit(5m)
-  expect_none_outlives(
+  expect_no_answer_outlives(
     :put_unit("R2", unit_body(["heating"], max_ml: 900, pipes: ["F1"])),
     question => :shortlist(Question { ..question, avoid: ["F2"], pins: [(2, "F1")] }, 1),
   )
@@ -1731,7 +1746,7 @@ test "no narrowed shortlist outlives a change to a unit's capacity, whatever fai
 // one of the changes left it, and can't be older than the last that had been confirmed.
 fn expect_only_whole_edits(changes: [Edit], reads: [Read]) {
   with_server(() => {
-    var modeled = set_up_modeled_plant()
+    var modeled = set_up_syrup_plant()
     var versions: List<model.Plant> = [copy modeled]
     for change in changes {
       expect modeled.apply(change) < 300
@@ -1748,14 +1763,14 @@ fn expect_only_whole_edits(changes: [Edit], reads: [Read]) {
         () => tasks.map(reads + reads, what => {
           while Progress.confirmed() < changes.size {
             oldest = Progress.confirmed()
-            seen = show(what)
+            seen = shown_in(get(what.path()))
             expect versions[oldest..].map(version => version.show(what)).has(seen)
           }
         }),
       ),
     )
 
-    for what in reads { expect show(what) == modeled.show(what) }
+    for what in reads { expect shown_in(get(what.path())) == modeled.show(what) }
   })
 }
 
@@ -1770,7 +1785,7 @@ shared port Progress = Tally { confirm, confirmed }
 
 with Progress = Tally {}
 
-const resin_as_written = Question { recipe: "resin", millionths: 1_000_000 }
+const syrup_as_written = Question { recipe: "syrup", millionths: 1_000_000 }
 
 test "nobody sees a unit without its pipes, or with another version's" {
   set_time_limit(5m)
@@ -1781,7 +1796,7 @@ test "nobody sees a unit without its pipes, or with another version's" {
       :delete_unit("R1"),
       :put_unit("R1", unit_body(["heating"], pipes: ["F1", "F2"])),
     ],
-    [:unit("R1"), :units, :trains(resin_as_written), :shortlist(resin_as_written, 5)],
+    [:unit("R1"), :units, :trains(syrup_as_written), :shortlist(syrup_as_written, 5)],
   )
 }
 
@@ -1795,7 +1810,7 @@ test "everyone sees a unit go out of service and come back, with its pipes" {
       :put_outage("R2", march_days(1, 2)),
       :delete_outage("R2"),
     ],
-    [:units, :trains(resin_as_written), :shortlist(resin_as_written, 5)],
+    [:units, :trains(syrup_as_written), :shortlist(syrup_as_written, 5)],
   )
 }
 
@@ -1803,13 +1818,13 @@ test "nobody sees a recipe's name without its steps, or with another version's" 
   set_time_limit(5m)
   expect_only_whole_edits(
     [
-      :put_recipe("resin", RecipeBody { name: "Longer", steps: List.filled(3, step("heating")) }),
-      :put_recipe("resin", RecipeBody { name: "Shorter", steps: [step("filtration")] }),
-      :delete_recipe("resin"),
-      :put_recipe("resin", RecipeBody { name: "Again", steps: [step("heating", 200)] }),
-      :delete_recipe("resin"),
+      :put_recipe("syrup", RecipeBody { name: "Longer", steps: List.filled(3, step("heating")) }),
+      :put_recipe("syrup", RecipeBody { name: "Shorter", steps: [step("filtration")] }),
+      :delete_recipe("syrup"),
+      :put_recipe("syrup", RecipeBody { name: "Again", steps: [step("heating", 200)] }),
+      :delete_recipe("syrup"),
     ],
-    [:recipe("resin"), :trains(resin_as_written), :sheet(resin_as_written)],
+    [:recipe("syrup"), :trains(syrup_as_written), :sheet(syrup_as_written)],
   )
 }
 
@@ -1849,19 +1864,19 @@ test "each route refuses the roles that it should" {
 
 test "a stranger sees nothing" {
   with_server(() => {
-    set_up_plant()
+    set_up_wax_plant()
     for stranger in [anonymous(), with_token("eve", "a token that was never issued")] {
       for path in [
         "/units",
         "/units/R1",
         "/recipes",
-        "/recipes/resin",
-        "/recipes/resin/trains?scale=1",
-        "/recipes/resin/trains.csv?scale=1",
-        "/recipes/resin/shortlist?scale=1",
-        "/recipes/resin/shortlist.csv?scale=1",
+        "/recipes/wax",
+        "/recipes/wax/trains?scale=1",
+        "/recipes/wax/trains.csv?scale=1",
+        "/recipes/wax/shortlist?scale=1",
+        "/recipes/wax/shortlist.csv?scale=1",
       ] {
-        expect admin().get(path).status() == 200 and stranger.get(path).status() == 401
+        expect get(path).status() == 200 and stranger.get(path).status() == 401
       }
     }
   })
