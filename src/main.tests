@@ -26,6 +26,11 @@ fn with_rows(inserts: [Sql], scene: fn()) {
   test_db.run(main, database.Migrations.steps, inserts: inserts, scene)
 }
 
+// Starts it on a database that an older build made, and that has these rows.
+fn after_upgrading(build: Size, inserts: [Sql], scene: fn()) {
+  test_db.run(main, database.Migrations.steps[..build], inserts: inserts, scene)
+}
+
 fn with_token(name: Str, token: Str) -> TestClient {
   as_user(name).with_header("authorization", "Bearer {token}")
 }
@@ -112,7 +117,7 @@ test "an upgrade ends a token that was stored for the first admin, and nobody el
     "insert into account values (2, 1, 'bo', 'admin', sha256('second'))",
   ]
 
-  test_db.run(main, database.Migrations.steps[..8], inserts: inserts, () => {
+  after_upgrading(before_one_admin_token, inserts, () => {
     expect with_token("first", "first").get("/units").status() == 401
     expect with_token("second", "second").get("/units").status() == 200
     expect get("/units").status() == 200
@@ -556,14 +561,12 @@ test "a sheet has a row for each train, and follows changes as the list does" {
   })
 }
 
-test "a spreadsheet can't take a tag for a formula or a number, or split a step's name" {
+test "a spreadsheet can't split a step's name" {
   with_server(() => {
-    for tag in ["-A1", "007"] { expect put_unit(tag, unit_body(["heating"])).status() == 201 }
-
     expect put_recipe("resin", [StepBody { ..step("heating"), name: `Heat, "gently"` }]).status()
       == 201
     expect rows_in(ask("resin/trains.csv?scale=1"))
-      == [["Train", `Step 1: Heat, "gently" (500 mL)`], ["1", "'-A1"], ["2", "'007"]]
+      == [["Train", `Step 1: Heat, "gently" (500 mL)`]]
   })
 }
 
@@ -575,75 +578,25 @@ test "a formula after a separator in a step's name can't run" {
   })
 }
 
-test "a tag is only marked in a sheet if a spreadsheet would change it" {
-  with_server(() => {
-    for tag in ["12", "123456789012", "1E5", "3-4", "R-101", "true"] {
-      expect put_unit(tag, unit_body(["heating"])).status() == 201
-    }
-
-    expect put_recipe("resin", [step("heating")]).status() == 201
-    expect rows_in(ask("resin/trains.csv?scale=1"))[1..].map(row => copy row[1])
-      == ["12", "'123456789012", "'1E5", "'3-4", "R-101", "'true"]
-  })
+// Each tag, and the cell that it gets in any sheet.
+table SheetTag  | tag: Text      | cell: Text {
+  reactor       | "R-101"        | "R-101"
+  date          | "SEP-1"        | "'SEP-1"
+  number        | "12"           | "12"
+  formula       | "-A1"          | "'-A1"
+  day_first     | "2dec"         | "'2dec"
+  letters       | "MAY"          | "MAY"
+  zeros         | "007"          | "'007"
+  near_date     | "SEPX-1"       | "SEPX-1"
+  long_number   | "123456789012" | "'123456789012"
+  truth         | "true"         | "'true"
+  exponent      | "1E5"          | "'1E5"
+  day_and_month | "3-4"          | "'3-4"
+  decanter      | "DEC-2"        | "'DEC-2"
+  padded_date   | "SEP-01"       | "'SEP-01"
+  joined_date   | "SEP1"         | "'SEP1"
+  initial       | "S-2"          | "S-2"
 }
-
-test "a spreadsheet can't take a separator's or a decanter's tag for a date" {
-  with_server(() => {
-    for tag in ["DEC-2", "SEP-01", "SEP1"] {
-      expect put_unit(tag, unit_body(["heating"])).status() == 201
-    }
-
-    expect put_recipe("resin", [step("heating")]).status() == 201
-    expect rows_in(ask("resin/trains.csv?scale=1"))[1..].map(row => copy row[1])
-      == ["'DEC-2", "'SEP-01", "'SEP1"]
-  })
-}
-
-test "an ordinary tag stays as it is when another scale brings in one like a date" {
-  with_server(() => {
-    expect put_unit("R-101", unit_body(["heating"])).status() == 201
-    expect put_unit("SEP-1", unit_body(["heating"], 1000, 2000)).status() == 201
-    expect put_recipe("resin", [step("heating")]).status() == 201
-    expect rows_in(ask("resin/trains.csv?scale=1"))
-      == [["Train", "Step 1: heating (500 mL)"], ["1", "R-101"]]
-    expect rows_in(ask("resin/trains.csv?scale=2"))
-      == [["Train", "Step 1: heating (1000 mL)"], ["1", "R-101"], ["2", "'SEP-1"]]
-  })
-}
-
-test "a separator named SEP-1 changes no other tag in either sheet, and no heading" {
-  with_server(() => {
-    expect put_unit("R-101", unit_body(["heat"], 0, 2000)).status() == 201
-    for tag in ["007", "12", "S-2", "SEP-1"] {
-      expect put_unit(tag, unit_body(["separate"], 0, 1000, ["R-101"])).status() == 201
-    }
-
-    steps: List<StepBody> = [
-      StepBody { ..step("heat"), name: "React" },
-      StepBody { ..step("separate"), name: "Separate" },
-    ]
-
-    expect put_recipe("resin", steps).status() == 201
-    expect rows_in(ask("resin/trains.csv?scale=1")).map(row => row.join(",")) == [
-      "Train,Step 1: React (500 mL),Step 2: Separate (500 mL)",
-      "1,R-101,'007",
-      "2,R-101,12",
-      "3,R-101,S-2",
-      "4,R-101,'SEP-1",
-    ]
-
-    expect rows_in(ask("resin/shortlist.csv?scale=1")).map(row => row.join(",")) == [
-      "Train,Vessels,Capacity (mL),Step 1: React (500 mL),Step 2: Separate (500 mL)",
-      "1,2,3000,R-101,'007",
-      "2,2,3000,R-101,12",
-      "3,2,3000,R-101,S-2",
-      "4,2,3000,R-101,'SEP-1",
-    ]
-  })
-}
-
-const months: Str =
-  "January February March April May June July August September October November December"
 
 // The cell that a unit gets in a sheet where it's the only one.
 fn cell_for(tag: Str) -> Text {
@@ -652,6 +605,53 @@ fn cell_for(tag: Str) -> Text {
   expect admin().delete("/units/{tag}").status() == 204
   cell
 }
+
+test "a tag is marked in a sheet just if a spreadsheet would run it or change it" {
+  with_server(() => {
+    expect put_recipe("resin", [step("heating")]).status() == 201
+    for one in SheetTag.all { expect cell_for(one.tag) == one.cell }
+  })
+}
+
+test "no tag changes another in either sheet, or a heading" {
+  reactor = SheetTag.reactor
+  separators = SheetTag.all.filter(one => one != reactor).sorted_by(one => one.tag)
+  with_server(() => {
+    expect put_unit(reactor.tag, unit_body(["heat"], 0, 2000)).status() == 201
+    for one in separators {
+      expect put_unit(one.tag, unit_body(["separate"], 0, 1000, [reactor.tag])).status() == 201
+    }
+
+    expect put_recipe("resin", [step("heat"), step("separate")]).status() == 201
+    for (target, headings, figures) in [
+      ("trains.csv?scale=1", "", ""),
+      ("shortlist.csv?scale=1&limit=100", "Vessels,Capacity (mL),", "2,3000,"),
+    ] {
+      rows = rows_in(ask("resin/{target}")).map(row => row.join(","))
+      expect rows[0] == "Train,{headings}Step 1: heat (500 mL),Step 2: separate (500 mL)"
+      expect rows[1..] == List<Text>.filled_by(
+        separators.size,
+        i => "{i + 1},{figures}{reactor.cell},{separators[i].cell}",
+      )
+    }
+  })
+}
+
+test "an ordinary tag stays as it is when another scale brings in one like a date" {
+  (reactor, date) = (SheetTag.reactor, SheetTag.date)
+  with_server(() => {
+    expect put_unit(reactor.tag, unit_body(["heating"])).status() == 201
+    expect put_unit(date.tag, unit_body(["heating"], 1000, 2000)).status() == 201
+    expect put_recipe("resin", [step("heating")]).status() == 201
+    expect rows_in(ask("resin/trains.csv?scale=1"))
+      == [["Train", "Step 1: heating (500 mL)"], ["1", reactor.cell]]
+    expect rows_in(ask("resin/trains.csv?scale=2"))
+      == [["Train", "Step 1: heating (1000 mL)"], ["1", reactor.cell], ["2", date.cell]]
+  })
+}
+
+const months: Str =
+  "January February March April May June July August September October November December"
 
 test "a month with a number is marked however it's written, and other tags are left as they are" {
   set_time_limit(2m)
@@ -668,19 +668,6 @@ test "a month with a number is marked however it's written, and other tags are l
       }
     }
   })
-}
-
-table SheetTag | tag: Text      | cell: Text {
-  reactor      | "R-101"        | "R-101"
-  date         | "SEP-1"        | "'SEP-1"
-  number       | "12"           | "12"
-  formula      | "-A1"          | "'-A1"
-  day_first    | "2dec"         | "'2dec"
-  letters      | "MAY"          | "MAY"
-  zeros        | "007"          | "'007"
-  near_date    | "SEPX-1"       | "SEPX-1"
-  long_number  | "123456789012" | "'123456789012"
-  truth        | "true"         | "'true"
 }
 
 type SheetTags = List<SheetTag> where 1 <= it.size <= 4
@@ -1276,7 +1263,7 @@ test "the database itself refuses an outage of a missing unit, or one that takes
 
 test "units from before outages have none, and can be given one" {
   inserts: List<Sql> = ["insert into unit values (1, 'R1', '\{heating}', 0, 1)"]
-  test_db.run(main, database.Migrations.steps[..9], inserts: inserts, () => {
+  after_upgrading(before_outages, inserts, () => {
     expect get("/units/R1").body
       == `{"tag":"R1","capabilities":["heating"],"min_volume_ml":0,"max_volume_ml":1,"connections":[]}`
     expect put_outage("R1", long_outage).status() == 204
@@ -1286,42 +1273,40 @@ test "units from before outages have none, and can be given one" {
 
 // ## Going back to an older build
 
-// A build that only has the first `count` migrations.
-type OlderBuild<count> {}
-OlderBuild<count> is Schema { steps = copy database.Migrations.steps[..count] }
+// A build is known by how many of the migrations it has.
+const before_one_admin_token = 8
+const before_outages = 9
+const this_build = 10
+
+// Only subtract from this for a new migration that's `.ignorable()`. Give any other
+// `.block_rollback()`.
+const oldest_that_keeps_every_rule = this_build
+
+// A type's parameter can't be worked out from the list.
+expect this_build == database.Migrations.steps.size
+
+type Build<count> {}
+Build<count> is Schema { steps = copy database.Migrations.steps[..count] }
 
 // Whether that build gets past `migrate` on the scene's database, as it has to before it serves.
-fn would_start<Build: Schema>() -> Bool {
+fn would_start<count>() -> Bool {
   var opened = test_db.of_scene()
   with db.Pool = db.new_pool() {
-    opened.migrate<Build>() catch _ { return false }
+    opened.migrate<Build<count>>() catch _ { return false }
     true
   }
 }
 
 test "a build from before outages refuses to start on a new database" {
-  with_server(() => expect not would_start<OlderBuild<9>>())
+  with_server(() => expect not would_start<before_outages>())
 }
-
-const all_migrations = database.Migrations.steps.size
-
-// A build that lacks the newest `count` migrations.
-type Lacking<count> {}
-
-Lacking<count> is Schema {
-  steps = copy database.Migrations.steps[..all_migrations - count]
-}
-
-// How many of the newest migrations a build still keeps every rule without. Only raise it for one
-// that's `.ignorable()`, and give any other `.block_rollback()`.
-const harmless_to_lack = 0
 
 test "only a build that keeps every rule starts on a database, whichever build had it before" {
-  had = each(0, 8, 9, all_migrations)
-  test_db.run(main, database.Migrations.steps[..had], () => {
-    expect not would_start<OlderBuild<8>>() and not would_start<OlderBuild<9>>()
-    expect not would_start<Lacking<harmless_to_lack + 1>>()
-    expect would_start<Lacking<harmless_to_lack>>()
+  had = each(0, before_one_admin_token, before_outages, this_build)
+  after_upgrading(had, [], () => {
+    expect not would_start<before_one_admin_token>() and not would_start<before_outages>()
+    expect not would_start<oldest_that_keeps_every_rule - 1>()
+    expect would_start<oldest_that_keeps_every_rule>()
   })
 }
 
@@ -1333,12 +1318,12 @@ test "a database that has an outage already keeps it, and shuts older builds out
 
     // This is how the first builds that had outages left it.
     expect is_accepted("update st_step set blocks_rollback = false where name = 'create_outage'")
-    expect would_start<OlderBuild<9>>()
+    expect would_start<before_outages>()
 
     start([])
     expect outage_of("R-2") == long_outage
       and trains_in(ask("resin/trains?scale=1")) == trains_without_r2
-    expect not would_start<OlderBuild<9>>()
+    expect not would_start<before_outages>()
   })
 }
 

@@ -19,7 +19,7 @@ fn capabilities_in(letters: Str) -> List<Capability> {
 }
 
 // Each unit has a pipe to every other, and is given as its capabilities and its capacity.
-fn manifold(units: [(Text, Millilitres)]) -> List<Unit> {
+fn piped_together(units: [(Text, Millilitres)]) -> List<Unit> {
   tags = List.filled_by(units.size, tag_at)
   List.filled_by(units.size, at => Unit {
     tag: tags[at],
@@ -37,7 +37,9 @@ fn remove_pipe(edit units: List<Unit>, a: Size, b: Size) {
 
 // Twenty units for each of the capabilities a to e.
 fn five_stages(capacity_ml: fn(Int) -> Millilitres) -> List<Unit> {
-  manifold(List.filled_by(100, at => (Text("abcde"[at / 20..at / 20 + 1]), capacity_ml(at % 20))))
+  piped_together(
+    List.filled_by(100, at => (Text("abcde"[at / 20..at / 20 + 1]), capacity_ml(at % 20)))
+  )
 }
 
 fn needing(letters: Str) -> Batch {
@@ -47,7 +49,7 @@ fn needing(letters: Str) -> Batch {
 }
 
 test "one vessel fewer beats any capacity, and tags only break a tie" {
-  units = manifold([("b", 2), ("a", 1), ("b", 1), ("ab", 1_000_000_000), ("b", 1)])
+  units = piped_together([("b", 2), ("a", 1), ("b", 1), ("ab", 1_000_000_000), ("b", 1)])
   expect best_trains(units, needing("ab"), 5, no_full_list)
     == [[3, 3], [1, 2], [1, 4], [1, 0], [1, 3]]
 }
@@ -65,7 +67,7 @@ test "millions of chains that tie in all but their tags aren't walked" {
 }
 
 test "long chains aren't walked while there are enough short ones" {
-  units = manifold(List.filled_by(150, at => (Text("a"), Millilitres(150 - at))))
+  units = piped_together(List.filled_by(150, at => (Text("a"), Millilitres(150 - at))))
   best =
     best_trains(units, needing("a".repeat(100)), 101, Limits { ..only_walking, walk: 2_000_000 })
   expect best.size == 101
@@ -85,7 +87,7 @@ test "a recipe that keeps coming back to the same kinds of unit isn't walked eit
 }
 
 test "a search that gives up falls back on the full list, and is only refused if that is" {
-  (units, batch) = (manifold([("a", 2), ("a", 1)]), needing("aa"))
+  (units, batch) = (piped_together([("a", 2), ("a", 1)]), needing("aa"))
   exactly = search.Limits { trains: 4, tries: 6 }
   expect best_trains(units, batch, 3, Limits { walk: 0, leads: 0, full_list: exactly })
     == [[1, 1], [0, 0], [0, 1]]
@@ -128,7 +130,7 @@ fn model_best(units: [Unit], batch: Batch) -> List<Train> {
 fn drawn_plant(edit rng: random.Rng) -> List<Unit> {
   kinds: List<Text> = ["a", "b", "c", "a", "b", "ab", "bc", "ac", "abc"]
   var units =
-    manifold(List.filled_by(1 + rng.below(8), _ => (kinds[rng.below(9)], 1 + rng.below(4))))
+    piped_together(List.filled_by(1 + rng.below(8), _ => (kinds[rng.below(9)], 1 + rng.below(4))))
   for _ in 0..rng.below(20) {
     remove_pipe(edit units, rng.below(units.size), rng.below(units.size))
   }
@@ -213,7 +215,7 @@ test "an ordinary plant with any one change gets its best trains, for a recipe o
 }
 
 test "leads end where the pipes leave too few filters within reach, though there are enough" {
-  var units = manifold(List.filled_by(24, at => (Text(if at < 4 { "f" } else { "m" }), 1)))
+  var units = piped_together(List.filled_by(24, at => (Text(if at < 4 { "f" } else { "m" }), 1)))
   for mixer in 4..24 {
     for filter in 2..4 { remove_pipe(edit units, mixer, filter) }
   }
@@ -241,7 +243,7 @@ test "a recipe that needs more filters than are free has no trains, however many
   var rng = random.new(seed)
   (free, avoided) = (2 + rng.below(18), rng.below(3))
   kinds: List<Text> = ["f", "f", "fh"]
-  var units = manifold(
+  var units = piped_together(
     List.filled_by(free + avoided, _ => (kinds[rng.below(3)], Millilitres(3 + rng.below(2))))
       + List.filled_by(25 + rng.below(20), _ => (Text("m"), Millilitres(4 + rng.below(9))))
       + [("h", 4)]

@@ -19,7 +19,7 @@ fn spelled(units: [Unit], needs: [Capability], narrowing: Narrowing = Narrowing 
 }
 
 // Units that can all heat, each with a pipe to every other.
-fn manifold(count: Size) -> List<Unit> {
+fn heaters(count: Size) -> List<Unit> {
   tags = List.filled_by(count, i => Tag.of("U{i}") else panic("that's a tag"))
   tags.map(tag => vessel(tag, ["heat"], tags.filter(other => other != tag)))
 }
@@ -54,25 +54,25 @@ test "a train's vessels are in the batch's order, and not the plant's" {
 }
 
 test "an answer may reach the limit on trains, and one more is refused" {
-  (units, batch) = (manifold(3), needing(["heat", "heat"]))
+  (units, batch) = (heaters(3), needing(["heat", "heat"]))
   expect find_trains(units, batch, Limits { ..generous, trains: 9 }).size == 9
   expect find_trains(units, batch, Limits { ..generous, trains: 8 }) fails :too_many_trains
 }
 
 test "a search may use its last try, and is given up if it needs one more" {
   // It tries three units for the first step, and three after each of those.
-  (units, batch) = (manifold(3), needing(["heat", "heat"]))
+  (units, batch) = (heaters(3), needing(["heat", "heat"]))
   expect find_trains(units, batch, Limits { ..generous, tries: 12 }).size == 9
   expect find_trains(units, batch, Limits { ..generous, tries: 11 }) fails :search_too_long
 }
 
 test "a step that no unit can run is noticed without walking the plant" {
   batch = needing(List.filled(20, "heat") + ["chill"])
-  expect find_trains(manifold(30), batch, Limits { ..generous, tries: 30 }).is_empty()
+  expect find_trains(heaters(30), batch, Limits { ..generous, tries: 30 }).is_empty()
 }
 
 test "a search that only meets dead ends is given up, and isn't taken for one with no trains" {
-  var units = manifold(30)
+  var units = heaters(30)
   for edit unit in units[..2] { unit.capabilities = ["charge"] }
 
   // It would take three units that can charge.
@@ -105,7 +105,7 @@ test "a narrowing leaves out avoided units, and holds a pinned step to its unit"
 
 test "the limit on trains counts only those that a narrowing leaves" {
   batch = needing(["heat", "heat"], Narrowing { avoided: Set.of(["U0"]) })
-  expect find_trains(manifold(3), batch, Limits { ..generous, trains: 4 }).size == 4
+  expect find_trains(heaters(3), batch, Limits { ..generous, trains: 4 }).size == 4
 }
 
 // ## Against a model

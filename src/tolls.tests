@@ -2,7 +2,7 @@ import random
 import ./estimates { Estimate }
 
 // Every unit is piped to every other.
-fn manifold(usable: [List<Bool>]) -> Choices {
+fn choices_for(usable: [List<Bool>]) -> Choices {
   starts = List.filled_by(usable[0].size, unit => Size(unit))
   Choices {
     moves: List.filled(starts.size, starts),
@@ -26,7 +26,7 @@ const dearest = 100_000_000_000_000
 test "where steps only compete for units, fitted tolls make an estimate exact" (seed: u64) {
   var rng = random.new(seed)
   prices = List.filled_by(10, _ => 1_000_000_000_000 + rng.below(1_000_000_000))
-  choices = manifold(List.filled_by(7, step => {
+  choices = choices_for(List.filled_by(7, step => {
     List.filled_by(10, unit => unit % 2 == step % 2 and rng.below(3) > 0)
   }))
 
@@ -51,7 +51,8 @@ test "where steps only compete for units, fitted tolls make an estimate exact" (
 }
 
 test "a fit stops once it has done the work that it's allowed" {
-  choices = manifold(List.filled_by(60, step => List.filled_by(80, unit => unit % 2 == step % 2)))
+  choices =
+    choices_for(List.filled_by(60, step => List.filled_by(80, unit => unit % 2 == step % 2)))
   var fitter = Fitter(choices, List.filled_by(80, unit => unit + 1))
   (beginning, known) = (Beginning { chain: [], transfers: [0] }, List.filled(80, Size(0)))
   expect fitter.fit(choices, beginning, known, dearest, 100_000_000).work > 500_000
