@@ -5,12 +5,29 @@ import server/scenarios { TestClient, wait }
 import server/test_db
 import /src/main { with_server }
 import ./client {
-  add_account, admin, long_outage, put_outage, recipe_body, send_as, step, unit_body, with_token,
+  add_account, admin, long_outage, post_account, put_outage, recipe_body, send_as, step, unit_body,
+  with_token,
 }
 import ./plants { set_up_wax_plant }
 import ./stored { everything_stored }
 
 with main
+
+test "an account needs a name of 1 to 100 characters and a known role, and a token needs an account" {
+  with_server(() => {
+    longest = "é".repeat(100)
+    expect post_account(longest, "scheduler").status() == 201
+    for (reply, field) in [
+      (post_account(longest + "é", "scheduler"), "name"),
+      (post_account("", "scheduler"), "name"),
+      (post_account("ann", "operator"), "role"),
+    ] {
+      expect reply.status() == 400 and reply.text_at("field") == field
+    }
+
+    expect admin().post("/accounts/999/token", "").status() == 404
+  })
+}
 
 test "only the admin hands out tokens, and a new token ends the last one" {
   with_server(() => {

@@ -86,6 +86,17 @@ test "an outage that's over or still to come leaves its unit in service" {
   })
 }
 
+test "entering a unit's next outage ends the one that it's in" {
+  with_server(() => {
+    set_up_resin_plant()
+    expect put_outage("R-2", long_outage).status() == 204
+    expect trains_in(ask("resin/trains?scale=1")).size == 3
+    next = OutageBody { from: "2098-01-01T00:00:00Z", until: "2099-01-01T00:00:00Z" }
+    expect put_outage("R-2", next).status() == 204
+    expect trains_in(ask("resin/trains?scale=1")).size == 21
+  })
+}
+
 // A scene begins just after 09:00 on this day.
 fn today_at(time_of_day: Str) -> Text { "2027-03-01T{time_of_day}Z" }
 

@@ -49,6 +49,37 @@ test "a recipe that makes no sense is refused, and the last one stays" {
   })
 }
 
+test "recipes are listed a page at a time, in order of their tags' bytes" {
+  with_server(() => {
+    for tag in ["resin", "Wax", "wax"] { expect put_recipe(tag, [step("heating")]).status() == 201 }
+
+    first = get("/recipes?limit=2")
+    expect first.json_at("items") == `[{"tag":"Wax","name":"Resin"},{"tag":"resin","name":"Resin"}]`
+    expect get("/recipes?limit=2&after={first.text_at("next")}").body
+      == `{"items":[{"tag":"wax","name":"Resin"}]}`
+    for query in ["limit=0", "limit=101", "after=zz"] {
+      expect get("/recipes?{query}").status() == 400
+    }
+  })
+}
+
+test "the name of a recipe or a step has 1 to 100 characters" {
+  with_server(() => {
+    longest = "é".repeat(100)
+    named_step = StepBody { ..step("heating"), name: longest }
+    expect send(:put_recipe("resin", recipe_body([named_step], longest))).status() == 201
+    for name in [longest + "é", ""] {
+      for (recipe, field) in [
+        (recipe_body([named_step], name), "name"),
+        (recipe_body([StepBody { ..named_step, name }]), "steps[0].name"),
+      ] {
+        reply = send(:put_recipe("resin", recipe))
+        expect reply.status() == 400 and reply.text_at("field") == field
+      }
+    }
+  })
+}
+
 test "recipes that are saved at once are never mixed, even for someone who reads meanwhile" {
   versions = List.filled_by(4, i => RecipeBody {
     name: "Version {i}",

@@ -1,6 +1,7 @@
 // The best few chains.
 import json
 import sql
+import server/scenarios { Reply }
 import /src/main { with_rows, with_server }
 import /src/model { StepBody }
 import ./client {
@@ -65,6 +66,11 @@ const ordinary_units: Sql = """
   from unnest(array['a', 'b', 'c', 'd', 'e']) letter, generate_series(1, 20) n
   """
 
+const two_purpose_unit: Sql = "insert into unit values (1, 'X01', '\{a,b}', 0, 20000)"
+
+const three_pipes_removed: Sql =
+  "delete from pipe where low_tag = 'A20' and high_tag in ('B18', 'B19', 'B20')"
+
 test "a plant with too many trains to list still gets its shortlist" {
   with_rows([ordinary_units, every_pipe], () => {
     steps = ["a", "b", "c", "d", "e"].flat_map(letter => List.filled(5, step(letter)))
@@ -85,24 +91,25 @@ fn cycled_steps(count: Size) -> List<StepBody> {
   List.filled_by(count, i => step("abcde"[i % 5..i % 5 + 1]))
 }
 
-// Each train is written as its units, with its capacity in brackets.
+// One train's units, with its capacity in brackets.
+fn chain_in(reply: Reply, at: Size) -> Text {
+  chain = json.decode<List<Text>>(reply.json_at("trains.{at}.units")).join(" ")
+  "{chain} ({reply.int_at("trains.{at}.capacity_ml")})"
+}
+
 fn expect_first_of_many(steps: List<StepBody>, narrowing: Str, first: [Text]) {
   expect put_recipe("resin", steps).status() < 300
   for (limit, count) in [("", 10), ("&limit=1", 1)] {
     reply = ask("resin/shortlist?scale=1{narrowing}{limit}")
     expect reply.status() == 200
     expect reply.int_at("trains.size") == count and reply.json_at("more") == "true"
-    for i, train in first.first_items(count) {
-      chain = json.decode<List<Text>>(reply.json_at("trains.{i}.units")).join(" ")
-      expect "{chain} ({reply.int_at("trains.{i}.capacity_ml")})" == train
-    }
+    for i, train in first.first_items(count) { expect chain_in(reply, i) == train }
   }
 }
 
 test "an ordinary plant keeps its shortlist when a unit with two capabilities is added" {
   set_time_limit(2m)
-  two_purpose: Sql = "insert into unit values (1, 'X01', '\{a,b}', 0, 20000)"
-  with_rows([ordinary_units, two_purpose, every_pipe], () => {
+  with_rows([ordinary_units, two_purpose_unit, every_pipe], () => {
     expect_first_of_many(cycled_steps(12), "", [
       "A19 B19 C19 D19 E19 A20 B20 C20 D20 E20 X01 (35000)",
       "A19 B19 C19 D19 E19 X01 C20 D20 E20 A20 B20 (35000)",
@@ -115,8 +122,7 @@ test "an ordinary plant keeps its shortlist when a unit with two capabilities is
 
 test "an ordinary plant keeps its shortlist when three pipes are removed" {
   set_time_limit(2m)
-  removal: Sql = "delete from pipe where low_tag = 'A20' and high_tag in ('B18', 'B19', 'B20')"
-  with_rows([ordinary_units, every_pipe, removal], () => {
+  with_rows([ordinary_units, every_pipe, three_pipes_removed], () => {
     expect_first_of_many(cycled_steps(25), "", [
       "A16 B16 C16 D16 E16 A17 B18 C17 D17 E17 A18 B19 C18 D18 E18 A19 B20 C19 D19 E19 A20 B17 C20 D20 E20 (75000)",
     ])
@@ -142,6 +148,18 @@ test "an ordinary plant keeps its shortlist when one step is larger" {
     expect_first_of_many([step("a", 10_000)] + cycled_steps(15)[1..], "", [
       "A11 B18 C18 D18 E18 A19 B19 C19 D19 E19 A20 B20 C20 D20 E20 (37000)",
     ])
+  })
+}
+
+test "an ordinary plant keeps its shortlist with a new unit, missing pipes, an outage and a pin" {
+  set_time_limit(2m)
+  with_rows([ordinary_units, two_purpose_unit, every_pipe, three_pipes_removed], () => {
+    expect put_outage("C20", long_outage).status() == 204
+    expect put_recipe("resin", cycled_steps(15)).status() == 201
+    reply = ask("resin/shortlist?scale=1&pin=5:E01&limit=2")
+    expect reply.int_at("trains.size") == 2 and reply.json_at("more") == "true"
+    expect chain_in(reply, 0) == "A18 B19 C17 D18 E01 A19 B20 C18 D19 E19 X01 C19 D20 E20 (66000)"
+    expect chain_in(reply, 1) == "A18 B19 C17 D18 E01 A19 B20 C18 D19 E20 X01 C19 D20 E19 (66000)"
   })
 }
 

@@ -46,6 +46,20 @@ test "a shortlist's sheet has each train's vessels and capacity" {
   })
 }
 
+test "a sheet is named for its question, and has a byte order mark and CR LF" {
+  with_server(() => {
+    set_up_resin_plant()
+    best = ask("resin/shortlist.csv?scale=1.50&limit=1")
+    expect best.header("content-disposition").contains(`"resin-x1.5-shortlist.csv"`)
+    expect best.body.starts_with("\u{feff}Train,")
+    expect best.body.split_text("\r\n").list()[1..] == ["1,2,3500,R-2,R-2,R-2,F-1", ""]
+
+    empty = ask("resin/trains.csv?scale=10")
+    expect empty.header("content-disposition").contains(`"resin-x10-trains.csv"`)
+    expect rows_in(empty).map(row => copy row[0]) == ["Train"]
+  })
+}
+
 test "a spreadsheet can't split a step's name" {
   with_server(() => {
     expect put_recipe("resin", [StepBody { ..step("heating"), name: `Heat, "gently"` }]).status()
