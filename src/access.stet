@@ -12,7 +12,7 @@ import server/http { SignedIn }
 import server/owned
 import server/tables { Admits }
 import server/verbs
-import ./trains
+import ./kept_answers
 
 // ## Callers
 
@@ -199,10 +199,10 @@ pub fn equipment_to_edit(
 ) -> (sql.Writable<Units>, sql.Writable<Pipes>) {
   claim leaves_accounts_alone() and leaves_outages_alone()
   claim if succeeds {
-    any trains.drop_answers(_, plant) returned _ { plant == editor.plant }
+    any kept_answers.drop_answers(_, plant) returned _ { plant == editor.plant }
   }
 
-  trains.drop_answers(edit tx, editor.plant)
+  kept_answers.drop_answers(edit tx, editor.plant)
   (Units.writable(editor.plant), Pipes.writable(editor.plant))
 }
 

@@ -1,16 +1,46 @@
-// Reads the query parameters that narrow a list of trains. Each refusal is a 400 that names one.
+// Reads the query string of a question about trains. Each refusal is a 400 that names a parameter.
 import error
+import format
 import url
 import server/http
-import ./fit { Narrowing }
+import ./answers { Limit }
+import ./fit { Narrowing, Scale }
+import ./kept_answers { Wanted }
 import ./plant { Tag }
+
+// Every question takes these, and a shortlist takes a limit too.
+pub data Common { scale: Scale, avoid: Text = "", pin: Text = "" }
+pub Common is http.Query
+
+pub data Limited { limit: Limit = 10 }
+pub Limited is http.Query
+
+const common_names = format.names_of<Common, http.InQuery>()
+const shortlist_names = common_names + format.names_of<Limited, http.InQuery>()
+
+// What a request asks for. Its narrowing hasn't been checked against the plant or the recipe yet.
+pub data Asked { scale: Scale, narrowing: Narrowing, wanted: Wanted }
+
+pub fn for_full_list(request: http.Request, common: Common) -> Asked {
+  refuse_all_but(common_names, request)
+  common.asking_for(:every_train)
+}
+
+pub fn for_shortlist(request: http.Request, common: Common, limited: Limited) -> Asked {
+  refuse_all_but(shortlist_names, request)
+  common.asking_for(:best(limited.limit))
+}
+
+fn Common.asking_for(self, wanted: Wanted) -> Asked {
+  Asked { scale: @scale, narrowing: parse_narrowing(@avoid, @pin), wanted }
+}
 
 fn refusal(parameter: Str, reason: error.Sentence) -> error.Error {
   error.with_field(error.bad_request(reason), parameter)
 }
 
 // The library would ignore the others, and then a misspelt `avoid` would book a busy unit.
-pub fn refuse_all_but(known: [Str], request: http.Request) {
+fn refuse_all_but(known: [Str], request: http.Request) {
   (_, query) = request.target().cut('?')
   for parameter in url.parse_query(query else return) {
     if not known.has(parameter.name) { fail refusal(parameter.name, "isn't a parameter here") }
@@ -19,7 +49,7 @@ pub fn refuse_all_but(known: [Str], request: http.Request) {
 
 // Reads values such as "R-1,F-2" and "2:R-1,4:F-1". However one narrowing is spelled, its entries
 // come out in the same order, so that it has one kept answer.
-pub fn narrowing(avoid: Str, pin: Str) -> Narrowing {
+fn parse_narrowing(avoid: Str, pin: Str) -> Narrowing {
   avoided = Set.of(items(avoid).map(parse_avoided).sorted())
   var pins = Map<Int, Tag>()
   for (step, tag) in items(pin).map(parse_pin).sorted() {
