@@ -6,6 +6,7 @@ import server/http
 import server/verbs { Verbs }
 import ./access { Bearer, Editor, Plant }
 import ./plant { Outage, Tag }
+import ./refusals { bad_field }
 import ./units
 
 pub fn add_routes(edit router: http.Router<Bearer>) {
@@ -21,14 +22,14 @@ pub fn out_of_service(edit tx: Tx, plant: Plant) -> List<Tag> {
 }
 
 fn refuse_missing_unit(edit tx: Tx, plant: Plant, tag: Tag) {
-  if not units.existing(edit tx, plant, [tag]).has(tag) { fail error.not_found() }
+  if not units.exists(edit tx, plant, tag) { fail error.not_found() }
 }
 
 fn put_outage(editor: Editor, edit tx: Tx, tag: Tag, outage: Outage) {
   claim never uses access.equipment_to_edit  // Rule 7 of NOTES.md.
 
   if outage.until.moment <= outage.from.moment {
-    fail error.with_field(error.bad_request("until has to be after from"), "until")
+    fail bad_field("until", "until has to be after from")
   }
 
   refuse_missing_unit(edit tx, editor.plant, tag)

@@ -1,5 +1,4 @@
 // Reads the query string of a question about trains. Each refusal is a 400 that names a parameter.
-import error
 import format
 import url
 import server/http
@@ -7,6 +6,7 @@ import ./answers { Limit }
 import ./fit { Narrowing, Scale }
 import ./kept_answers { Wanted }
 import ./plant { Tag }
+import ./refusals { bad_field }
 
 // Every question takes these, and a shortlist takes a limit too.
 pub data Common { scale: Scale, avoid: Text = "", pin: Text = "" }
@@ -35,15 +35,11 @@ fn Common.asking_for(self, wanted: Wanted) -> Asked {
   Asked { scale: @scale, narrowing: parse_narrowing(@avoid, @pin), wanted }
 }
 
-fn refusal(parameter: Str, reason: error.Sentence) -> error.Error {
-  error.with_field(error.bad_request(reason), parameter)
-}
-
 // The library would ignore the others, and then a misspelt `avoid` would book a busy unit.
 fn refuse_all_but(known: [Str], request: http.Request) {
   (_, query) = request.target().cut('?')
   for parameter in url.parse_query(query else return) {
-    if not known.has(parameter.name) { fail refusal(parameter.name, "isn't a parameter here") }
+    if not known.has(parameter.name) { fail bad_field(parameter.name, "isn't a parameter here") }
   }
 }
 
@@ -53,8 +49,8 @@ fn parse_narrowing(avoid: Str, pin: Str) -> Narrowing {
   avoided = Set.of(items(avoid).map(parse_avoided).sorted())
   var pins = Map<Int, Tag>()
   for (step, tag) in items(pin).map(parse_pin).sorted() {
-    if pins.has(step) { fail refusal("pin", "names a step twice") }
-    if avoided.has(tag) { fail refusal("pin", "names an avoided unit") }
+    if pins.has(step) { fail bad_field("pin", "names a step twice") }
+    if avoided.has(tag) { fail bad_field("pin", "names an avoided unit") }
     pins[step] = tag
   }
 
@@ -66,7 +62,7 @@ fn items(value: Str) -> List<Str> {
 }
 
 fn parse_avoided(item: Str) -> Tag {
-  Tag.of(item) else fail refusal("avoid", "must be units' tags, as in R-1,F-2")
+  Tag.of(item) else fail bad_field("avoid", "must be units' tags, as in R-1,F-2")
 }
 
 // A user counts steps from 1, and a Narrowing from 0.
@@ -78,17 +74,17 @@ fn parse_pin(item: Str) -> (Int, Tag) {
     return (number - 1, tag)
   }
 
-  fail refusal("pin", "must be steps with their units' tags, as in 2:R-1,4:F-1")
+  fail bad_field("pin", "must be steps with their units' tags, as in 2:R-1,4:F-1")
 }
 
 // `existing` has those of the narrowing's units that the plant has.
 pub fn refuse_missing(narrowed: Narrowing, step_count: Size, existing: Set<Tag>) {
   if not existing.has_all(narrowed.avoided) {
-    fail refusal("avoid", "names a unit that doesn't exist")
+    fail bad_field("avoid", "names a unit that doesn't exist")
   }
 
   for step, tag in narrowed.pins {
-    if not (0 <= step < step_count) { fail refusal("pin", "names a step that the recipe lacks") }
-    if not existing.has(tag) { fail refusal("pin", "names a unit that doesn't exist") }
+    if not (0 <= step < step_count) { fail bad_field("pin", "names a step that the recipe lacks") }
+    if not existing.has(tag) { fail bad_field("pin", "names a unit that doesn't exist") }
   }
 }

@@ -10,6 +10,7 @@ import server/row
 import server/verbs { Verbs }
 import ./access { Bearer, Editor, Pipes, Plant, Viewer }
 import ./plant { Capabilities, Millilitres, Outage, Tag, Unit, UtcTime, max_pipes, max_units }
+import ./refusals { bad_field }
 
 pub fn add_routes(edit router: http.Router<Bearer>) {
   router.query("GET /units", list_units)
@@ -39,6 +40,10 @@ pub fn load_all(edit tx: Tx, plant: Plant) -> List<Unit> {
 pub fn existing(edit tx: Tx, plant: Plant, tags: [Tag]) -> Set<Tag> {
   if tags.is_empty() { return Set() }
   Set.of(tx.all<Tag>("select tag from {access.units(plant)} where tag = any({tags}::text[])"))
+}
+
+pub fn exists(edit tx: Tx, plant: Plant, tag: Tag) -> Bool {
+  existing(edit tx, plant, [tag]).has(tag)
 }
 
 // A unit, with the times of any outage that it has.
@@ -77,16 +82,16 @@ data UnitBody is Json {
 
 fn put_unit(editor: Editor, edit tx: Tx, tag: Tag, body: UnitBody) -> http.Response {
   if body.min_volume_ml > body.max_volume_ml {
-    fail error.with_field(error.bad_request("min_volume_ml is over max_volume_ml"), "min_volume_ml")
+    fail bad_field("min_volume_ml", "min_volume_ml is over max_volume_ml")
   }
 
   (units, pipes) = access.equipment_to_edit(edit tx, editor)
-  known = tx.all<Tag>("select tag from {units} where tag = any({body.connections}::text[])")
-  if body.connections.has(tag) or not Set.of(known).has_all(Set.of(body.connections)) {
-    fail error.with_field(error.bad_request("a pipe has to lead to another unit"), "connections")
+  known = existing(edit tx, editor.plant, body.connections)
+  if body.connections.has(tag) or not known.has_all(Set.of(body.connections)) {
+    fail bad_field("connections", "a pipe has to lead to another unit")
   }
 
-  is_new = tx.one<Text>("select tag from {units} where tag = {tag}") is none
+  is_new = not exists(edit tx, editor.plant, tag)
   if is_new and row.required(tx.one<Int>("select count(*) from {units}")) >= max_units {
     fail error.conflict("the plant has as many units as it may", code: "too_many_units")
   }
@@ -100,7 +105,7 @@ fn put_unit(editor: Editor, edit tx: Tx, tag: Tag, body: UnitBody) -> http.Respo
       max_volume_ml = excluded.max_volume_ml
     """)
 
-  replace_pipes(edit tx, pipes, tag, known)
+  replace_pipes(edit tx, pipes, tag, known.keys())
   http.empty(if is_new { 201 } else { 204 })
 }
 
