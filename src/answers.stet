@@ -3,10 +3,12 @@ part answers_by_tag, answers_shortlist, answers_shortlist_by_tag
 
 import json { Json }
 import ./chains
+import ./choices
 import ./fit { Batch, Scale }
 import ./plant { Name, Recipe, Step, Tag, Unit }
 import ./ranking
-import ./search { TooLarge, Train, chain_of }
+import ./search { TooLarge }
+import ./train_rules { Train, chain_of }
 
 // ## Working out an answer
 
@@ -30,7 +32,7 @@ spec fn Found.is_answer_to(self, units: [Unit], batch: Batch) -> Bool {
   are_tags_of(units, @unit_tags)
     and every train: Train {
       search.times_listed(@trains, train)
-        == if search.is_train(units, batch, train) { 1 } else { 0 }
+        == if train_rules.is_train(units, batch, train) { 1 } else { 0 }
     }
     and search.are_in_order(@trains)
 }
@@ -86,7 +88,7 @@ pub fn scaled_steps(recipe: Recipe, scale: Scale) -> List<ScaledStep> {
 fn Found.listed(self, train: Train) -> ListedTrain {
   claim @is_listed_as(train, result)
 
-  ListedTrain { units: @tags_of(search.vessels(train)), step_units: @tags_of(train) }
+  ListedTrain { units: @tags_of(train_rules.vessels(train)), step_units: @tags_of(train) }
 }
 
 pub fn listing(recipe: Recipe, scale: Scale, found: Found) -> Listing {

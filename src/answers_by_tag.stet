@@ -103,7 +103,7 @@ pub proof fn lists_each_trains_vessels(
 
   prove every i in 0..shown.trains.size { shown.trains[i].is_a_chain(units) } by {
     prove every chain: List<Size> {
-      if search.are_vessels_of(found.trains[i], chain)
+      if train_rules.are_vessels_of(found.trains[i], chain)
           and are_tags_at(found.unit_tags, chain, shown.trains[i].units) {
         shown.trains[i].is_a_chain(units)
       }
@@ -201,7 +201,7 @@ spec fn Found.is_listed_as(self, train: Train, listed: ListedTrain) -> Bool {
   are_tags_at(@unit_tags, train, listed.step_units)
     and are_tags_at(@unit_tags, chain_of(train), listed.units)
     and any chain: List<Size> {
-      search.are_vessels_of(train, chain) and are_tags_at(@unit_tags, chain, listed.units)
+      train_rules.are_vessels_of(train, chain) and are_tags_at(@unit_tags, chain, listed.units)
     }
 }
 
@@ -225,8 +225,8 @@ proof fn rules_agree(units: [Unit], batch: Batch, unit_tags: [Tag], train: [Size
   require are_sorted_by_tag(units)
   require are_tags_of(units, unit_tags)
   require are_tags_at(unit_tags, train, tags)
-  claim if search.is_train(units, batch, train) { can_be_run(units, batch, tags) }
-  claim if can_be_run(units, batch, tags) { search.is_train(units, batch, train) }
+  claim if train_rules.is_train(units, batch, train) { can_be_run(units, batch, tags) }
+  claim if can_be_run(units, batch, tags) { train_rules.is_train(units, batch, train) }
 
   prove every a in 0..units.size {
     every b in 0..units.size {
@@ -273,7 +273,7 @@ proof fn vessels_make_a_chain(
   listed: ListedTrain,
 ) {
   require are_sorted_by_tag(units) and are_tags_of(units, unit_tags)
-  require search.is_train(units, batch, train) and search.are_vessels_of(train, chain)
+  require train_rules.is_train(units, batch, train) and train_rules.are_vessels_of(train, chain)
   require are_tags_at(unit_tags, train, listed.step_units)
     and are_tags_at(unit_tags, chain, listed.units)
   claim listed.is_a_chain(units)

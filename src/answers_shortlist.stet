@@ -29,12 +29,12 @@ spec fn Shortlisted.is_answer_to(self, units: [Unit], batch: Batch, limit: Limit
 }
 
 spec fn is_left_out(units: [Unit], batch: Batch, trains: [Train], other: [Size]) -> Bool {
-  search.is_train(units, batch, other)
+  train_rules.is_train(units, batch, other)
     and every i in 0..trains.size { chain_of(trains[i]) != chain_of(other) }
 }
 
 spec fn are_candidates(units: [Unit], batch: Batch, step: Int, positions: [Size]) -> Bool {
-  search.are_rising(positions, units.size)
+  choices.are_rising(positions, units.size)
     and every at in 0..units.size { positions.has(at) == batch.may_use(units[at], step) }
 }
 
@@ -72,7 +72,7 @@ pub fn work_out_shortlist(units: [Unit], batch: Batch, limit: Limit) -> Answer {
 fn capacity_ml(units: [Unit], train: Train) -> Int {
   claim result == ranking.capacity_of(units, chain_of(train))
 
-  search.vessels(train).sum(at => Int(units[at].max_volume_ml))
+  train_rules.vessels(train).sum(at => Int(units[at].max_volume_ml))
 }
 
 fn candidates_for(units: [Unit], batch: Batch, step: Size) -> List<Size> {

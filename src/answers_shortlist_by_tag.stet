@@ -280,7 +280,7 @@ proof fn has_positions(units: [Unit], batch: Batch, found: Found, tags: [Tag]) {
     and are_tags_of(units, found.unit_tags)
     and can_be_run(units, batch, tags)
   claim are_tags_at(found.unit_tags, found.positions_of(tags), tags)
-  claim search.is_train(units, batch, found.positions_of(tags))
+  claim train_rules.is_train(units, batch, found.positions_of(tags))
   claim are_tags_at(found.unit_tags, chain_of(found.positions_of(tags)), vessel_tags(tags))
 
   rules_agree(units, batch, found.unit_tags, found.positions_of(tags), tags)

@@ -2,7 +2,8 @@
 // can run without listing them. In `usable`, each step has a row that says which units it may use.
 part chains_proofs
 
-import ./search { Choices, Train, chain_of }
+import ./choices { Choices }
+import ./train_rules { Train, chain_of }
 
 pub type Chain = List<Size>
 

@@ -65,7 +65,7 @@ pub spec fn is_a_path(choices: Choices, path: [Size]) -> Bool {
     and every i in 1..path.size {
       path[i] == path[i - 1] or choices.moves[path[i - 1]].has(path[i])
     }
-    and search.never_returns(path)
+    and train_rules.never_returns(path)
 }
 
 pub proof fn is_a_path_just_if_a_route(choices: Choices, path: [Size]) {

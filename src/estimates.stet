@@ -2,7 +2,8 @@
 part estimates_proofs
 
 import ./chains { Chain }
-import ./search { Choices, Train, chain_of }
+import ./choices { Choices }
+import ./train_rules { Train, chain_of }
 
 // It never says more than a chain costs. It may say less, since it lets a batch go back to a unit.
 pub type Estimate {

@@ -2,12 +2,14 @@
 part ranking_frontier, ranking_proofs
 
 import ./chains { Chain, Reach }
+import ./choices { Choices }
 import ./estimates { Cost, Estimate, total }
 import ./fit { Batch }
 import ./plant { Unit }
-import ./search { Choices, TooLarge, Train, chain_of, is_train }
+import ./search { TooLarge }
 import ./shortages
 import ./tolls { Beginning, Fitter }
+import ./train_rules { Train, chain_of, is_train }
 
 // A chain costs this for each vessel, plus its capacity. No chain has this much capacity, so fewer
 // vessels always cost less.
@@ -228,7 +230,7 @@ fn Leaders.offer_all(edit self, guide: Guide, trains: [Train]) {
 
   for train in trains {
     proof a_trains_chain_is_runnable(guide.choices, train)
-    chain = search.vessels(train)
+    chain = train_rules.vessels(train)
     @offer(guide.plain.spent_on(chain), chain)
   }
 }

@@ -62,7 +62,7 @@ test "millions of chains that tie in all but their tags aren't walked" {
 
   expect best.size == 101
   for i, train in best {
-    expect search.vessels(train) == [0, 20, 40, 60 + i / 20, 80 + i % 20]
+    expect train_rules.vessels(train) == [0, 20, 40, 60 + i / 20, 80 + i % 20]
   }
 }
 
@@ -71,7 +71,7 @@ test "long chains aren't walked while there are enough short ones" {
   best =
     best_trains(units, needing("a".repeat(100)), 101, Limits { ..only_walking, walk: 2_000_000 })
   expect best.size == 101
-  for i, train in best { expect search.vessels(train) == [149 - i] }
+  for i, train in best { expect train_rules.vessels(train) == [149 - i] }
 }
 
 test "a recipe that keeps coming back to the same kinds of unit isn't walked either" {

@@ -48,11 +48,6 @@ test "a batch never goes back to a unit that it has left" {
   expect spelled(units, ["filter", "heat", "filter"]).is_empty()
 }
 
-test "a train's vessels are in the batch's order, and not the plant's" {
-  expect vessels([2, 2, 0, 3, 3, 3, 1]) == [2, 0, 3, 1]
-  expect vessels([1, 1]) == [1]
-}
-
 test "an answer may reach the limit on trains, and one more is refused" {
   (units, batch) = (heaters(3), needing(["heat", "heat"]))
   expect find_trains(units, batch, Limits { ..generous, trains: 9 }).size == 9

@@ -32,40 +32,34 @@ spec fn is_worth_extending(units: [Unit], batch: Batch, path: [Size]) -> Bool {
   }
 }
 
-// Where a batch that's in `from` can be for its next step.
-spec fn reachable(units: [Unit], from: Size) -> [Size] { reachable_below(units, from, units.size) }
-
-spec fn reachable_below(units: [Unit], from: Size, end: Int) -> [Size] {
-  if from >= units.size or not (0 < end <= units.size) { return [] }
-  to = end - 1
-  earlier = reachable_below(units, from, to)
-  if to == from or units[from].connections.has(units[to].tag) { earlier + [to] } else { earlier }
-}
-
 // ## By the search's own choices
 
 // How many tries it takes to find each train that begins with the path.
-spec fn Choices.tries(self, path: [Size]) -> Int {
-  if path.size >= @usable.size { return 0 }
-  @tries_among(path, if path.last() is some(unit) { @moves.get(unit) else [] } else { @starts })
+spec fn tries_from(choices: Choices, path: [Size]) -> Int {
+  if path.size >= choices.usable.size { return 0 }
+  tries_among(
+    choices,
+    path,
+    if path.last() is some(unit) { choices.moves.get(unit) else [] } else { choices.starts },
+  )
 }
 
 // The same, for the trains that go on to one of the candidates.
-spec fn Choices.tries_among(self, path: [Size], candidates: [Size]) -> Int {
-  decreases (max(@usable.size - path.size, 0), candidates.size)
+spec fn tries_among(choices: Choices, path: [Size], candidates: [Size]) -> Int {
+  decreases (max(choices.usable.size - path.size, 0), candidates.size)
   claim result >= candidates.size
 
   unit = candidates.last() else return 0
-  so_far = @tries_among(path, candidates[..candidates.size - 1]) + 1
+  so_far = tries_among(choices, path, candidates[..candidates.size - 1]) + 1
   longer = path + [unit]
-  if longer.size >= @usable.size or not @allows(longer) { return so_far }
-  so_far + @tries_among(longer, @moves[unit])
+  if longer.size >= choices.usable.size or not choices.allows(longer) { return so_far }
+  so_far + tries_among(choices, longer, choices.moves[unit])
 }
 
 proof fn each_candidate_takes_a_try(choices: Choices, path: [Size], candidates: [Size], at: Size) {
   require at <= candidates.size
-  claim choices.tries_among(path, candidates)
-    >= choices.tries_among(path, candidates[..at]) + candidates.size - at
+  claim tries_among(choices, path, candidates)
+    >= tries_among(choices, path, candidates[..at]) + candidates.size - at
 
   if at < candidates.size {
     each_candidate_takes_a_try(choices, path, candidates[..candidates.size - 1], at)
@@ -103,7 +97,7 @@ proof fn tries_no_more_than_plain(
   }
 
   decreases (max(batch.steps.size - path.size, 0), candidates.size)
-  claim choices.tries_among(path, candidates) <= plain_tries_after(units, batch, path, candidates)
+  claim tries_among(choices, path, candidates) <= plain_tries_after(units, batch, path, candidates)
 
   unit = candidates.last() else return
   tries_no_more_than_plain(units, batch, choices, path, candidates[..candidates.size - 1])

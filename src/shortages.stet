@@ -1,7 +1,8 @@
 // Tells when a recipe needs more separate vessels of one kind than there are. A search would only
 // learn that by trying every way to run the other steps.
+import ./choices { Choices }
 import ./estimates { Estimate }
-import ./search { Choices, Train, chain_of }
+import ./train_rules { Train, chain_of }
 
 // It may miss a shortage, but never reports one that isn't there.
 pub fn is_short(choices: Choices) -> Bool {

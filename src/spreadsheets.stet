@@ -5,7 +5,7 @@ import server/sheets
 import ./answers { Found, Shortlisted }
 import ./fit { Scale }
 import ./plant { Recipe, Tag }
-import ./search
+import ./train_rules
 
 pub fn full_list(recipe: Recipe, scale: Scale, found: Found) -> http.Response {
   download(recipe, scale, "trains", found, [])
@@ -15,7 +15,7 @@ pub fn shortlist(recipe: Recipe, scale: Scale, best: Shortlisted) -> http.Respon
   download(recipe, scale, "shortlist", best.found, [
     Figures {
       heading: "Vessels",
-      values: best.found.trains.map(train => search.vessels(train).size),
+      values: best.found.trains.map(train => train_rules.vessels(train).size),
     },
     Figures { heading: "Capacity (mL)", values: best.capacities_ml },
   ])

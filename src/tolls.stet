@@ -5,7 +5,7 @@
 // blend. The cheapest route under those tolls is then one more to know of, until that doesn't help.
 import ./blends { Blend, Route, max_toll }
 import ./chains { Chain }
-import ./search { Choices }
+import ./choices { Choices }
 
 const no_way = Int.max_value()
 
