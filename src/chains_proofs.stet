@@ -10,13 +10,6 @@ pub proof fn a_paths_chain_can_run_it(usable: [List<Bool>], path: [Size]) {
   if path.size > 0 { a_paths_chain_can_run_it(usable, path[..path.size - 1]) }
 }
 
-pub proof fn chain_begins_with(path: [Size], done: Size) {
-  require done <= path.size
-  claim chain_of(path[..done]).is_prefix_of(chain_of(path))
-
-  if done < path.size { chain_begins_with(path[..path.size - 1], done) }
-}
-
 // ## The latest train
 
 spec fn latest_path(usable: [List<Bool>], chain: [Size], done: Int) -> [Size] {

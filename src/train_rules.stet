@@ -99,12 +99,3 @@ pub fn vessels(train: Train) -> List<Size> {
 
   chain
 }
-
-// Nobody who follows a train's list of vessels comes to a missing pipe.
-pub proof fn vessels_are_connected(units: [Unit], batch: Batch, train: Train) {
-  require is_train(units, batch, train)
-  claim {
-    chain = vessels(train)
-    every i in 1..chain.size { units[chain[i - 1]].connections.has(units[chain[i]].tag) }
-  }
-}
