@@ -162,13 +162,13 @@ proof fn ends_or_goes_on(
   }
 }
 
-// ## The leaders
+// ## The finalists
 
 spec fn comes_first(cost: Int, chain: [Size], other_cost: Int, other: [Size]) -> Bool {
   cost < other_cost or (cost == other_cost and chain < other)
 }
 
-spec fn Leaders.are_in_order(self) -> Bool {
+spec fn Finalists.are_in_order(self) -> Bool {
   1 <= @room and @best.size <= @room and every i in 0..@best.size {
     every earlier in 0..i {
       comes_first(@best[earlier].cost, @best[earlier].chain, @best[i].cost, @best[i].chain)
@@ -176,25 +176,25 @@ spec fn Leaders.are_in_order(self) -> Bool {
   }
 }
 
-spec fn Leaders.are_sound(self, guide: Guide) -> Bool {
-  @are_in_order() and every leader in @best {
-    leader.cost == guide.cost(leader.chain) and is_runnable(guide.choices, leader.chain)
+spec fn Finalists.are_sound(self, guide: Guide) -> Bool {
+  @are_in_order() and every finalist in @best {
+    finalist.cost == guide.cost(finalist.chain) and is_runnable(guide.choices, finalist.chain)
   }
 }
 
-spec fn Leaders.are_all_ahead_of(self, cost: Int, chain: [Size]) -> Bool {
+spec fn Finalists.are_all_ahead_of(self, cost: Int, chain: [Size]) -> Bool {
   @best.size == @room
     and @best.last() is some(last)
     and comes_first(last.cost, last.chain, cost, chain)
 }
 
 // Whether the chain is one of them, or is rightly left out.
-spec fn Leaders.account_for(self, cost: Int, chain: [Size]) -> Bool {
+spec fn Finalists.account_for(self, cost: Int, chain: [Size]) -> Bool {
   @are_all_ahead_of(cost, chain)
-    or any leader in @best { leader.cost == cost and leader.chain == chain }
+    or any finalist in @best { finalist.cost == cost and finalist.chain == chain }
 }
 
-spec fn Leaders.account_for_as_much_as(self, before: Leaders) -> Bool {
+spec fn Finalists.account_for_as_much_as(self, before: Finalists) -> Bool {
   every cost: Cost {
     every chain: [Size] {
       if before.account_for(cost.amount, chain) { @account_for(cost.amount, chain) }
@@ -202,7 +202,7 @@ spec fn Leaders.account_for_as_much_as(self, before: Leaders) -> Bool {
   }
 }
 
-spec fn Leaders.account_for_all(self, guide: Guide) -> Bool {
+spec fn Finalists.account_for_all(self, guide: Guide) -> Bool {
   every train: Train {
     if guide.choices.completes([], train) {
       @account_for(guide.cost(chain_of(train)), chain_of(train))
@@ -213,25 +213,25 @@ spec fn Leaders.account_for_all(self, guide: Guide) -> Bool {
 // ## The walk
 
 spec fn Walk.has_dealt_with(self, cost: Int, chain: [Size]) -> Bool {
-  @leaders.account_for(cost, chain) or (@has_put_off and cost >= @ceiling)
+  @finalists.account_for(cost, chain) or (@has_put_off and cost >= @ceiling)
 }
 
 spec fn Walk.keeps_up_with(self, before: Walk) -> Bool {
-  (@has_put_off or not before.has_put_off) and @leaders.account_for_as_much_as(before.leaders)
+  (@has_put_off or not before.has_put_off) and @finalists.account_for_as_much_as(before.finalists)
 }
 
 proof fn the_rest_are_shut_out(
   guide: Guide,
-  leaders: Leaders,
+  finalists: Finalists,
   options: [(Int, Size)],
   at: Size,
   start: [Size],
   train: [Size],
 ) {
-  require at < options.size and leaders.are_all_ahead_of(options[at].0, start + [options[at].1])
+  require at < options.size and finalists.are_all_ahead_of(options[at].0, start + [options[at].1])
   require are_sorted(options)
   require start.is_prefix_of(chain_of(train)) and guide.is_among(options, at, start, train)
-  claim leaders.are_all_ahead_of(guide.cost(chain_of(train)), chain_of(train))
+  claim finalists.are_all_ahead_of(guide.cost(chain_of(train)), chain_of(train))
 }
 
 // ## The leads
@@ -241,7 +241,7 @@ spec fn Guide.has_no_price_over(self, most: Int) -> Bool {
 }
 
 // Whether it has the same choices and prices as `guide`, and each lead is a real beginning.
-spec fn Frontier.is_sound_for(self, guide: Guide) -> Bool {
+spec fn LeadSearch.is_sound_for(self, guide: Guide) -> Bool {
   @guide.is_sound()
     and @guide.has_no_price_over(max_price)
     and @guide.choices == guide.choices
@@ -256,8 +256,8 @@ spec fn Lead.covers(self, cost: Int, chain: [Size]) -> Bool {
 }
 
 // Whether the train's chain has been accounted for, or is still to be reached by a lead.
-spec fn is_in_hand(guide: Guide, leaders: Leaders, leads: [Lead], train: [Size]) -> Bool {
-  leaders.account_for(guide.cost(chain_of(train)), chain_of(train))
+spec fn is_in_hand(guide: Guide, finalists: Finalists, leads: [Lead], train: [Size]) -> Bool {
+  finalists.account_for(guide.cost(chain_of(train)), chain_of(train))
     or any lead in leads { lead.covers(guide.cost(chain_of(train)), chain_of(train)) }
 }
 
@@ -321,22 +321,24 @@ proof fn the_latest_stands_for_it(
   chains.is_a_path_just_if_a_route(guide.choices, train)
 }
 
-proof fn leaders_are_the_best(
+proof fn finalists_are_the_best(
   units: [Unit],
   batch: Batch,
   guide: Guide,
-  leaders: Leaders,
+  finalists: Finalists,
   best: [Train],
 ) {
-  require guide.is_for(units, batch) and leaders.are_sound(guide) and leaders.account_for_all(guide)
-  require best.size == leaders.best.size and every i in 0..best.size {
-    chains.is_latest_of(guide.choices.usable, leaders.best[i].chain, best[i])
+  require guide.is_for(units, batch)
+    and finalists.are_sound(guide)
+    and finalists.account_for_all(guide)
+  require best.size == finalists.best.size and every i in 0..best.size {
+    chains.is_latest_of(guide.choices.usable, finalists.best[i].chain, best[i])
   }
 
-  claim are_the_best(units, batch, leaders.room, best)
+  claim are_the_best(units, batch, finalists.room, best)
 
   prove every i in 0..best.size { stands_for_its_chain(units, batch, best[i]) } by {
-    the_latest_stands_for_it(units, batch, guide, leaders.best[i].chain, best[i])
+    the_latest_stands_for_it(units, batch, guide, finalists.best[i].chain, best[i])
   }
 
   prove every i in 0..best.size {
@@ -347,13 +349,13 @@ proof fn leaders_are_the_best(
 
   prove every other: Train {
     if is_train(units, batch, other)
-        and leaders.are_all_ahead_of(guide.cost(chain_of(other)), chain_of(other)) {
+        and finalists.are_all_ahead_of(guide.cost(chain_of(other)), chain_of(other)) {
       every i in 0..best.size { ranks_above(units, chain_of(best[i]), chain_of(other)) }
     }
   } by {
     a_trains_chain_is_runnable(guide.choices, other)
     prove every i in 0..best.size { ranks_above(units, chain_of(best[i]), chain_of(other)) } by {
-      cheaper_ranks_above(units, guide, leaders.best[i].chain, chain_of(other))
+      cheaper_ranks_above(units, guide, finalists.best[i].chain, chain_of(other))
     }
   }
 }

@@ -9,11 +9,11 @@ data Lead {
   tolls: Frozen<List<Size>>,  // Those that were fitted before its last vessel.
 }
 
-fn is_better_lead(a: Lead, b: Lead) -> Bool {
-  a.least_cost < b.least_cost or (a.least_cost == b.least_cost and a.chain < b.chain)
+fn Lead.is_ahead_of(self, other: Lead) -> Bool {
+  is_ahead(@least_cost, @chain, other.least_cost, other.chain)
 }
 
-type Frontier {
+type LeadSearch {
   guide: Guide,  // Its tolled estimate is replaced for each lead.
   fitter: Fitter,
   leads: Heap<Lead> = Heap(),
@@ -21,31 +21,31 @@ type Frontier {
 }
 
 // Always follows the best lead, so it meets the best chains first.
-fn search_by_leads(guide: Guide, edit leaders: Leaders, work: Size) {
+fn search_by_leads(guide: Guide, edit finalists: Finalists, work: Size) {
   proved require guide.is_sound()
     and guide.has_no_price_over(max_price)
-    and leaders.are_sound(guide)
+    and finalists.are_sound(guide)
   claim terminates
-  claim leaders.are_sound(guide) and leaders.room == old leaders.room
-  claim if succeeds { leaders.account_for_all(guide) }
+  claim finalists.are_sound(guide) and finalists.room == old finalists.room
+  claim if succeeds { finalists.account_for_all(guide) }
 
   fitter = Fitter(guide.choices, guide.plain.prices)
-  var frontier = Frontier { guide, fitter, work_left: work }
-  frontier.follow(edit leaders, [], List.filled(guide.choices.starts.size, Size(0)))
+  var following = LeadSearch { guide, fitter, work_left: work }
+  following.follow(edit finalists, [], List.filled(guide.choices.starts.size, Size(0)))
   loop {
-    decreases (frontier.work_left, frontier.leads.size)
-    invariant frontier.is_sound_for(guide)
-      and leaders.are_sound(guide)
-      and leaders.room == old leaders.room
+    decreases (following.work_left, following.leads.size)
+    invariant following.is_sound_for(guide)
+      and finalists.are_sound(guide)
+      and finalists.room == old finalists.room
     invariant every train: Train {
       if guide.choices.completes([], train) {
-        is_in_hand(guide, leaders, frontier.leads.items(), train)
+        is_in_hand(guide, finalists, following.leads.items(), train)
       }
     }
 
-    lead = frontier.leads.pop(is_better_lead) else return
-    if leaders.shut_out(lead.least_cost, lead.chain) { continue }
-    frontier.follow(edit leaders, lead.chain, lead.tolls.value)
+    lead = following.leads.pop(Lead.is_ahead_of) else return
+    if finalists.shut_out(lead.least_cost, lead.chain) { continue }
+    following.follow(edit finalists, lead.chain, lead.tolls.value)
   }
 }
 
@@ -58,25 +58,25 @@ fn least_work_for_leads(choices: Choices) -> Int {
 fn work_per_lead(vessels: Size) -> Int { 400 + 32 * vessels }
 
 // Offers the chain, and adds a lead for each unit that could come next.
-fn Frontier.follow(edit self, edit leaders: Leaders, chain: Chain, known_tolls: [Size]) {
-  proved require @is_sound_for(@guide) and leaders.are_sound(@guide)
+fn LeadSearch.follow(edit self, edit finalists: Finalists, chain: Chain, known_tolls: [Size]) {
+  proved require @is_sound_for(@guide) and finalists.are_sound(@guide)
   proved require chains.is_a_route(@guide.choices, chain)
     and known_tolls.size == @guide.choices.starts.size
   claim terminates
-  claim leaders.are_sound(old @guide) and leaders.room == old leaders.room
+  claim finalists.are_sound(old @guide) and finalists.room == old finalists.room
   claim if succeeds { @is_sound_for(old @guide) and @work_left < old @work_left }
   claim if succeeds {
     every train: Train {
       if (old @guide).leads_to(chain, train)
-          or is_in_hand(old @guide, old leaders, (old @leads).items(), train) {
-        is_in_hand(old @guide, leaders, @leads.items(), train)
+          or is_in_hand(old @guide, old finalists, (old @leads).items(), train) {
+        is_in_hand(old @guide, finalists, @leads.items(), train)
       }
     }
   }
 
   steps = @guide.choices.usable.size
   reach = chains.reach_of(@guide.choices.usable, chain)
-  if reach[steps] { leaders.offer(@guide.plain.spent_on(chain), chain) }
+  if reach[steps] { finalists.offer(@guide.plain.spent_on(chain), chain) }
 
   transfers = @guide.transfers(chain, reach)
   @spend(steps * (chain.size + 1))
@@ -121,24 +121,24 @@ fn Frontier.follow(edit self, edit leaders: Leaders, chain: Chain, known_tolls: 
   for at, (least_cost, unit) in options {
     invariant @is_sound_for(old @guide)
     invariant every train: Train {
-      if is_in_hand(old @guide, old leaders, (old @leads).items(), train) {
-        is_in_hand(old @guide, leaders, @leads.items(), train)
+      if is_in_hand(old @guide, old finalists, (old @leads).items(), train) {
+        is_in_hand(old @guide, finalists, @leads.items(), train)
       }
     }
 
     invariant every train: Train {
       if (old @guide).leads_to(chain, train) {
-        is_in_hand(old @guide, leaders, @leads.items(), train)
+        is_in_hand(old @guide, finalists, @leads.items(), train)
           or (old @guide).is_among(options, at, chain, train)
       }
     }
 
     if least_cost > dearest { continue }
-    @leads.push(Lead { least_cost, chain: chain + [unit], tolls }, is_better_lead)
+    @leads.push(Lead { least_cost, chain: chain + [unit], tolls }, Lead.is_ahead_of)
   }
 }
 
-fn Frontier.spend(edit self, work: Int) {
+fn LeadSearch.spend(edit self, work: Int) {
   if @work_left < work { fail TooLarge.search_too_long }
   @work_left -= work
 }
