@@ -34,42 +34,50 @@ pub fn best_trains(units: [Unit], batch: Batch, count: Size, limits: Limits) -> 
     fails :search_too_long and not (search.find_trains(units, batch, limits.full_list) returns _)
   }
 
+  // A search would only find that a kind of unit is short by trying every way to run the rest.
   choices = Choices(units, batch)
   if shortages.is_short(choices) { return [] }
 
   guide = Guide(choices, units.map(unit => vessel_price + unit.max_volume_ml))
   var finalists = Finalists { room: count }
-  find_finalists(guide, edit finalists, limits) catch _ {
-    // The full list's search finds different plants hard, and the shortlist has to answer wherever
-    // the full list does.
-    trains = search.find_trains(units, batch, limits.full_list) catch _ {
-      fail TooLarge.search_too_long
-    }
 
-    finalists.offer_all(guide, trains)
-  }
+  // Each attempt either settles the finalists or gives up. A short walk settles most questions, and
+  // following leads most of the rest. A full walk may still do better where leads are costly or
+  // tolls don't help. The full list's search finds different plants hard, and the shortlist has to
+  // answer wherever that does.
+  short_walk = work_for_a_short_walk(guide.choices, limits)
+  is_settled = try_walking(guide, edit finalists, short_walk)
+    or try_leads(guide, edit finalists, limits.leads)
+    or (short_walk < limits.walk and try_walking(guide, edit finalists, limits.walk))
+    or try_listing_all(units, batch, guide, edit finalists, limits.full_list)
+  if not is_settled { fail TooLarge.search_too_long }
 
   best = finalists.best.map(finalist => chains.latest_train(guide.choices.usable, finalist.chain))
   proof finalists_are_the_best(units, batch, guide, finalists, best)
   best
 }
 
-// A short walk settles most questions, and following leads settles most of the rest. A full walk
-// may still do better where leads are costly or tolls don't help.
-fn find_finalists(guide: Guide, edit finalists: Finalists, limits: Limits) {
-  proved require guide.is_sound()
-    and guide.has_no_price_over(max_price)
-    and finalists.are_sound(guide)
+// It gets about as long as the leads would take at best, which grows with the plant. On a small
+// plant that's too little for questions that a walk settles in a moment, so it gets at least a
+// twentieth of a full walk, which adds little if it's wasted. The exact share isn't important.
+fn work_for_a_short_walk(choices: Choices, limits: Limits) -> Size {
+  min(max(least_work_for_leads(choices), limits.walk / 20), limits.walk)
+}
+
+fn try_listing_all(
+  units: [Unit],
+  batch: Batch,
+  guide: Guide,
+  edit finalists: Finalists,
+  limits: search.Limits,
+) -> Bool {
+  proved require guide.is_sound() and guide.is_for(units, batch) and finalists.are_sound(guide)
   claim terminates
   claim finalists.are_sound(guide) and finalists.room == old finalists.room
-  claim if succeeds { finalists.account_for_all(guide) }
+  claim if result { finalists.account_for_all(guide) }
+  claim result == (search.find_trains(units, batch, limits) returns _)
 
-  // The first walk gets about as long as the leads would take at best, which grows with the plant.
-  first_walk = min(max(least_work_for_leads(guide.choices), limits.walk / 20), limits.walk)
-  search_by_walking(guide, edit finalists, first_walk) catch _ {
-    search_by_leads(guide, edit finalists, limits.leads) catch e {
-      if first_walk == limits.walk { fail e }
-      search_by_walking(guide, edit finalists, limits.walk)
-    }
-  }
+  trains = search.find_trains(units, batch, limits) catch _ { return false }
+  finalists.offer_all(guide, trains)
+  true
 }

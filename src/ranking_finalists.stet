@@ -1,4 +1,4 @@
-// The best whole chains that have been found so far. Each attempt starts from those of the last.
+// The best whole chains that have been found so far.
 part of ranking
 
 // The order of chains, whether they're whole or only begun. Units are in order of their tags, so

@@ -20,18 +20,20 @@ type LeadSearch {
   work_left: Size,
 }
 
-// Always follows the best lead, so it meets the best chains first.
-fn search_by_leads(guide: Guide, edit finalists: Finalists, work: Size) {
+// Always follows the best lead, so it meets the best chains first. Returns whether it settled the
+// finalists. If it gives up, they keep what it has found.
+fn try_leads(guide: Guide, edit finalists: Finalists, work: Size) -> Bool {
   proved require guide.is_sound()
     and guide.has_no_price_over(max_price)
     and finalists.are_sound(guide)
   claim terminates
   claim finalists.are_sound(guide) and finalists.room == old finalists.room
-  claim if succeeds { finalists.account_for_all(guide) }
+  claim if result { finalists.account_for_all(guide) }
 
   fitter = Fitter(guide.choices, guide.plain.prices)
   var following = LeadSearch { guide, fitter, work_left: work }
-  following.follow(edit finalists, [], List.filled(guide.choices.starts.size, Size(0)))
+  no_tolls = List.filled(guide.choices.starts.size, Size(0))
+  following.follow(edit finalists, [], no_tolls) catch _ { return false }
   loop {
     decreases (following.work_left, following.leads.size)
     invariant following.is_sound_for(guide)
@@ -43,9 +45,9 @@ fn search_by_leads(guide: Guide, edit finalists: Finalists, work: Size) {
       }
     }
 
-    lead = following.leads.pop(Lead.is_ahead_of) else return
+    lead = following.leads.pop(Lead.is_ahead_of) else return true
     if finalists.shut_out(lead.least_cost, lead.chain) { continue }
-    following.follow(edit finalists, lead.chain, lead.tolls.value)
+    following.follow(edit finalists, lead.chain, lead.tolls.value) catch _ { return false }
   }
 }
 

@@ -10,11 +10,12 @@ type Walk {
   has_put_off: Bool = false,
 }
 
-fn search_by_walking(guide: Guide, edit finalists: Finalists, work: Size) {
+// Returns whether it settled the finalists. If it gives up, they stay as they were.
+fn try_walking(guide: Guide, edit finalists: Finalists, work: Size) -> Bool {
   proved require guide.is_sound() and finalists.are_sound(guide)
   claim terminates
   claim finalists.are_sound(guide) and finalists.room == old finalists.room
-  claim if succeeds { finalists.account_for_all(guide) }
+  claim if result { finalists.account_for_all(guide) }
 
   var walk = Walk {
     is_visited: List.filled(guide.choices.starts.size, false),
@@ -22,8 +23,9 @@ fn search_by_walking(guide: Guide, edit finalists: Finalists, work: Size) {
     work_left: work,
   }
 
-  walk.run(guide)
+  walk.run(guide) catch _ { return false }
   finalists = walk.finalists
+  true
 }
 
 // Each pass allows one more vessel. Otherwise the search would spend its time on long chains, since
