@@ -13,17 +13,18 @@ pub type Reach = List<Bool>
 
 pub spec fn is_reach_of(usable: [List<Bool>], chain: [Size], reach: [Bool]) -> Bool {
   reach.size == usable.size + 1
-    and every done in 0..reach.size { reach[done] == can_run(usable, chain, done) }
+    and every done in 0..reach.size { reach[done] == can_reach(usable, chain, done) }
 }
 
-pub spec fn can_run(usable: [List<Bool>], chain: [Size], done: Int) -> Bool {
+// Whether the chain can run just the first `done` steps.
+pub spec fn can_reach(usable: [List<Bool>], chain: [Size], done: Int) -> Bool {
   decreases max(done, 0)
   claim if result { chain.size <= done <= usable.size }
 
   unit = chain.last() else return done == 0
   0 < done <= usable.size
     and usable[done - 1].get(unit) == true
-    and (can_run(usable, chain, done - 1) or can_run(usable, chain[..chain.size - 1], done - 1))
+    and (can_reach(usable, chain, done - 1) or can_reach(usable, chain[..chain.size - 1], done - 1))
 }
 
 // Whether each of the path's steps is in a unit that it may use.
@@ -44,8 +45,8 @@ pub spec fn has_no_repeats(chain: [Size]) -> Bool {
   }
 }
 
-// Whether the pipes let a batch go along it.
-pub spec fn is_a_route(choices: Choices, chain: [Size]) -> Bool {
+// Whether the pipes let a batch go along it, without going back to a unit.
+pub spec fn is_passable(choices: Choices, chain: [Size]) -> Bool {
   every unit in chain { unit < choices.moves.size }
     and every i in 1..chain.size { choices.moves[chain[i - 1]].has(chain[i]) }
     and has_no_repeats(chain)
@@ -69,7 +70,7 @@ pub fn extended_reach(usable: [List<Bool>], reach: Reach, unit: Size) -> Reach {
     invariant extended.size == step + 1
     invariant every chain: [Size] {
       if is_reach_of(usable, chain, reach) {
-        every done in 0..=step { extended[done] == can_run(usable, chain + [unit], done) }
+        every done in 0..=step { extended[done] == can_reach(usable, chain + [unit], done) }
       }
     }
 
@@ -104,7 +105,7 @@ pub spec fn is_latest_of(usable: [List<Bool>], chain: [Size], train: [Size]) -> 
 // back from the end, and hands the earlier steps to the earlier vessels as soon as they can run
 // them.
 pub fn latest_train(usable: [List<Bool>], chain: Chain) -> Train {
-  claim if has_no_repeats(chain) and can_run(usable, chain, usable.size) {
+  claim if has_no_repeats(chain) and can_reach(usable, chain, usable.size) {
     is_latest_of(usable, chain, result)
   }
 
@@ -125,7 +126,7 @@ pub fn latest_train(usable: [List<Bool>], chain: Chain) -> Train {
     if reaches[vessels - 1][step] { vessels -= 1 }
   }
 
-  prove if has_no_repeats(chain) and can_run(usable, chain, usable.size) {
+  prove if has_no_repeats(chain) and can_reach(usable, chain, usable.size) {
     is_latest_of(usable, chain, train)
   } by {
     latest_path_runs(usable, chain, usable.size)

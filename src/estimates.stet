@@ -76,7 +76,7 @@ pub fn Estimate.with_tolls(choices: Choices, prices: [Int], tolls: [Size]) -> Es
       total(tolled, chain_of(train)) - tolls.sum() <= total(prices, chain_of(train))
     }
   } by {
-    chains.is_a_path_just_if_a_route(choices, train)
+    chains.is_a_path_just_if_passable(choices, train)
     pays_each_toll_at_most_once(prices, tolls, tolled, chain_of(train))
   }
 

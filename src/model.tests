@@ -135,7 +135,7 @@ fn Plant.trains(self, steps: [StepBody], question: Question) -> List<List<Text>>
     ways = ways.flat_map(way => fitting.map(tag => way + [tag]))
   }
 
-  ways.filter(way => @is_a_route(vessels(way)) and question.keeps(way)).sorted()
+  ways.filter(way => @is_passable(vessels(way)) and question.keeps(way)).sorted()
 }
 
 fn Question.keeps(self, way: [Text]) -> Bool {
@@ -157,7 +157,7 @@ fn Plant.status_of(self, question: Question) -> Int {
   200
 }
 
-fn Plant.is_a_route(self, chain: [Text]) -> Bool {
+fn Plant.is_passable(self, chain: [Text]) -> Bool {
   for i in 1..chain.size {
     if not @pipes.has((chain[i - 1], chain[i])) { return false }
   }

@@ -8,7 +8,7 @@ import ./fit { Batch }
 import ./plant { Unit }
 import ./search { TooLarge }
 import ./shortages
-import ./tolls { Beginning, Fitter }
+import ./tolls { Beginning, Tuner }
 import ./train_rules { Train, chain_of, is_train }
 
 // A chain costs this for each vessel, plus its capacity. No chain has this much capacity, so fewer

@@ -19,7 +19,7 @@ fn Guide.new(take choices: Choices, prices: [Int]) -> Guide {
 }
 
 // The units that a pipe leads to from the end of the chain.
-fn Guide.candidates(self, chain: Chain) -> [Size] {
+fn Guide.next_units(self, chain: Chain) -> [Size] {
   if chain.last() is some(unit) { @choices.moves[unit] } else { @choices.starts }
 }
 
@@ -42,16 +42,16 @@ fn Guide.transfers(self, chain: Chain, reach: Reach) -> List<Size> {
 // cheapest first.
 fn Guide.options(self, chain: Chain, is_visited: [Bool], transfers: [Size]) -> List<(Int, Size)> {
   proved require @is_sound()
-    and chains.is_a_route(@choices, chain)
+    and chains.is_passable(@choices, chain)
     and marks_just(is_visited, @choices, chain)
   claim every option in result { can_come_next(@choices, chain, option.1) }
   claim @are_all_options(result, chain, transfers) and are_sorted(result)
 
   (spent, spent_with_tolls) = (@plain.spent_on(chain), @tolled.spent_on(chain))
   var options = List<(Int, Size)>()
-  candidates = @candidates(chain)
-  for at, unit in candidates {
-    invariant every done in candidates[..at] {
+  next_units = @next_units(chain)
+  for at, unit in next_units {
+    invariant every done in next_units[..at] {
       every cost: Cost {
         if not chain.has(done) and @may_cost(cost.amount, chain, done, transfers) {
           any option in options { option.1 == done and option.0 <= cost.amount }

@@ -1,4 +1,4 @@
-// The search that fits its tolls to each beginning of a chain. That costs far more than a step of
+// The search that tunes its tolls to each beginning of a chain. That costs far more than a step of
 // the walk, but it sees at once which beginnings would leave later steps without cheap units.
 part of ranking
 
@@ -6,7 +6,7 @@ part of ranking
 data Lead {
   least_cost: Int,
   chain: Chain,
-  tolls: Frozen<List<Size>>,  // Those that were fitted before its last vessel.
+  tolls: Frozen<List<Size>>,  // Those that were tuned before its last vessel.
 }
 
 fn Lead.is_ahead_of(self, other: Lead) -> Bool {
@@ -15,7 +15,7 @@ fn Lead.is_ahead_of(self, other: Lead) -> Bool {
 
 type LeadSearch {
   guide: Guide,  // Its tolled estimate is replaced for each lead.
-  fitter: Fitter,
+  tuner: Tuner,
   leads: Heap<Lead> = Heap(),
   work_left: Size,
 }
@@ -30,8 +30,8 @@ fn try_leads(guide: Guide, edit finalists: Finalists, work: Size) -> Bool {
   claim finalists.are_sound(guide) and finalists.room == old finalists.room
   claim if result { finalists.account_for_all(guide) }
 
-  fitter = Fitter(guide.choices, guide.plain.prices)
-  var following = LeadSearch { guide, fitter, work_left: work }
+  tuner = Tuner(guide.choices, guide.plain.prices)
+  var following = LeadSearch { guide, tuner, work_left: work }
   no_tolls = List.filled(guide.choices.starts.size, Size(0))
   following.follow(edit finalists, [], no_tolls) catch _ { return false }
   loop {
@@ -62,7 +62,7 @@ fn work_per_lead(vessels: Size) -> Int { 400 + 32 * vessels }
 // Offers the chain, and adds a lead for each unit that could come next.
 fn LeadSearch.follow(edit self, edit finalists: Finalists, chain: Chain, known_tolls: [Size]) {
   proved require @is_sound_for(@guide) and finalists.are_sound(@guide)
-  proved require chains.is_a_route(@guide.choices, chain)
+  proved require chains.is_passable(@guide.choices, chain)
     and known_tolls.size == @guide.choices.starts.size
   claim terminates
   claim finalists.are_sound(old @guide) and finalists.room == old finalists.room
@@ -95,15 +95,10 @@ fn LeadSearch.follow(edit self, edit finalists: Finalists, chain: Chain, known_t
   // A chain has at most one vessel for each step, so none costs more than this.
   dearest = steps * max_price
   @spend(estimates.work_for(@guide.choices))
-  fit = @fitter.fit(
-    @guide.choices,
-    Beginning { chain, transfers },
-    known_tolls,
-    dearest,
-    @work_left,
-  )
-  @spend(fit.work)
-  @guide.tolled = Estimate.with_tolls(@guide.choices, @guide.plain.prices, fit.tolls)
+  tuning =
+    @tuner.tune(@guide.choices, Beginning { chain, transfers }, known_tolls, dearest, @work_left)
+  @spend(tuning.work)
+  @guide.tolled = Estimate.with_tolls(@guide.choices, @guide.plain.prices, tuning.tolls)
 
   is_visited = List.filled_by(known_tolls.size, unit => chain.has(unit))
   options = @guide.options(chain, is_visited, transfers)
@@ -119,7 +114,7 @@ fn LeadSearch.follow(edit self, edit finalists: Finalists, chain: Chain, known_t
     ends_or_goes_on(@guide, chain, reach, transfers, options, train)
   }
 
-  tolls = Frozen.of(fit.tolls)
+  tolls = Frozen.of(tuning.tolls)
   for at, (least_cost, unit) in options {
     invariant @is_sound_for(old @guide)
     invariant every train: Train {

@@ -83,15 +83,16 @@ spec fn may_leave_at(choices: Choices, chain: [Size], step: Int) -> Bool {
 }
 
 spec fn is_runnable(choices: Choices, chain: [Size]) -> Bool {
-  chains.is_a_route(choices, chain) and chains.can_run(choices.usable, chain, choices.usable.size)
+  chains.is_passable(choices, chain)
+    and chains.can_reach(choices.usable, chain, choices.usable.size)
 }
 
 proof fn a_trains_chain_is_runnable(choices: Choices, train: [Size]) {
   require choices.completes([], train)
   claim is_runnable(choices, chain_of(train))
 
-  chains.is_a_path_just_if_a_route(choices, train)
-  chains.a_paths_chain_can_run_it(choices.usable, train)
+  chains.is_a_path_just_if_passable(choices, train)
+  chains.a_paths_chain_reaches_its_end(choices.usable, train)
 }
 
 // The first step that the path runs in a vessel after its first `vessels`.
@@ -134,7 +135,7 @@ proof fn goes_on_by_a_transfer(
   a_trains_chain_is_runnable(guide.choices, train)
   enters_the_next_vessel(train, chain.size)
   step = step_after(train, chain.size)
-  chains.a_paths_chain_can_run_it(guide.choices.usable, train[..step])
+  chains.a_paths_chain_reaches_its_end(guide.choices.usable, train[..step])
 }
 
 proof fn ends_or_goes_on(
@@ -247,7 +248,7 @@ spec fn LeadSearch.is_sound_for(self, guide: Guide) -> Bool {
     and @guide.choices == guide.choices
     and @guide.plain == guide.plain
     and every lead in @leads.items() {
-      chains.is_a_route(guide.choices, lead.chain) and lead.tolls.size == guide.choices.starts.size
+      chains.is_passable(guide.choices, lead.chain) and lead.tolls.size == guide.choices.starts.size
     }
 }
 
@@ -318,7 +319,7 @@ proof fn the_latest_stands_for_it(
   require chains.is_latest_of(guide.choices.usable, chain, train)
   claim stands_for_its_chain(units, batch, train)
 
-  chains.is_a_path_just_if_a_route(guide.choices, train)
+  chains.is_a_path_just_if_passable(guide.choices, train)
 }
 
 proof fn finalists_are_the_best(

@@ -47,13 +47,14 @@ fn Walk.run(edit self, guide: Guide) {
   }
 }
 
-// What it takes to weigh and sort one candidate, besides a try for each step that it may begin at.
-const work_per_candidate = 4
+// What it takes to weigh and sort one unit that could come next, besides a try for each step that
+// it may begin at.
+const work_per_option = 4
 
 // Offers each chain that begins with this one and could still be a finalist, up to the ceiling.
 fn Walk.extend(edit self, guide: Guide, reach: Reach) {
   proved require guide.is_sound() and @finalists.are_sound(guide)
-  proved require chains.is_a_route(guide.choices, @chain)
+  proved require chains.is_passable(guide.choices, @chain)
     and marks_just(@is_visited, guide.choices, @chain)
   proved require chains.is_reach_of(guide.choices.usable, @chain, reach)
 
@@ -79,7 +80,7 @@ fn Walk.extend(edit self, guide: Guide, reach: Reach) {
   if reach[steps] { @finalists.offer(guide.plain.spent_on(@chain), @chain) }
 
   transfers = guide.transfers(@chain, reach)
-  work = steps + guide.candidates(@chain).size * (transfers.size + work_per_candidate)
+  work = steps + guide.next_units(@chain).size * (transfers.size + work_per_option)
   if @work_left < work { fail TooLarge.search_too_long }
   @work_left -= work
 

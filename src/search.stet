@@ -129,17 +129,17 @@ fn Search.extend(edit self, choices: Choices) {
   }
 
   current = @path.last()
-  candidates = if current is some(unit) { choices.moves[unit] } else { choices.starts }
+  next_units = if current is some(unit) { choices.moves[unit] } else { choices.starts }
   may_leave = if current is some(unit) { choices.needed_until[unit] <= step } else { true }
-  if @left.tries < candidates.size { fail TooLarge.search_too_long }
-  @left.tries -= candidates.size
+  if @left.tries < next_units.size { fail TooLarge.search_too_long }
+  @left.tries -= next_units.size
 
-  for at, unit in candidates {
+  for at, unit in next_units {
     invariant @path == old @path and @is_visited == old @is_visited
     invariant every train: Train {
       times_listed(@found, train)
         == times_listed(old @found, train)
-          + if choices.completes(old @path, train) and candidates[..at].has(train[step]) {
+          + if choices.completes(old @path, train) and next_units[..at].has(train[step]) {
             1
           } else {
             0
@@ -149,15 +149,15 @@ fn Search.extend(edit self, choices: Choices) {
     invariant @found.size + @left.trains == old @found.size + old @left.trains
     invariant @left.tries
       == old @left.tries
-        - (candidates.size - at)
-        - tries_among(choices, old @path, candidates[..at])
+        - (next_units.size - at)
+        - tries_among(choices, old @path, next_units[..at])
     invariant are_in_order(@found)
     invariant if @found.last() is some(latest) {
       (old @found).last() == latest
-        or (choices.completes(old @path, latest) and candidates[..at].has(latest[step]))
+        or (choices.completes(old @path, latest) and next_units[..at].has(latest[step]))
     }
 
-    proof each_candidate_takes_a_try(choices, @path, candidates, at + 1)
+    proof each_unit_takes_a_try(choices, @path, next_units, at + 1)
 
     stays = current == unit
     if not choices.usable[step][unit] or not (stays or (may_leave and not @is_visited[unit])) {

@@ -10,12 +10,12 @@ pub spec fn plain_tries(units: [Unit], batch: Batch) -> Int {
   plain_tries_after(units, batch, [], range_list(0, units.size))
 }
 
-spec fn plain_tries_after(units: [Unit], batch: Batch, path: [Size], candidates: [Size]) -> Int {
-  decreases (max(batch.steps.size - path.size, 0), candidates.size)
-  claim result >= candidates.size
+spec fn plain_tries_after(units: [Unit], batch: Batch, path: [Size], next_units: [Size]) -> Int {
+  decreases (max(batch.steps.size - path.size, 0), next_units.size)
+  claim result >= next_units.size
 
-  unit = candidates.last() else return 0
-  so_far = plain_tries_after(units, batch, path, candidates[..candidates.size - 1]) + 1
+  unit = next_units.last() else return 0
+  so_far = plain_tries_after(units, batch, path, next_units[..next_units.size - 1]) + 1
   longer = path + [unit]
   if longer.size >= batch.steps.size or not is_worth_extending(units, batch, longer) {
     return so_far
@@ -44,25 +44,25 @@ spec fn tries_from(choices: Choices, path: [Size]) -> Int {
   )
 }
 
-// The same, for the trains that go on to one of the candidates.
-spec fn tries_among(choices: Choices, path: [Size], candidates: [Size]) -> Int {
-  decreases (max(choices.usable.size - path.size, 0), candidates.size)
-  claim result >= candidates.size
+// The same, for the trains that go on to one of `next_units`.
+spec fn tries_among(choices: Choices, path: [Size], next_units: [Size]) -> Int {
+  decreases (max(choices.usable.size - path.size, 0), next_units.size)
+  claim result >= next_units.size
 
-  unit = candidates.last() else return 0
-  so_far = tries_among(choices, path, candidates[..candidates.size - 1]) + 1
+  unit = next_units.last() else return 0
+  so_far = tries_among(choices, path, next_units[..next_units.size - 1]) + 1
   longer = path + [unit]
   if longer.size >= choices.usable.size or not choices.allows(longer) { return so_far }
   so_far + tries_among(choices, longer, choices.moves[unit])
 }
 
-proof fn each_candidate_takes_a_try(choices: Choices, path: [Size], candidates: [Size], at: Size) {
-  require at <= candidates.size
-  claim tries_among(choices, path, candidates)
-    >= tries_among(choices, path, candidates[..at]) + candidates.size - at
+proof fn each_unit_takes_a_try(choices: Choices, path: [Size], next_units: [Size], at: Size) {
+  require at <= next_units.size
+  claim tries_among(choices, path, next_units)
+    >= tries_among(choices, path, next_units[..at]) + next_units.size - at
 
-  if at < candidates.size {
-    each_candidate_takes_a_try(choices, path, candidates[..candidates.size - 1], at)
+  if at < next_units.size {
+    each_unit_takes_a_try(choices, path, next_units[..next_units.size - 1], at)
   }
 }
 
@@ -88,7 +88,7 @@ proof fn tries_no_more_than_plain(
   batch: Batch,
   choices: Choices,
   path: [Size],
-  candidates: [Size],
+  next_units: [Size],
 ) {
   require choices.usable.size == batch.steps.size and choices.moves.size == units.size
   require every from in 0..units.size { choices.moves[from] == reachable(units, from) }
@@ -96,11 +96,11 @@ proof fn tries_no_more_than_plain(
     if choices.allows(start) { is_worth_extending(units, batch, start) }
   }
 
-  decreases (max(batch.steps.size - path.size, 0), candidates.size)
-  claim tries_among(choices, path, candidates) <= plain_tries_after(units, batch, path, candidates)
+  decreases (max(batch.steps.size - path.size, 0), next_units.size)
+  claim tries_among(choices, path, next_units) <= plain_tries_after(units, batch, path, next_units)
 
-  unit = candidates.last() else return
-  tries_no_more_than_plain(units, batch, choices, path, candidates[..candidates.size - 1])
+  unit = next_units.last() else return
+  tries_no_more_than_plain(units, batch, choices, path, next_units[..next_units.size - 1])
   if path.size + 1 < batch.steps.size {
     tries_no_more_than_plain(units, batch, choices, path + [unit], reachable(units, unit))
   }

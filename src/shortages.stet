@@ -27,7 +27,7 @@ pub fn is_short(choices: Choices) -> Bool {
   })
 }
 
-// A step that has too few candidates to be sure of getting one to itself.
+// A step that has too few usable units to be sure of getting one to itself.
 data Need {
   step: Size,
   units: List<Size>,

@@ -9,24 +9,24 @@ import ./choices { Choices }
 
 const no_way = Int.max_value()
 
-pub type Fitter {
+pub type Tuner {
   prices: List<Int>,
-  candidates: List<List<Size>>,  // For each step, the units that are usable for it.
+  usable_for: List<List<Size>>,  // For each step, the units that are usable for it.
   uses: List<Int>,               // For each unit, how many steps it's usable for.
   is_piped: List<List<Bool>>,
   least: List<List<Int>>,  // Like an estimate's, but it's only filled in where that's needed.
-  work: Size = 0,          // How much the latest fit has taken.
+  work: Size = 0,          // How much the latest tuning has taken.
 }
 
-pub fn Fitter.new(choices: Choices, prices: [Int]) -> Fitter {
+pub fn Tuner.new(choices: Choices, prices: [Int]) -> Tuner {
   var is_piped = List.filled(prices.size, List.filled(prices.size, false))
   for from, moves in choices.moves {
     for to in moves { is_piped[from][to] = true }
   }
 
-  Fitter {
+  Tuner {
     prices,
-    candidates: choices.usable.map(row => choices.starts.filter(unit => row[unit])),
+    usable_for: choices.usable.map(row => choices.starts.filter(unit => row[unit])),
     uses: choices.starts.map(unit => choices.usable.count(row => row[unit])),
     is_piped,
     least: List.filled(choices.usable.size, List.filled(prices.size, no_way)),
@@ -36,29 +36,29 @@ pub fn Fitter.new(choices: Choices, prices: [Int]) -> Fitter {
 // The vessels so far, and the steps that the next one could begin with, in order.
 pub data Beginning { chain: Chain, transfers: List<Size> }
 
-pub data Fit { tolls: List<Size>, work: Size }
+pub data Tuning { tolls: List<Size>, work: Size }
 
 // Improves on `known`. It stops early once it has done `max_work`, or has shown that every chain
 // with this beginning costs more than `enough`.
-pub fn Fitter.fit(
+pub fn Tuner.tune(
   edit self,
   choices: Choices,
   beginning: Beginning,
   known: [Size],
   enough: Int,
   max_work: Size,
-) -> Fit {
+) -> Tuning {
   claim terminates
   claim result.tolls.size == known.size
 
   @work = 0
   var best = barring(beginning.chain, copy known)
-  var floor = @least_cost(choices, beginning, best) else return Fit { tolls: best, work: @work }
+  var floor = @least_cost(choices, beginning, best) else return Tuning { tolls: best, work: @work }
 
   // Usually the known tolls are still right, and a real chain that costs no more shows it.
   guess = @guess_chain(beginning, best)
   if floor > enough or (guess is some(chain) and chain.cost <= floor) {
-    return Fit { tolls: best, work: @work }
+    return Tuning { tolls: best, work: @work }
   }
 
   first = guess else @cheapest_route(beginning, best)
@@ -78,7 +78,7 @@ pub fn Fitter.fit(
     if floor > enough or not blend.offer(route) { break }
   }
 
-  Fit { tolls: best, work: @work }
+  Tuning { tolls: best, work: @work }
 }
 
 // The chain pays these and is given them back, so they only count against going back to its units.
@@ -89,7 +89,7 @@ fn barring(chain: Chain, take tolls: List<Size>) -> List<Size> {
 }
 
 // What an estimate with these tolls says of the beginning. This fills in `least` on the way.
-fn Fitter.least_cost(edit self, choices: Choices, beginning: Beginning, tolls: [Size]) -> Int? {
+fn Tuner.least_cost(edit self, choices: Choices, beginning: Beginning, tolls: [Size]) -> Int? {
   for step in reverse (try beginning.transfers.first())..@least.size {
     @fill_in(choices, tolls, step)
   }
@@ -98,16 +98,16 @@ fn Fitter.least_cost(edit self, choices: Choices, beginning: Beginning, tolls: [
   beginning.chain.sum(each => @prices[each] + tolls[each]) + @least[step][unit] - tolls.sum()
 }
 
-fn Fitter.fill_in(edit self, choices: Choices, tolls: [Size], step: Size) {
-  @work += 8 * @candidates[step].size  // This covers tracing a route too.
+fn Tuner.fill_in(edit self, choices: Choices, tolls: [Size], step: Size) {
+  @work += 8 * @usable_for[step].size  // This covers tracing a route too.
   if step + 1 == @least.size {
-    for unit in @candidates[step] { @least[step][unit] = @prices[unit] + tolls[unit] }
+    for unit in @usable_for[step] { @least[step][unit] = @prices[unit] + tolls[unit] }
 
     return
   }
 
-  cheapest = @candidates[step + 1].min_by(next => @least[step + 1][next]) else return
-  for unit in @candidates[step] {
+  cheapest = @usable_for[step + 1].min_by(next => @least[step + 1][next]) else return
+  for unit in @usable_for[step] {
     var rest = @least[step + 1][cheapest]
     if choices.needed_until[unit] > step + 1 {
       rest = no_way
@@ -128,7 +128,7 @@ fn Fitter.fill_in(edit self, choices: Choices, tolls: [Size], step: Size) {
 type Preference = highest_toll | fewest_uses | tolled_then_fewest_uses
 
 // The lower goes first.
-fn Fitter.rank(self, unit: Size, toll: Size, preference: Preference) -> Rank {
+fn Tuner.rank(self, unit: Size, toll: Size, preference: Preference) -> Rank {
   match preference {
     :highest_toll => (0, 0, -toll)
     :fewest_uses => (0, @uses[unit], -toll)
@@ -138,13 +138,13 @@ fn Fitter.rank(self, unit: Size, toll: Size, preference: Preference) -> Rank {
 
 type Rank = (Int, Int, Int)
 
-fn Fitter.cheapest_route(self, beginning: Beginning, tolls: [Size]) -> Route {
+fn Tuner.cheapest_route(self, beginning: Beginning, tolls: [Size]) -> Route {
   @trace(beginning, (_, unit) => @rank(unit, tolls[unit], :highest_toll))
     else panic("there's a route, since it has a cost")
 }
 
 // The cheapest of a few routes that never go back to a unit. Each of them may get stuck.
-fn Fitter.guess_chain(self, beginning: Beginning, tolls: [Size]) -> Route? {
+fn Tuner.guess_chain(self, beginning: Beginning, tolls: [Size]) -> Route? {
   guesses = Preference.all.filter_map(preference => @trace(beginning, (route, unit) => {
     if route.has(unit) { none } else { @rank(unit, tolls[unit], preference) }
   }))
@@ -153,7 +153,7 @@ fn Fitter.guess_chain(self, beginning: Beginning, tolls: [Size]) -> Route? {
 }
 
 // Follows `least` to the end of the recipe, but never takes a unit that has no rank.
-fn Fitter.trace(self, beginning: Beginning, rank: fn([Size], Size) -> Rank?) -> Route? {
+fn Tuner.trace(self, beginning: Beginning, rank: fn([Size], Size) -> Rank?) -> Route? {
   var units = copy beginning.chain, steps = copy beginning.transfers
   for _ in @least {
     (first, unit) = try @best_move(units, steps, rank)
@@ -166,7 +166,7 @@ fn Fitter.trace(self, beginning: Beginning, rank: fn([Size], Size) -> Rank?) -> 
 }
 
 // The step and the unit for the route to go on with.
-fn Fitter.best_move(
+fn Tuner.best_move(
   self,
   route: [Size],
   steps: [Size],
@@ -174,7 +174,7 @@ fn Fitter.best_move(
 ) -> (Size, Size)? {
   var best: (Size, Size)? = none, best_key = (no_way, (0, 0, 0))
   for step in steps {
-    for unit in @candidates[step] {
+    for unit in @usable_for[step] {
       cost = @least[step][unit]
       if cost == no_way or cost > best_key.0 { continue }
       if route.last() is some(last) and not @is_piped[last][unit] { continue }

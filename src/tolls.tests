@@ -23,18 +23,18 @@ fn cheapest_chain(choices: Choices, prices: [Int], chain: Chain) -> Int? {
 
 const dearest = 100_000_000_000_000
 
-test "where steps only compete for units, fitted tolls make an estimate exact" (seed: u64) {
+test "where steps only compete for units, tuned tolls make an estimate exact" (seed: u64) {
   var rng = random.new(seed)
   prices = List.filled_by(10, _ => 1_000_000_000_000 + rng.below(1_000_000_000))
   choices = choices_for(List.filled_by(7, step => {
     List.filled_by(10, unit => unit % 2 == step % 2 and rng.below(3) > 0)
   }))
 
-  // Each fit starts from the tolls of the last, as in a search.
-  var fitter = Fitter(choices, prices), chain = Chain(), tolls = List.filled(10, Size(0))
+  // Each tuning starts from the tolls of the last, as in a search.
+  var tuner = Tuner(choices, prices), chain = Chain(), tolls = List.filled(10, Size(0))
   for step, row in choices.usable {
     beginning = Beginning { chain, transfers: [step] }
-    tolls = fitter.fit(choices, beginning, tolls, dearest, 1_000_000).tolls
+    tolls = tuner.tune(choices, beginning, tolls, dearest, 1_000_000).tolls
     estimate = Estimate.with_tolls(choices, prices, tolls)
     free = choices.starts.filter(unit => row[unit] and not chain.has(unit))
     least = free
@@ -50,11 +50,11 @@ test "where steps only compete for units, fitted tolls make an estimate exact" (
   }
 }
 
-test "a fit stops once it has done the work that it's allowed" {
+test "tuning stops once it has done the work that it's allowed" {
   choices =
     choices_for(List.filled_by(60, step => List.filled_by(80, unit => unit % 2 == step % 2)))
-  var fitter = Fitter(choices, List.filled_by(80, unit => unit + 1))
+  var tuner = Tuner(choices, List.filled_by(80, unit => unit + 1))
   (beginning, known) = (Beginning { chain: [], transfers: [0] }, List.filled(80, Size(0)))
-  expect fitter.fit(choices, beginning, known, dearest, 100_000_000).work > 500_000
-  expect fitter.fit(choices, beginning, known, dearest, 100_000).work < 120_000
+  expect tuner.tune(choices, beginning, known, dearest, 100_000_000).work > 500_000
+  expect tuner.tune(choices, beginning, known, dearest, 100_000).work < 120_000
 }
