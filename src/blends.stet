@@ -42,7 +42,7 @@ pub fn Blend.new(unit_count: Size, first: Route) -> Blend {
     visits = F64(first.units.count(each => each == unit))
 
     // Each unit is allowed a slightly different amount, or ties could make it go round in circles.
-    spare = 1.0 + 1e-7 * (1.0 + F64(unit * 389 % 1009) / 1009.0) - visits
+    spare = 1.0 + 1e-7 * (1.0 + scattered(unit)) - visits
     column = if spare > 0.0 { spare_visit(unit) } else { extra_visit(unit) }
     blend.inverse[unit][unit] = column.sign
     blend.inverse[unit][unit_count] = -visits * column.sign
@@ -55,6 +55,23 @@ pub fn Blend.new(unit_count: Size, first: Route) -> Blend {
   blend.basis.push(blend.column_of(first))
   blend.correct_duals()
   blend
+}
+
+// A fraction under 1 that's different for each unit, since 1009 is a prime over the most units that
+// a plant may have. Multiplying by 389 puts neighbors far apart, as they're the likeliest to tie.
+// It isn't random, so that a question always takes the same work.
+fn scattered(unit: Size) -> F64 { F64(unit * 389 % 1009) / 1009.0 }
+
+// About how many tries `Blend.new` is worth, which fills in a matrix with a row and a column for
+// each unit.
+pub fn work_to_begin(unit_count: Size) -> Int { unit_count * unit_count }
+
+// The same, for taking in one route that's about as long as this one. For each unit, that updates a
+// row of the matrix, and adds along a route twice: once for its rate, and once for its dual. Those
+// are tight loops on floats, so four of their steps count as a try. It's at least 1, so that a
+// limit on work also limits the turns.
+pub fn work_per_turn(unit_count: Size, route: Route) -> Int {
+  1 + unit_count * (unit_count + 2 * route.units.size) / 4
 }
 
 fn Blend.column_of(self, route: Route) -> Column {

@@ -181,40 +181,3 @@ fn least_of(positions: [Size], cost_at: fn(Size) -> Int?) -> Int? {
 
   least
 }
-
-// Gives each stage the cheapest unit that no earlier stage took. A toll then makes that unit as
-// dear as the dearest one taken that could stand in for it, so that nothing is gained by using it
-// twice.
-pub fn propose_tolls(usable: [List<Bool>], prices: [Int]) -> List<Size> {
-  claim result.size == prices.size
-
-  var taken = Map<Size, List<Size>>()  // Each is with the units that its stage could have had.
-  for stage in stages(usable, prices.size) {
-    free = stage.filter(unit => not taken.has(unit))
-    taken[free.min_by(unit => prices[unit]) else continue] = stage
-  }
-
-  var tolls = List.filled(prices.size, Size(0))
-  for unit, stage in taken {
-    for other in stage {
-      if taken.has(other) { tolls[unit] = max(tolls[unit], prices[other] - prices[unit]) }
-    }
-  }
-
-  tolls
-}
-
-// Splits the steps into the longest runs that one unit could do, and returns those units for each.
-fn stages(usable: [List<Bool>], unit_count: Size) -> List<List<Size>> {
-  all_units = List.filled_by(unit_count, unit => Size(unit))
-  var found = List<List<Size>>()
-  for row in usable {
-    if edit found.last() is some(stage) and stage.any(unit => row[unit]) {
-      stage.retain(unit => row[unit])
-    } else {
-      found.push(all_units.filter(unit => row[unit]))
-    }
-  }
-
-  found
-}

@@ -59,7 +59,7 @@ pub fn best_trains(units: [Unit], batch: Batch, count: Size, limits: Limits) -> 
 
 // It gets about as long as the leads would take at best, which grows with the plant. On a small
 // plant that's too little for questions that a walk settles in a moment, so it gets at least a
-// twentieth of a full walk, which adds little if it's wasted. The exact share isn't important.
+// twentieth of a full walk, which adds little if it's wasted.
 fn work_for_a_short_walk(choices: Choices, limits: Limits) -> Size {
   min(max(least_work_for_leads(choices), limits.walk / 20), limits.walk)
 }

@@ -13,7 +13,7 @@ fn Guide.new(take choices: Choices, prices: [Int]) -> Guide {
 
   Guide {
     plain: Estimate.plain(choices, prices),
-    tolled: Estimate.with_tolls(choices, prices, estimates.propose_tolls(choices.usable, prices)),
+    tolled: Estimate.with_tolls(choices, prices, tolls.propose(choices.usable, prices)),
     choices,
   }
 }

@@ -1,14 +1,56 @@
-// Finds the tolls that give the closest estimate for the chains that begin in a given way. No tolls
-// can make an estimate say too much, so a slip here only costs time.
-//
-// It takes turns between two steps. The routes that it knows of give tolls, by their cheapest
-// blend. The cheapest route under those tolls is then one more to know of, until that doesn't help.
+// Chooses the tolls for an estimate. No tolls can make one say too much, so a slip here only costs
+// time.
 import ./blends { Blend, Route, max_toll }
 import ./chains { Chain }
 import ./choices { Choices }
 
+// ## One quick guess, for the walk
+
+// Gives each stage the cheapest unit that no earlier stage took. A toll then makes that unit as
+// dear as the dearest one taken that could stand in for it, so that nothing is gained by using it
+// twice.
+pub fn propose(usable: [List<Bool>], prices: [Int]) -> List<Size> {
+  claim result.size == prices.size
+
+  var taken = Map<Size, List<Size>>()  // Each is with the units that its stage could have had.
+  for stage in stages(usable, prices.size) {
+    free = stage.filter(unit => not taken.has(unit))
+    taken[free.min_by(unit => prices[unit]) else continue] = stage
+  }
+
+  var tolls = List.filled(prices.size, Size(0))
+  for unit, stage in taken {
+    for other in stage {
+      if taken.has(other) { tolls[unit] = max(tolls[unit], prices[other] - prices[unit]) }
+    }
+  }
+
+  tolls
+}
+
+// Splits the steps into the longest runs that one unit could do, and returns those units for each.
+fn stages(usable: [List<Bool>], unit_count: Size) -> List<List<Size>> {
+  all_units = List.filled_by(unit_count, unit => Size(unit))
+  var found = List<List<Size>>()
+  for row in usable {
+    if edit found.last() is some(stage) and stage.any(unit => row[unit]) {
+      stage.retain(unit => row[unit])
+    } else {
+      found.push(all_units.filter(unit => row[unit]))
+    }
+  }
+
+  found
+}
+
+// ## Tuned to the beginning of a chain, for the leads
+
 const no_way = Int.max_value()
 
+// Finds the tolls that give the closest estimate for the chains that begin in a given way.
+//
+// It takes turns between two steps. The routes that it knows of give tolls, by their cheapest
+// blend. The cheapest route under those tolls is then one more to know of, until that doesn't help.
 pub type Tuner {
   prices: List<Int>,
   usable_for: List<List<Size>>,  // For each step, the units that are usable for it.
@@ -63,11 +105,11 @@ pub fn Tuner.tune(
 
   first = guess else @cheapest_route(beginning, best)
   var blend = Blend(known.size, first)
-  @work += known.size * known.size
+  @work += blends.work_to_begin(known.size)
   while @work < max_work {
     decreases max_work - @work
 
-    @work += 1 + known.size * (known.size + 2 * first.units.size) / 4
+    @work += blends.work_per_turn(known.size, first)
     if blend.mend_a_toll() { continue }
     if blend.costs_at_most(floor) { break }
 
@@ -98,8 +140,14 @@ fn Tuner.least_cost(edit self, choices: Choices, beginning: Beginning, tolls: [S
   beginning.chain.sum(each => @prices[each] + tolls[each]) + @least[step][unit] - tolls.sum()
 }
 
+// Works out one step's row of the table that `least_from` in src/estimates.stet does. That one is
+// kept plain, since the proofs rely on it, and it runs once for each lead. This runs on every turn
+// of a tuning, so it reuses its rows, has `no_way` in place of none, skips the units that aren't
+// usable, and only looks along a unit's pipes if none leads to the cheapest next unit. Sharing the
+// plain one would be slower, and its extra work would get more shortlists refused.
 fn Tuner.fill_in(edit self, choices: Choices, tolls: [Size], step: Size) {
-  @work += 8 * @usable_for[step].size  // This covers tracing a route too.
+  // Each unit is looked at a few times here, and again by each route that's traced from this row.
+  @work += 8 * @usable_for[step].size
   if step + 1 == @least.size {
     for unit in @usable_for[step] { @least[step][unit] = @prices[unit] + tolls[unit] }
 
