@@ -3,7 +3,8 @@
 import json
 import time
 
-from service import FIRST, SECOND, expect, fill_plant, recipe, refusal, tag, trains, two_servers
+from service import FIRST, SECOND, expect, expect_only_the_last_unit, fill_plant, recipe, refusal
+from service import tag, trains, two_servers
 
 
 def outage(begins, ends):
@@ -34,12 +35,8 @@ def check():
     page = json.loads(expect(200, SECOND, "GET", "/units?limit=100"))["items"]
     assert page == [{**each, "outage": today} for each in json.loads(before)["items"]]
     avoid = "%2C".join(tag(n) for n in range(999))
-    for route in "trains", "shortlist":
-        for query in "scale=1", f"scale=1&avoid={avoid}":
-            left = json.loads(expect(200, SECOND, "GET", f"/recipes/anywhere/{route}?{query}"))
-            assert [train["units"] for train in left["trains"]] == [[tag(999)]]
-            sheet = expect(200, SECOND, "GET", f"/recipes/anywhere/{route}.csv?{query}")
-            assert sheet.count(b"\n") == 1 + 1
+    for query in "scale=1", f"scale=1&avoid={avoid}":
+        expect_only_the_last_unit("anywhere", query)
 
     # The last one goes out and comes back by the real clock, while its answer is kept.
     begins = int(time.time()) + 2
